@@ -1,0 +1,100 @@
+// Reduces a name or an answer to words, so that case, accents, punctuation and the way that a
+// number is written don't matter.
+import text_search
+import unicode
+
+// The ways to spell each number, from 1.
+const number_spellings: [[Str; 3]; 20] = [
+  ["one", "first", "i"],
+  ["two", "second", "ii"],
+  ["three", "third", "iii"],
+  ["four", "fourth", "iv"],
+  ["five", "fifth", "v"],
+  ["six", "sixth", "vi"],
+  ["seven", "seventh", "vii"],
+  ["eight", "eighth", "viii"],
+  ["nine", "ninth", "ix"],
+  ["ten", "tenth", "x"],
+  ["eleven", "eleventh", "xi"],
+  ["twelve", "twelfth", "xii"],
+  ["thirteen", "thirteenth", "xiii"],
+  ["fourteen", "fourteenth", "xiv"],
+  ["fifteen", "fifteenth", "xv"],
+  ["sixteen", "sixteenth", "xvi"],
+  ["seventeen", "seventeenth", "xvii"],
+  ["eighteen", "eighteenth", "xviii"],
+  ["nineteen", "nineteenth", "xix"],
+  ["twenty", "twentieth", "xx"],
+]
+
+// Two phrases with the same key are the same name, as "Rib 3" and "third rib" are, or "kneecap" and
+// "knee cap".
+pub data Key { letters: Text, numbers: List<Text> }
+
+pub data Phrase { written: Text, words: List<Text>, key: Key }
+
+pub fn Phrase.new(written: Str) -> Phrase {
+  words = tokens(written).filter(token => not is_mark(token))
+  key = Key {
+    letters: words.filter(word => not is_number(word)).join(""),
+    numbers: words.filter(word => is_number(word)),
+  }
+
+  Phrase { written, words, key }
+}
+
+pub fn is_number(token: Str) -> Bool { not token.is_empty() and token.bytes.all(b => b.is_digit()) }
+
+pub fn is_mark(token: Str) -> Bool { token is "-" | "," }
+
+// Returns the words in lower case, the numbers as digits, and the marks that a range may need.
+pub fn tokens(text: Str) -> List<Text> {
+  pieces = split(text_search.fold(unicode.nfkc(text)).replace("..", "-"))
+  var found = List<Text>()
+  for at, piece in pieces {
+    if at > 0 and is_number(pieces[at - 1]) and piece is "st" | "nd" | "rd" | "th" { continue }
+
+    // A word by itself is a name, such as the letter xi, and not a number.
+    found.push(if pieces.size > 1 and spelled_number(piece) is some(n) { "{n}" } else { piece })
+  }
+
+  found
+}
+
+fn spelled_number(word: Str) -> Int? {
+  number_spellings.find_where(spellings => spellings.has(word)).map(index => index + 1)
+}
+
+type Kind = letter | digit | dash | comma | gap | silent
+
+// Other symbols count as letters, which keeps C, C# and C++ apart.
+fn kind_of(char: Char) -> Kind {
+  match char {
+    '0'..='9' => :digit
+    '-' | '\u{2010}'..='\u{2015}' => :dash
+    ',' => :comma
+    '\'' | '’' => :silent
+    '.' | ':' | ';' | '/' | '_' | '(' | ')' | '"' | '?' | '!' => :gap
+    _ if unicode.is_default_ignorable(char) => :silent
+    else => if char.is_space() or char.is_unsafe_to_print() { :gap } else { :letter }
+  }
+}
+
+fn split(text: Str) -> List<Text> {
+  var pieces = List<Text>(), previous = Kind.gap
+  for char in text.chars {
+    kind = kind_of(char)
+    match kind {
+      :silent => continue
+      :gap => {}
+      :dash => pieces.push("-")
+      :comma => pieces.push(",")
+      :letter | :digit if kind == previous => pieces[pieces.size - 1].push_char(char)
+      :letter | :digit => pieces.push("{char}")
+    }
+
+    previous = kind
+  }
+
+  pieces
+}
