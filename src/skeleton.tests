@@ -1,0 +1,13 @@
+const midline = [
+  "Frontal", "Occipital", "Sphenoid", "Ethmoid", "Vomer", "Mandible", "Hyoid", "Sternum",
+]
+
+test "with both sides counted, the regions have the textbook's 206 bones" {
+  list = load()
+  bones = list.parts(chart.root).map(region => list.entries(region).sum(entry => {
+    if list.title(region) == "Spine" or midline.has(list.title(entry)) { 1 } else { 2 }
+  }))
+
+  expect bones == [29, 26, 25, 64, 62] and bones.sum() == 206
+  expect list.entries(chart.root).size == 120
+}
