@@ -18,6 +18,19 @@ pub data Chart { nodes: List<Node>, extra_words: List<Text> }
 
 pub fn Chart.title(self, id: NodeId) -> Str { @nodes[id].names[0].written }
 
+pub fn Chart.has_name(self, id: NodeId, text: Str) -> Bool {
+  @nodes[id].names.any(name => name.written == text)
+}
+
+pub fn Chart.ids_where(self, is_wanted: fn(NodeId) -> Bool) -> List<NodeId> {
+  var ids = List<NodeId>()
+  for id in 0..@nodes.size {
+    if is_wanted(id) { ids.push(id) }
+  }
+
+  ids
+}
+
 pub fn Chart.is_entry(self, id: NodeId) -> Bool {
   id < @nodes.size and (id + 1 == @nodes.size or @nodes[id + 1].depth <= @nodes[id].depth)
 }

@@ -1,0 +1,47 @@
+// Compares an answer with a node word by word, so that the order of the words doesn't matter and a
+// group's name can tell two entries apart, as in "distal phalanx 2 of the foot".
+import ./chart { Chart, Node, NodeId }
+import ./words { Phrase }
+
+// For each word of an answer, the words that it may stand for.
+pub type Reading { choices: List<List<Text>> }
+
+// Takes each word as it's spelled.
+pub fn Reading.strict(answer: Phrase) -> Reading {
+  Reading { choices: answer.words.map(word => with_singulars(answer, [word])) }
+}
+
+// Beside a number, a plural stands for its singular, as in "ribs 3".
+fn with_singulars(answer: Phrase, take choice: List<Text>) -> List<Text> {
+  if answer.key.numbers.is_empty() { return choice }
+  singulars = choice.filter_map(word => word.strip_suffix("s").map(singular => "{singular}"))
+  choice + singulars
+}
+
+// Returns whether the answer uses a word of the node's own, and none that's foreign to it.
+pub fn Reading.describes(self, list: Chart, id: NodeId) -> Bool {
+  @choices.any(choice => uses_any(list.nodes[id], choice))
+    and @choices.all(choice => belongs(list, id, choice))
+}
+
+// Returns whether the answer describes the node, and has every word of one of its names.
+pub fn Reading.names(self, list: Chart, id: NodeId) -> Bool {
+  list.nodes[id].names.any(name => @covers(name)) and @describes(list, id)
+}
+
+// A word that a name has twice is needed twice, as in "middle finger middle phalanx".
+fn Reading.covers(self, name: Phrase) -> Bool {
+  name.words.size <= @choices.size and name.words.all(word => {
+    @choices.count(choice => choice.has(word)) >= name.words.count(other => other == word)
+  })
+}
+
+fn belongs(list: Chart, id: NodeId, choice: [Text]) -> Bool {
+  uses_any(list.nodes[id], choice)
+    or list.extra_words.any(word => choice.has(word))
+    or list.groups_around(id).any(group => uses_any(list.nodes[group], choice))
+}
+
+fn uses_any(node: Node, choice: [Text]) -> Bool {
+  node.names.any(name => name.words.any(word => choice.has(word)))
+}
