@@ -22,6 +22,16 @@ pub fn Chart.has_name(self, id: NodeId, text: Str) -> Bool {
   @nodes[id].names.any(name => name.written == text)
 }
 
+// Returns every word that the list uses.
+pub fn Chart.vocabulary(self) -> Set<Text> {
+  var known = Set.of(@extra_words)
+  for node in @nodes {
+    for name in node.names { known.extend(name.words) }
+  }
+
+  known
+}
+
 pub fn Chart.ids_where(self, is_wanted: fn(NodeId) -> Bool) -> List<NodeId> {
   var ids = List<NodeId>()
   for id in 0..@nodes.size {

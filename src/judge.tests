@@ -7,6 +7,8 @@ const bones = skeleton.load()
 fn said(list: Chart, typed: Str) -> Text {
   match verdict(list, typed) {
     :named(entry) => list.title(entry)
+    :corrected(entry) => "~{list.title(entry)}"
+    :unclear => "unclear"
     :too_broad(entries) => "which of {entries.size}"
     :unknown => "unknown"
   }
@@ -62,6 +64,64 @@ test "every name in the skeleton reaches its entry, with its group if it's share
       typed = name.written.lower_ascii()
       expect verdict(bones, "{typed} {group}") == :named(entry)
       if group is not "Fingers" | "Toes" { expect verdict(bones, typed) == :named(entry) }
+    }
+  }
+}
+
+test "a misspelling of one entry is accepted" {
+  expect said(bones, each("humerous", "left humerous bnoe", "hume rous")) == "~Humerus"
+  expect said(bones, each("twelth rib", "ribb 12")) == "~Rib 12"
+  expect said(bones, "medail cunieform") == "~Medial cuneiform"
+}
+
+test "being close to two synonyms of one entry is still close to one entry" {
+  expect said(bones, "calcaneux") == "~Calcaneus"
+}
+
+test "a misspelling that's close to two names is refused, even if one is nearer" {
+  expect said(bones, each("fibia", "tibula", "trapezoim", "metacarsal 2", "tarus")) == "unclear"
+}
+
+test "an exact name wins over the names that it's close to" {
+  name = each("Iran", "Iraq", "Niger", "Nigeria")
+  expect said(list_of("Iran\nIraq\nNiger\nNigeria"), name.lower_ascii()) == name
+}
+
+test "a number or a real word is never corrected" {
+  expect said(bones, each("metacarpal 6", "metacarpl 6", "c8", "thumb metatarsal")) == "unknown"
+  expect said(list_of("Year 1066\nOther"), each("year 1067", "yeer 1067")) == "unknown"
+}
+
+test "a misspelled broad answer still asks which" {
+  expect said(bones, "vertabra") == "which of 26" and said(bones, "cunieform") == "which of 3"
+}
+
+type Letter = a | b
+
+fn spell(letters: [Letter]) -> Text { letters.map(letter => letter.name).join("") }
+
+test "one-word answers follow the spec's rule" (names: [[Letter; 6]; 3], answer: [Letter; 6]) {
+  titles = Set.of(names.map(name => spell(name))).keys()
+  typed = spell(answer)
+  close = titles.filter(title => typos.is_within(typed, title, 2))
+  expected = match close {
+    _ if titles.has(typed) => typed
+    [] => "unknown"
+    [only] => "~{only}"
+    else => "unclear"
+  }
+
+  expect said(list_of(titles.join("\n")), typed) == expected
+}
+
+test "a letter dropped from a bone's name never earns another bone" {
+  for entry in bones.entries(chart.root) {
+    title = bones.title(entry)
+    for at in 0..title.find_or_end(' ') {
+      if not title[at].is_letter() { continue }
+      if verdict(bones, title[..at] + title[at + 1..]) is :named(given) | :corrected(given) {
+        expect given == entry
+      }
     }
   }
 }

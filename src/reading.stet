@@ -1,6 +1,7 @@
 // Compares an answer with a node word by word, so that the order of the words doesn't matter and a
 // group's name can tell two entries apart, as in "distal phalanx 2 of the foot".
 import ./chart { Chart, Node, NodeId }
+import ./typos
 import ./words { Phrase }
 
 // For each word of an answer, the words that it may stand for.
@@ -9,6 +10,28 @@ pub type Reading { choices: List<List<Text>> }
 // Takes each word as it's spelled.
 pub fn Reading.strict(answer: Phrase) -> Reading {
   Reading { choices: answer.words.map(word => with_singulars(answer, [word])) }
+}
+
+// Lets each word that the list doesn't use stand for those that it's close to. Returns none if
+// there is no such word, since "metacarpal 1 of the foot" is a wrong answer and not a misspelling.
+pub fn Reading.forgiving(answer: Phrase, list: Chart) -> Reading? {
+  known = list.vocabulary()
+  var choices = Reading.strict(answer).choices, has_misspelling = false
+  for at, word in answer.words {
+    if words.is_number(word) or choices[at].any(meant => known.has(meant)) { continue }
+    close = known.filter_map(meant => {
+      if not words.is_number(meant) and typos.is_close(word, meant) {
+        some("{meant}")
+      } else {
+        none
+      }
+    })
+
+    choices[at] = with_singulars(answer, close + words.misspelled_numbers(word))
+    has_misspelling = true
+  }
+
+  if has_misspelling { Reading { choices } } else { none }
 }
 
 // Beside a number, a plural stands for its singular, as in "ribs 3".

@@ -2,6 +2,7 @@
 // number is written don't matter.
 import text_search
 import unicode
+import ./typos
 
 // The ways to spell each number, from 1.
 const number_spellings: [[Str; 3]; 20] = [
@@ -63,6 +64,19 @@ pub fn tokens(text: Str) -> List<Text> {
 
 fn spelled_number(word: Str) -> Int? {
   number_spellings.find_where(spellings => spellings.has(word)).map(index => index + 1)
+}
+
+// Returns the numbers that a word such as "twelth" is one slip from. With two slips, most numbers
+// would be close to another.
+pub fn misspelled_numbers(word: Str) -> List<Text> {
+  var numbers = List<Text>()
+  for index, [cardinal, ordinal, _] in number_spellings {
+    if [cardinal, ordinal].any(name => name.size > 4 and typos.is_within(word, name, 1)) {
+      numbers.push("{index + 1}")
+    }
+  }
+
+  numbers
 }
 
 type Kind = letter | digit | dash | comma | gap | silent
