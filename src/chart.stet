@@ -22,6 +22,10 @@ pub fn Chart.has_name(self, id: NodeId, text: Str) -> Bool {
   @nodes[id].names.any(name => name.written == text)
 }
 
+pub fn Chart.has_key(self, id: NodeId, key: words.Key) -> Bool {
+  @nodes[id].names.any(name => name.key == key)
+}
+
 // Returns every word that the list uses.
 pub fn Chart.vocabulary(self) -> Set<Text> {
   var known = Set.of(@extra_words)

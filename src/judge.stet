@@ -1,33 +1,77 @@
 // Decides what an answer means. That never depends on what has been named so far.
 import ./chart { Chart, NodeId }
+import ./ranges { NumberRange }
 import ./reading { Reading }
 import ./typos
 import ./words { Phrase }
 
 pub type Verdict =
   | named(NodeId)
-  | corrected(NodeId)        // a misspelling of just this entry
+  | corrected(NodeId)  // a misspelling of just this entry
+  | range(List<NodeId>)
+  | broken_range(Text)       // its first member that isn't on the list
   | unclear                  // a misspelling that is close to more than one name
   | too_broad(List<NodeId>)  // the entries that it could mean
   | unknown
 
-pub fn verdict(list: Chart, typed: Str) -> Verdict {
-  answer = Phrase(typed)
-  by_exact_name(list, typed)
-    else by_key(list, answer)
-    else by_words(list, answer)
-    else by_spelling(list, answer)
-    else :unknown
+// Returns the entries that the answer earns.
+pub fn Verdict.earned(self) -> List<NodeId> {
+  match self {
+    :named(entry) | :corrected(entry) => [entry]
+    :range(entries) => entries
+    :broken_range(_) | :unclear | :too_broad(_) | :unknown => []
+  }
 }
 
-// This comes before `by_key`, to tell apart names such as "Co" and "CO".
+pub fn verdict(list: Chart, typed: Str) -> Verdict {
+  answer = Phrase(typed)
+  if by_name(list, answer) is some(exact) { return exact }
+
+  whole = by_likeness(list, answer)
+  ranged = by_range(list, ranges.parse(typed) else return whole)
+
+  // What looks like a range may be part of one name, as in "War of 1914-1918".
+  if ranged is not :range(_) and not whole.earned().is_empty() { whole } else { ranged }
+}
+
+// A range earns all of its members or none. It stops at the first that's missing, so the work is
+// limited by the size of the list, however large the numbers are.
+fn by_range(list: Chart, range: NumberRange) -> Verdict {
+  var entries = List<NodeId>(), is_broad = false
+  for span in range.spans {
+    for number in span.first..=span.last {
+      member = Phrase(range.member(number))
+      match by_name(list, member) else by_likeness(list, member) {
+        :named(entry) | :corrected(entry) => entries.push(entry)
+        :too_broad(candidates) => {
+          entries += candidates
+          is_broad = true
+        }
+        :unclear => return :unclear
+        else => return :broken_range(member.written)
+      }
+    }
+  }
+
+  if is_broad { :too_broad(Set.of(entries).keys()) } else { :range(entries) }
+}
+
+fn by_name(list: Chart, answer: Phrase) -> Verdict? {
+  by_exact_name(list, answer.written)
+    else choose(list.ids_where(id => list.is_entry(id) and list.has_key(id, answer.key)))
+}
+
+// This comes before the names' keys, to tell apart names such as "Co" and "CO".
 fn by_exact_name(list: Chart, typed: Str) -> Verdict? {
   choose(list.ids_where(id => list.is_entry(id) and list.has_name(id, typed)))
 }
 
-fn by_key(list: Chart, answer: Phrase) -> Verdict? {
-  matches = list.ids_where(id => list.nodes[id].names.any(name => name.key == answer.key))
-  choose(matches.filter(id => list.is_entry(id))) else ask_which(list, matches)
+// Judges an answer that isn't the name of an entry.
+fn by_likeness(list: Chart, answer: Phrase) -> Verdict {
+  ask_which(list, list.ids_where(id => list.has_key(id, answer.key)))
+    else by_words(list, answer)
+    else by_spelling(list, answer)
+    else :unknown
 }
 
 fn by_words(list: Chart, answer: Phrase) -> Verdict? {

@@ -8,6 +8,8 @@ fn said(list: Chart, typed: Str) -> Text {
   match verdict(list, typed) {
     :named(entry) => list.title(entry)
     :corrected(entry) => "~{list.title(entry)}"
+    :range(entries) => entries.map(entry => list.title(entry)).join(", ")
+    :broken_range(member) => "no {member}"
     :unclear => "unclear"
     :too_broad(entries) => "which of {entries.size}"
     :unknown => "unknown"
@@ -124,4 +126,34 @@ test "a letter dropped from a bone's name never earns another bone" {
       }
     }
   }
+}
+
+type RibNumber = Int where 0 <= it <= 14
+
+test "a range earns just its numbers, or nothing" (first: RibNumber, last: RibNumber) {
+  var expected = List<Text>()
+  if 1 <= first <= 12 and 1 <= last <= 12 {
+    for number in min(first, last)..=max(first, last) { expected.push("Rib {number}") }
+  }
+
+  earned = verdict(bones, "ribs {first}-{last}").earned()
+  expect earned.map(entry => "{bones.title(entry)}") == expected
+}
+
+test "a range may use synonyms, groups and misspellings" {
+  expect said(bones, each("C1-C3", "cervical vertebrae 1 to 3", "cervicle 1-3")) == "C1, C2, C3"
+  expect said(bones, "toe distal phalanges 1, 5") == "Distal phalanx 1, Distal phalanx 5"
+}
+
+test "a range says why it was refused" {
+  expect said(bones, each("ribs 1-13", "ribs 1-9223372036854775807")) == "no ribs 13"
+  expect said(bones, "distal phalanges 1-5") == "which of 10"
+  expect said(bones, "metacarsals 1-5") == "unclear"
+}
+
+test "a name may look like a range" {
+  list = list_of("Ribs 1-3\n  Rib \{1-3}\nWar 1914-1918\nPage 1-2\nPage \{1-2}")
+  expect said(list, "page 1-2") == "Page 1-2"
+  expect said(list, "warr 1914-1918") == "~War 1914-1918"
+  expect said(list, "ribs 1-3") == "Rib 1, Rib 2, Rib 3" and said(list, "rib 1-2") == "Rib 1, Rib 2"
 }

@@ -1,0 +1,73 @@
+// Finds the numbers in an answer such as "ribs 1-7", "T1 to T4" or "metacarpals 2, 4 and 5".
+import ./words
+
+pub data Span { first: Int, last: Int } where first <= last
+
+// `before` and `after` are the words on each side of the numbers.
+pub data NumberRange { before: List<Text>, spans: List<Span>, after: List<Text> }
+
+// Returns the answer that names just one of the numbers.
+pub fn NumberRange.member(self, number: Int) -> Text { (@before + ["{number}"] + @after).join(" ") }
+
+type Link = through | also
+
+table link_of(token: Str) -> Link? {
+  "-" or "to" or "through" or "thru" => :through
+  "," or "and" or "&"                => :also
+  else                               => none
+}
+
+// Returns none unless the answer links at least two numbers.
+pub fn parse(typed: Str) -> NumberRange? {
+  tokens = words.tokens(typed)
+  for start in 0..tokens.size {
+    if parse_from(tokens, start) is some(range) { return range }
+  }
+
+  none
+}
+
+fn parse_from(tokens: [Text], start: Size) -> NumberRange? {
+  before = tokens[..start]
+  var previous = try number_in(tokens[start]), rest = tokens[start + 1..]
+  var spans: List<Span> = [Span { first: previous, last: previous }]
+  while next_number(rest, before) is some((link, number, used)) {
+    from = if link is :through { previous } else { number }
+    spans.push(Span { first: min(from, number), last: max(from, number) })
+    previous = number
+    rest = rest[used..]
+  }
+
+  if spans.size == 1 { return none }
+  NumberRange { before, spans: merged(spans), after: rest }
+}
+
+// Reads a link and the number after it, and says how many tokens they took. The words that came
+// before the first number may be repeated, as the T is in "T1-T4".
+fn next_number(tokens: [Text], before: [Text]) -> (Link, Int, Size)? {
+  link = try link_of(try tokens.first())
+  for at in 1..tokens.size {
+    if number_in(tokens[at]) is some(number) { return (link, number, at + 1) }
+    if tokens[at] != "and" and not before.has(tokens[at]) { break }
+  }
+
+  none
+}
+
+fn number_in(token: Str) -> Int? {
+  if words.is_number(token) { token.to_int() } else { none }
+}
+
+// Sorts the spans and joins those that overlap, so that no number comes twice.
+fn merged(spans: [Span]) -> List<Span> {
+  var joined = List<Span>()
+  for span in spans.sorted_by(each_span => each_span.first) {
+    if edit joined.last() is some(latest) and span.first <= latest.last {
+      latest.last = max(latest.last, span.last)
+    } else {
+      joined.push(span)
+    }
+  }
+
+  joined
+}
