@@ -17,6 +17,10 @@ table link_of(token: Str) -> Link? {
   else                               => none
 }
 
+pub fn is_only_numbers(typed: Str) -> Bool {
+  words.tokens(typed).all(token => words.is_number(token) or link_of(token) is not none)
+}
+
 // Returns none unless the answer links at least two numbers.
 pub fn parse(typed: Str) -> NumberRange? {
   tokens = words.tokens(typed)

@@ -1,0 +1,76 @@
+// One attempt at a list: what has been named, and the question that's waiting for a reply.
+import ./chart { Chart, NodeId }
+import ./judge { Verdict }
+import ./ranges
+import ./words { Phrase }
+
+// `asked` is a broad answer, and `candidates` are the entries that it could mean.
+pub data Question { asked: Text, candidates: List<NodeId> }
+
+pub type Round {
+  pub readonly list: Frozen<Chart>,
+  pub readonly named: Set<NodeId> = Set(),  // in the order that they were recalled
+  pub readonly question: Question? = none,
+}
+
+// `understood` is the answer with any question that it replied to, and `added` is what it earned
+// for the first time.
+pub data Outcome { understood: Text, verdict: Verdict, added: List<NodeId> }
+
+pub data Tally { named: Size, total: Size }
+
+pub fn Round.new(take list: Frozen<Chart>) -> Round { Round { list } }
+
+pub fn Round.answer(edit self, typed: Str) -> Outcome {
+  (understood, verdict) = @interpret(typed)
+  added = @credit(verdict.earned())
+  match verdict {
+    :too_broad(candidates) => @question = Question { asked: understood, candidates }
+    // A question stays open after a reply, so that "lateral" can follow "medial".
+    :named(_) | :corrected(_) | :range(_) => if understood == typed { @question = none }
+    :broken_range(_) | :unclear | :unknown => {}
+  }
+
+  if @question is some(open) and @unnamed_count(open.candidates) == 0 { @question = none }
+  Outcome { understood, verdict, added }
+}
+
+pub fn Round.drop_question(edit self) { @question = none }
+
+// An answer that stands by itself is never taken as a reply to the question.
+fn Round.interpret(self, typed: Str) -> (Text, Verdict) {
+  alone = judge.verdict(@list.value, typed)
+  open = @question else return (typed, alone)
+  if alone is :named(_) | :corrected(_) | :range(_) | :unclear { return (typed, alone) }
+  if Phrase(typed).key == Phrase(open.asked).key { return (typed, alone) }
+
+  reply = "{open.asked} {typed}"
+  narrowed = judge.verdict(@list.value, reply)
+  is_new_subject = narrowed is :unknown | :broken_range(_) and not ranges.is_only_numbers(typed)
+  if is_new_subject { (typed, alone) } else { (reply, narrowed) }
+}
+
+// Returns the entries that hadn't been named before.
+fn Round.credit(edit self, entries: [NodeId]) -> List<NodeId> {
+  var added = List<NodeId>()
+  for entry in entries {
+    if @named.has(entry) { continue }
+    @named.add(entry)
+    added.push(entry)
+  }
+
+  added
+}
+
+pub fn Round.unnamed_count(self, entries: [NodeId]) -> Size {
+  entries.count(entry => not @named.has(entry))
+}
+
+pub fn Round.tally(self, id: NodeId) -> Tally {
+  entries = @list.value.entries(id)
+  Tally { named: entries.count(entry => @named.has(entry)), total: entries.size }
+}
+
+pub fn Round.score(self) -> Tally { @tally(chart.root) }
+
+pub fn Tally.is_complete(self) -> Bool { @named == @total }
