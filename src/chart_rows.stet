@@ -1,0 +1,136 @@
+// Lays the chart out as rows of styled text. Each group has a row with its name and its total, and
+// its own entries follow on the right.
+import unicode
+import extra/tui { Run, Style }
+import ./chart { Chart, NodeId }
+import ./round { Round, Tally }
+import ./words
+
+pub const muted = Style { dim: true }
+pub const recalled = Style { color: :green }
+pub const forgotten = Style { color: :red, underline: true }
+const just_lit = Style { color: :green, bold: true, reverse: true }
+const asked_about = Style { color: :yellow, bold: true }
+
+// Every hidden name looks the same, so that its length is no hint.
+const hidden = "··"
+
+// `lit` has the entries that the last answer meant.
+pub data Marks { lit: Set<NodeId> = Set(), reveals_all: Bool = false }
+
+pub data Row { runs: List<Run>, entries: List<NodeId> = [] }
+
+pub fn lay_out(current: Round, marks: Marks, columns: Size) -> List<Row> {
+  list = current.list.value
+  groups = list.ids_where(id => not list.is_entry(id) and needs_row(list, id))
+
+  // Hidden titles are measured too, so that nothing moves when one appears.
+  widest = groups.map(id => tui.display_width(branch(list, id) + list.title(id))).max() else 0
+  title_width = min(widest, columns / 3)
+  tally_width = "{current.score().total}".size * 2 + 1
+
+  var rows = List<Row>()
+  for group in groups {
+    tally = current.tally(group)
+    is_region = list.nodes[group].depth <= 1
+    is_shown = is_region or tally.named > 0 or marks.reveals_all
+    lines = unicode.truncate(branch(list, group), title_width)
+    title = if is_shown { list.title(group) } else { hidden }
+    style = Style { ..tally_style(tally), bold: is_region }
+    heading: List<Run> = [
+      Run { text: lines, style: muted },
+      Run { text: unicode.fit(title, title_width - tui.display_width(lines)), style },
+      Run { text: "{tally.named}/{tally.total}".pad_start(tally_width + 1) + " ", style },
+    ]
+    rows += with_entries(current, marks, group, heading, columns)
+  }
+
+  rows
+}
+
+// The screen's top line already has the whole list's name and total.
+fn needs_row(list: Chart, group: NodeId) -> Bool {
+  group != chart.root or list.parts(group).any(inner => list.is_entry(inner))
+}
+
+fn tally_style(tally: Tally) -> Style {
+  if tally.is_complete() { recalled } else { Style {} }
+}
+
+// Returns the lines that join a group to the region that it's in.
+fn branch(list: Chart, group: NodeId) -> Text {
+  if list.nodes[group].depth <= 1 { return "" }
+
+  var lines = ""
+  for outer in list.groups_around(group).reversed()[2..] {
+    lines.add(if has_group_after(list, outer) { "│ " } else { "  " })
+  }
+
+  lines + if has_group_after(list, group) { "├ " } else { "└ " }
+}
+
+fn has_group_after(list: Chart, group: NodeId) -> Bool {
+  for later in list.end_of(group)..list.nodes.size {
+    if list.nodes[later].depth < list.nodes[group].depth { return false }
+    if not list.is_entry(later) { return true }
+  }
+
+  false
+}
+
+// Puts a group's own entries after its heading, on as many rows as they need.
+fn with_entries(
+  current: Round,
+  marks: Marks,
+  group: NodeId,
+  take heading: List<Run>,
+  columns: Size,
+) -> List<Row> {
+  list = current.list.value
+  indent = tui.row_width(heading)
+  var rows = List<Row>(), row = Row { runs: heading }, previous = ""
+  for entry in list.parts(group).filter(inner => list.is_entry(inner)) {
+    place = place_of(current, marks, entry)
+    (gap, text) = if next_in_series(previous, place.text) is some(number) {
+      (" ", "{number}")
+    } else {
+      (if place.text == previous { " " } else { "  " }, place.text)
+    }
+
+    fits = tui.row_width(row.runs) + gap.size + tui.display_width(text) <= columns
+    if not fits and not row.entries.is_empty() {
+      rows.push(replace(edit row, Row { runs: [Run { text: " ".repeat(indent) }] }))
+    }
+
+    row.runs.push(Run { text: if row.entries.is_empty() { " " } else { gap } })
+    row.runs.push(Run { text, style: place.style })
+    row.entries.push(entry)
+    previous = place.text
+  }
+
+  rows + [row]
+}
+
+fn place_of(current: Round, marks: Marks, entry: NodeId) -> Run {
+  title = current.list.value.title(entry)
+  if current.named.has(entry) {
+    Run { text: title, style: if marks.lit.has(entry) { just_lit } else { recalled } }
+  } else if marks.reveals_all {
+    Run { text: title, style: forgotten }
+  } else if current.question is some(open) and open.candidates.has(entry) {
+    Run { text: "??", style: asked_about }
+  } else {
+    Run { text: hidden, style: muted }
+  }
+}
+
+// Returns the number that ends a title, if that's all that sets it apart from the one before, so
+// that a row reads "Rib 1 2 3".
+fn next_in_series(previous: Str, title: Str) -> Str? {
+  (stem, ending) = title.cut_last(' ')
+  (previous_stem, previous_ending) = previous.cut_last(' ')
+  number = try ending
+  is_next =
+    stem == previous_stem and words.is_number(number) and words.is_number(try previous_ending)
+  if is_next { number } else { none }
+}

@@ -1,0 +1,54 @@
+import ./outline
+import ./skeleton
+
+const body = """
+  Body
+    Chest
+      Sternum
+      Rib \{1-4}
+    Arm
+      Hand
+        Wrist
+          Lunate
+      Forearm
+        Ulna
+  """
+
+fn drawn(list: Chart, answers: [Str], marks: Marks, columns: Size) -> List<Text> {
+  var current = Round(Frozen.of(list))
+  for typed in answers { _ = current.answer(typed) }
+  lay_out(current, marks, columns)
+    .map(row => row.runs.map(run => run.text).join("").trim_end() + "")
+}
+
+test "a name lights its place and shows its group" {
+  expect drawn(outline.parse(body, ""), ["ribs 1, 2, 4", "ulna", "wrist"], Marks {}, 60) == [
+    "Chest     3/5  ··  Rib 1 2  ··  Rib 4",
+    "Arm       1/2",
+    "├ ··      0/1",
+    "│ └ ··    0/1  ??",
+    "└ Forearm 1/1  Ulna",
+  ]
+}
+
+test "the final chart shows everything, and long rows wrap" {
+  expect drawn(outline.parse(body, ""), [], Marks { reveals_all: true }, 31) == [
+    "Chest     0/5  Sternum  Rib 1 2",
+    "               3 4",
+    "Arm       0/2",
+    "├ Hand    0/1",
+    "│ └ Wrist 0/1  Lunate",
+    "└ Forearm 0/1  Ulna",
+  ]
+}
+
+test "the empty skeleton has a place for every entry, and gives none away" (columns: u8) {
+  bones = skeleton.load()
+  rows = lay_out(Round(Frozen.of(bones)), Marks {}, Size(columns))
+  expect rows.flat_map(row => row.entries).sorted() == bones.entries(chart.root)
+
+  screen = rows.flat_map(row => row.runs.map(run => run.text)).join("")
+  for entry in bones.entries(chart.root) {
+    expect not screen.contains(bones.title(entry).cut(' ').0)
+  }
+}
