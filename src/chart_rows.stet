@@ -69,6 +69,11 @@ fn branch(list: Chart, group: NodeId) -> Text {
   lines + if has_group_after(list, group) { "├ " } else { "└ " }
 }
 
+// Returns the lines that pass the further rows of a group whose entries wrap.
+fn lines_below(list: Chart, group: NodeId) -> Text {
+  branch(list, group).replace("├", "│").replace("└", " ")
+}
+
 fn has_group_after(list: Chart, group: NodeId) -> Bool {
   for later in list.end_of(group)..list.nodes.size {
     if list.nodes[later].depth < list.nodes[group].depth { return false }
@@ -87,7 +92,7 @@ fn with_entries(
   columns: Size,
 ) -> List<Row> {
   list = current.list.value
-  indent = tui.row_width(heading)
+  margin = Run { text: unicode.fit(lines_below(list, group), tui.row_width(heading)), style: muted }
   var rows = List<Row>(), row = Row { runs: heading }, previous = ""
   for entry in list.parts(group).filter(inner => list.is_entry(inner)) {
     place = place_of(current, marks, entry)
@@ -99,7 +104,7 @@ fn with_entries(
 
     fits = tui.row_width(row.runs) + gap.size + tui.display_width(text) <= columns
     if not fits and not row.entries.is_empty() {
-      rows.push(replace(edit row, Row { runs: [Run { text: " ".repeat(indent) }] }))
+      rows.push(replace(edit row, Row { runs: [margin] }))
     }
 
     row.runs.push(Run { text: if row.entries.is_empty() { " " } else { gap } })

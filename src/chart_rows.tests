@@ -52,3 +52,8 @@ test "the empty skeleton has a place for every entry, and gives none away" (colu
     expect not screen.contains(bones.title(entry).cut(' ').0)
   }
 }
+
+test "the tree's lines carry on past a row that wraps" {
+  rows = drawn(skeleton.load(), [], Marks { reveals_all: true }, 77)
+  expect rows[1].starts_with("├ Cranium") and rows[2].starts_with("│  ")
+}

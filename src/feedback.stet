@@ -1,7 +1,8 @@
 // What the quiz says to an answer. It only ever names entries that the answer earned.
 import extra/tui { Run, Style }
-import ./chart { NodeId }
+import ./chart { Chart, NodeId }
 import ./round { Outcome, Round }
+import ./words { Phrase }
 
 const good = Style { color: :green }
 const asking = Style { color: :yellow }
@@ -32,8 +33,17 @@ fn ask_which(typed: Str, candidates: [NodeId], current: Round) -> (Text, Style) 
     return ("You already have all that “{typed}” could mean.", Style {})
   }
 
-  titles = Set.of(candidates.map(entry => "{current.list.value.title(entry)}"))
-  is_one_name = candidates.size > 1 and titles.size == 1
-  question = if is_one_name { "“{typed}” in which group?" } else { "Which kind of “{typed}”?" }
-  ("{question} {left} still to name.", asking)
+  ("{question(typed, candidates, current.list.value)} {left} still to name.", asking)
+}
+
+// Asks for whatever sets the candidates apart.
+fn question(typed: Str, candidates: [NodeId], list: Chart) -> Text {
+  keys = candidates.map(entry => list.nodes[entry].names[0].key)
+  if keys.size == 1 or keys.any(key => key.letters != keys[0].letters) {
+    "Which kind of “{typed}”?"
+  } else if Phrase(typed).key.numbers.size < keys[0].numbers.size {
+    "Which “{typed}”? Give a number or a range."
+  } else {
+    "“{typed}” in which group?"
+  }
 }

@@ -54,7 +54,7 @@ fn answer_area(edit state: App) {
   if state.latest is some(outcome) {
     ui.styled_text([feedback.on(outcome, state.current)], wraps: false)
   } else {
-    ui.label("Name them all, in any order. A range such as 1-5 claims numbered ones together.")
+    ui.label("Name them all, in any order. Numbered ones can go together, as in 1-5.")
   }
 
   ui.row(gap: 1, () => {

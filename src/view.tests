@@ -34,6 +34,7 @@ test "each kind of answer gets its reply" {
   expect screen_after(["ribs 1-7\r", "ribs 2-3\r"]).contains("You already have all of those.")
   expect screen_after(["ribs 9-14\r"]).contains("There's no “ribs 13”")
   expect screen_after(["vertebra\r"]).contains("Which kind of “vertebra”? 26 still to name.")
+  expect screen_after(["lumbar\r"]).contains("Which “lumbar”? Give a number or a range.")
   expect screen_after(["distal phalanx 2\r"]).contains("in which group? 2 still to name.")
   expect screen_after(["l1-5\r", "lumbar\r"]).contains("You already have all that “lumbar”")
   expect screen_after(["spleen\r"]).contains("“spleen” isn't on the list.")
