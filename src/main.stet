@@ -1,4 +1,4 @@
-// name-every-bone
+// name-every-bone [LIST]
 //
 // Runs the quiz on the terminal until the player quits.
 import cli
@@ -7,14 +7,24 @@ import screen_io { ScreenIo }
 import terminal
 import extra/term_ui as ui
 import ./app { App }
+import ./chart { Chart }
+import ./list_file
 import ./skeleton
 import ./view
 
 // A quiz in which you name every member of a nested list.
-data Options is cli.Cli {}
+data Options {
+  list: cli.File?,  // an indented list to play in place of the skeleton
+}
+
+Options is cli.Cli { list as "LIST" }
 
 // How long the program has to finish after a signal such as SIGTERM.
 const time_to_stop = 5s
+
+fn load_list(options: Options) -> Chart {
+  if options.list is some(file) { list_file.load(file) } else { skeleton.load() }
+}
 
 // Takes over the terminal, runs the view until it ends, and then puts the terminal back.
 fn run_on_screen(edit app: App) -> ui.Ending {
@@ -30,8 +40,12 @@ fn run_on_screen(edit app: App) -> ui.Ending {
 }
 
 fn main() -> u8 {
-  _ = cli.read<Options>("name-every-bone") catch e { return cli.report(e) }
-  var app = App(skeleton.load())
+  options = cli.read<Options>("name-every-bone") catch e { return cli.report(e) }
+  list = load_list(options) catch e {
+    return io.report(2, "name-every-bone: can't use that list: {e}")
+  }
+
+  var app = App(list)
   ending = run_on_screen(edit app) catch e {
     return io.report(1, "name-every-bone: can't use the terminal: {e}")
   }

@@ -1,9 +1,10 @@
 // These tests run the real main on a fake terminal. Time is simulated, so waiting takes no time.
 import sockets { FakeSignals }
-import system { FakeEnv, FakeLog, FakeStdin, FakeStdout }
+import system { FakeDisk, FakeEnv, FakeLog, FakeStdin, FakeStdout }
 import unix { FakeTerminal }
 
 with Env = FakeEnv.new(),
+  Fs, Disk, FileInfo, FileControl = FakeDisk.new(),
   Log = FakeLog.new(),
   Signals = FakeSignals.new(),
   Stdin = FakeStdin { input: [], stays_open: true },
@@ -35,4 +36,24 @@ test "the terminal is put back after SIGTERM" {
 test "it says so if there's no terminal" {
   Terminal.attached = false
   expect main() == 1 and Log.lines.any(line => line.contains("can't use the terminal"))
+}
+
+test "a list of the player's own is played under its file's name" {
+  run_as_written()
+  Env.arguments = ["colors.txt"]
+  Fs.files["colors.txt"] = copy "Red\nBlue | navy".bytes
+  Stdin.after(1s, "navy\rred\r")
+  Stdin.after(2s, "q")
+  expect main() == 0 and Stdout.out.contains("colors") and Stdout.out.contains("You named all 2!")
+}
+
+test "a list that can't be used is reported before the screen opens" {
+  run_as_written()
+  Env.arguments = ["colors.txt"]
+  expect main() == 2 and Log.lines[0].contains("no such file")
+
+  Fs.files["colors.txt"] = copy "Red\nBlue |".bytes
+  expect main() == 2 and Stdout.out.is_empty()
+  expect Log.lines[1]
+    == "name-every-bone: can't use that list: line 2: a name has no letters or digits"
 }

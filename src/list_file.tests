@@ -1,0 +1,16 @@
+const skeleton: Str = embed "../lists/skeleton.txt"
+const nerves: Str = embed "../lists/cranial-nerves.txt"
+
+test "the lists that come with the program can be finished" {
+  expect parse(skeleton, "").entries(chart.root).size == 120
+  expect parse(nerves, "").entries(chart.root).size == 12
+}
+
+test "entries may share a name if a group or a synonym tells them apart" {
+  _ = parse(each("Asia\n  Georgia\nUSA\n  Georgia", "Congo | DRC\nCongo | ROC", "Co\nCO"), "List")
+}
+
+test "an entry that no answer could single out is refused" {
+  expect parse("Arm\n  Ulna\n  Ulna", "") fails Unanswerable { title: "Ulna", group: "Arm" }
+  expect parse("Arm\n  Tip\n  Hand\n    Tip", "") fails Unanswerable { title: "Tip", group: "Arm" }
+}
