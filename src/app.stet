@@ -2,6 +2,7 @@
 import unicode
 import ./chart { Chart, NodeId }
 import ./round { Outcome, Round }
+import ./standing
 
 pub type Phase = playing | giving_up | finished
 
@@ -11,6 +12,7 @@ pub data App {
   typed: Text = "",
   answers: List<Text> = [],
   latest: Outcome? = none,
+  last_groups: List<NodeId> = [],  // empty until the round is finished
 }
 
 pub fn App.new(take list: Chart) -> App { App { current: Round(Frozen.of(list)) } }
@@ -37,6 +39,7 @@ pub fn App.escape(edit self) {
 
 pub fn App.finish(edit self) {
   @phase = :finished
+  @last_groups = standing.last_groups(@current)
   @latest = none
 }
 

@@ -9,6 +9,7 @@ import ./words
 pub const muted = Style { dim: true }
 pub const recalled = Style { color: :green }
 pub const forgotten = Style { color: :red, underline: true }
+pub const late = Style { color: :yellow }
 const just_lit = Style { color: :green, bold: true, reverse: true }
 const asked_about = Style { color: :yellow, bold: true }
 
@@ -16,7 +17,11 @@ const asked_about = Style { color: :yellow, bold: true }
 const hidden = "··"
 
 // `lit` has the entries that the last answer meant.
-pub data Marks { lit: Set<NodeId> = Set(), reveals_all: Bool = false }
+pub data Marks {
+  lit: Set<NodeId> = Set(),
+  reveals_all: Bool = false,
+  came_last: Set<NodeId> = Set(),
+}
 
 pub data Row { runs: List<Run>, entries: List<NodeId> = [] }
 
@@ -40,9 +45,9 @@ pub fn lay_out(current: Round, marks: Marks, columns: Size) -> List<Row> {
     heading: List<Run> = [
       Run { text: lines, style: muted },
       Run { text: unicode.fit(title, title_width - tui.display_width(lines)), style },
-      Run { text: "{tally.named}/{tally.total}".pad_start(tally_width + 1) + " ", style },
+      Run { text: "{tally.named}/{tally.total}".pad_start(tally_width + 1), style },
     ]
-    rows += with_entries(current, marks, group, heading, columns)
+    rows += with_entries(current, marks, group, heading + [last_mark(marks, group)], columns)
   }
 
   rows
@@ -51,6 +56,10 @@ pub fn lay_out(current: Round, marks: Marks, columns: Size) -> List<Row> {
 // The screen's top line already has the whole list's name and total.
 fn needs_row(list: Chart, group: NodeId) -> Bool {
   group != chart.root or list.parts(group).any(inner => list.is_entry(inner))
+}
+
+fn last_mark(marks: Marks, group: NodeId) -> Run {
+  if marks.came_last.has(group) { Run { text: "▽", style: late } } else { Run { text: " " } }
 }
 
 fn tally_style(tally: Tally) -> Style {

@@ -31,7 +31,12 @@ fn score_line(current: Round) {
 }
 
 fn chart_area(state: App, columns: Size) {
-  marks = Marks { lit: Set.of(state.lit()), reveals_all: state.phase is :finished }
+  marks = Marks {
+    lit: Set.of(state.lit()),
+    reveals_all: state.phase is :finished,
+    came_last: Set.of(state.last_groups),
+  }
+
   rows = chart_rows.lay_out(state.current, marks, max(columns - scrollbar_width, 0))
   ui.scroll_list("chart", rows.size, takes_focus: marks.reveals_all, index => {
     ui.styled_text(rows[index].runs, wraps: false)
@@ -91,9 +96,18 @@ fn results(edit state: App) {
     ])
   }
 
+  group_line("▽ Came last", state.last_groups, state.current.list.value, chart_rows.late)
+
   if ui.is_pressed(:char('r')) { state.play_again() }
   if ui.is_pressed(:char('q')) { ui.quit() }
   key_hints("↑ ↓ PgUp PgDn scroll · r play again · q quit")
+}
+
+// The chart marks each of these groups too, so it's no loss if the line is cut short.
+fn group_line(heading: Str, groups: [chart.NodeId], list: chart.Chart, style: Style) {
+  if groups.is_empty() { return }
+  titles = groups.map(group => list.title(group)).join(", ")
+  ui.label("{heading}: {titles}", style: style)
 }
 
 fn key_hints(hints: Str) { ui.label(hints, style: chart_rows.muted) }

@@ -72,3 +72,8 @@ test "a screen of any size can be drawn" (columns: u8, rows: u8) {
     _ = render(edit session, edit state)
   }
 }
+
+test "the final chart marks the groups that came last" {
+  final = screen_after(["ulna\r", "femur\r", "sacrum\r", "sternum\r", escape, "y"])
+  expect final.contains("▽ Came last: Head, Cervical,") and final.contains("0/18▽")
+}
