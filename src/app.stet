@@ -1,10 +1,13 @@
 // The state of the interface, and what the player can do to it.
 import unicode
 import ./chart { Chart, NodeId }
+import ./history { History, Played }
 import ./round { Outcome, Round }
 import ./standing
 
 pub type Phase = playing | giving_up | finished
+
+pub type Record = unsaved | saved(History) | failed(Text)
 
 pub data App {
   current: Round,
@@ -13,6 +16,7 @@ pub data App {
   answers: List<Text> = [],
   latest: Outcome? = none,
   last_groups: List<NodeId> = [],  // empty until the round is finished
+  record: Record = :unsaved,
 }
 
 pub fn App.new(take list: Chart) -> App { App { current: Round(Frozen.of(list)) } }
@@ -41,6 +45,16 @@ pub fn App.finish(edit self) {
   @phase = :finished
   @last_groups = standing.last_groups(@current)
   @latest = none
+}
+
+// A round in which nothing was named was only a look at the answers, and isn't kept.
+pub fn App.round_to_save(self) -> Played? {
+  if @phase is not :finished or @record is not :unsaved or @current.named.is_empty() { return none }
+  Played { named: @current.score().named, last_groups: @last_groups }
+}
+
+pub fn App.always_last(self) -> List<NodeId> {
+  if @record is :saved(past) { past.always_last() } else { [] }
 }
 
 pub fn App.play_again(edit self) { self = App { current: Round(@current.list) } }

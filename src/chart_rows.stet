@@ -10,6 +10,7 @@ pub const muted = Style { dim: true }
 pub const recalled = Style { color: :green }
 pub const forgotten = Style { color: :red, underline: true }
 pub const late = Style { color: :yellow }
+pub const always_late = Style { color: :magenta, bold: true }
 const just_lit = Style { color: :green, bold: true, reverse: true }
 const asked_about = Style { color: :yellow, bold: true }
 
@@ -21,6 +22,7 @@ pub data Marks {
   lit: Set<NodeId> = Set(),
   reveals_all: Bool = false,
   came_last: Set<NodeId> = Set(),
+  always_last: Set<NodeId> = Set(),
 }
 
 pub data Row { runs: List<Run>, entries: List<NodeId> = [] }
@@ -59,6 +61,7 @@ fn needs_row(list: Chart, group: NodeId) -> Bool {
 }
 
 fn last_mark(marks: Marks, group: NodeId) -> Run {
+  if marks.always_last.has(group) { return Run { text: "▼", style: always_late } }
   if marks.came_last.has(group) { Run { text: "▽", style: late } } else { Run { text: " " } }
 }
 

@@ -4,10 +4,12 @@
 import cli
 import io
 import screen_io { ScreenIo }
+import system
 import terminal
 import extra/term_ui as ui
 import ./app { App }
 import ./chart { Chart }
+import ./history_file
 import ./list_file
 import ./skeleton
 import ./view
@@ -26,11 +28,23 @@ fn load_list(options: Options) -> Chart {
   if options.list is some(file) { list_file.load(file) } else { skeleton.load() }
 }
 
+// Each round is tried just once, since a save that seems to fail may still have been kept.
+fn save_finished_round(edit app: App) {
+  played = app.round_to_save() else return
+  past = history_file.add_round(app.current.list.value, played) catch e {
+    app.record = :failed("{e}")
+    return
+  }
+
+  app.record = :saved(past)
+}
+
 // Takes over the terminal, runs the view until it ends, and then puts the terminal back.
 fn run_on_screen(edit app: App) -> ui.Ending {
   (ending, received) = terminal.full_screen(time_to_stop, screen => with ScreenIo = screen.io() {
     ui.run(edit app, (edit draft, edit provider) => with ui.View = edit provider {
       view.show(edit draft)
+      save_finished_round(edit draft)
     })
   })
 
@@ -39,7 +53,7 @@ fn run_on_screen(edit app: App) -> ui.Ending {
   ending
 }
 
-fn main() -> u8 {
+pub fn main() -> u8 {
   options = cli.read<Options>("name-every-bone") catch e { return cli.report(e) }
   list = load_list(options) catch e {
     return io.report(2, "name-every-bone: can't use that list: {e}")
@@ -48,6 +62,10 @@ fn main() -> u8 {
   var app = App(list)
   ending = run_on_screen(edit app) catch e {
     return io.report(1, "name-every-bone: can't use the terminal: {e}")
+  }
+
+  if app.record is :failed(reason) {
+    return io.report(1, "name-every-bone: the round wasn't saved: {system.unquoted_line(reason)}")
   }
 
   match ending {

@@ -41,6 +41,7 @@ test "it says so if there's no terminal" {
 test "a list of the player's own is played under its file's name" {
   run_as_written()
   Env.arguments = ["colors.txt"]
+  Env.vars["HOME"] = "home"
   Fs.files["colors.txt"] = copy "Red\nBlue | navy".bytes
   Stdin.after(1s, "navy\rred\r")
   Stdin.after(2s, "q")

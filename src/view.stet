@@ -35,6 +35,7 @@ fn chart_area(state: App, columns: Size) {
     lit: Set.of(state.lit()),
     reveals_all: state.phase is :finished,
     came_last: Set.of(state.last_groups),
+    always_last: Set.of(state.always_last()),
   }
 
   rows = chart_rows.lay_out(state.current, marks, max(columns - scrollbar_width, 0))
@@ -97,10 +98,26 @@ fn results(edit state: App) {
   }
 
   group_line("▽ Came last", state.last_groups, state.current.list.value, chart_rows.late)
+  history_lines(state)
 
   if ui.is_pressed(:char('r')) { state.play_again() }
   if ui.is_pressed(:char('q')) { ui.quit() }
   key_hints("↑ ↓ PgUp PgDn scroll · r play again · q quit")
+}
+
+fn history_lines(state: App) {
+  match state.record {
+    :unsaved => {}
+    :failed(reason) => ui.text("This round wasn't saved: {reason}", style: Style { color: :red })
+    :saved(past) if past.rounds.size == 1 =>
+      ui.label("Play again to see which groups always come last.")
+    :saved(past) => {
+      heading = "▼ Always last ({past.recent().size} rounds)"
+      group_line(heading, past.always_last(), state.current.list.value, chart_rows.always_late)
+      scores = past.recent().map(played => "{played.named}").join(" → ")
+      ui.label("Recent scores: {scores}")
+    }
+  }
 }
 
 // The chart marks each of these groups too, so it's no loss if the line is cut short.

@@ -1,0 +1,49 @@
+// Keeps each list's history in a file of its own, in the player's state folder.
+import codec
+import io
+import json
+import settings
+import sha256
+import ./chart { Chart }
+import ./history { History, Played }
+
+pub data Damaged { file: Text }
+
+pub Damaged is Shown {
+  fn text(self) -> LogLine { "{@file} is damaged, so mend it or remove it" }
+}
+
+// Adds a round to the list's history, and returns all of that. A file that can't be understood is
+// left as it is.
+pub fn add_round(list: Chart, played: Played) -> History {
+  folder = state_folder()
+  io.make_private_folders(folder)
+
+  path: Path = "{folder}/{file_name(list)}"
+  var all = History { rounds: [] }
+  io.update(path, contents => {
+    all = if contents is some(saved) {
+      json.decode_saved<History>(saved) catch _ { fail Damaged { file: path.display() } }
+    } else {
+      History { rounds: [] }
+    }
+
+    all.rounds.push(played)
+    json.encode(all).into_bytes()
+  })
+
+  all
+}
+
+fn state_folder() -> Path {
+  settings.path("XDG_STATE_HOME/name-every-bone")
+    else settings.path("HOME/.local/state/name-every-bone")
+    else fail settings.invalid("HOME", "it isn't set")
+}
+
+// A history refers to groups by position, so it belongs to a list's exact shape and titles. Editing
+// a synonym or moving the file keeps it.
+fn file_name(list: Chart) -> Text {
+  shape = list.nodes[1..].map(node => "{node.depth} {node.names[0].written}").join("\n")
+  "{codec.hex(sha256.sha256(shape)[..8])}.json"
+}

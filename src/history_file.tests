@@ -1,0 +1,101 @@
+import extra/tui
+import server/scenarios { HostProcess, becomes_true, read_file, start_command, write_file }
+import ./main
+import ./outline
+
+fn name_for(text: Str, title: Str) -> Text { file_name(outline.parse(text, title)) }
+
+test "a history follows a list's entries, and not its synonyms or its file" {
+  expect name_for("Red\nBlue", "colors") == name_for("# mine\nRed | crimson\nBlue", "colours")
+  expect name_for("Red\nBlue", "colors") != name_for(each("Blue\nRed", "Red\nBlue\nTan"), "colors")
+}
+
+const limbs_history = "state/name-every-bone/5ae819bc93204036.json"
+
+// Runs a scene on a simulated machine, whose disk lasts from one run of the program to the next.
+fn on_machine(scene: fn()) {
+  scenarios.run(
+    main.main,
+    autostart: false,
+    settings: ["XDG_STATE_HOME=state"],
+    files: [("limbs.txt", "Arm\n  Ulna\nLeg\n  Femur")],
+    scene,
+  )
+}
+
+fn screen(program: HostProcess) -> Text {
+  var pane = tui.Pane.new(80, 24, 0)
+  _ = pane.push(program.terminal_output().bytes)
+  pane.frame(0).text()
+}
+
+// Types the keys, and waits for the screen to show the text.
+fn press(program: HostProcess, keys: Str, expected: Str) {
+  program.type_text(keys)
+  expect becomes_true(5s, () => screen(program).contains(expected))
+}
+
+fn start_limbs() -> HostProcess { start_command("limbs.txt", has_terminal: true) }
+
+test "a group that comes last in each run is always last, even if a run is killed" with scenarios {
+  on_machine(() => {
+    first = start_limbs()
+    press(first, "ulna\rfemur\r", "Play again to see")
+    first.signal(:kill)
+
+    second = start_limbs()
+    press(second, "ulna\r\x1b", "Give up and")
+    press(second, "y", "▼ Always last (2 rounds): Leg")
+    expect screen(second).contains("0/1▼")
+
+    press(second, "rfemur\rulna\r", "Recent scores: 2 → 1 → 2")
+    expect not screen(second).contains("▼")
+  })
+}
+
+test "rounds that end at the same time are all kept, each once" with scenarios {
+  on_machine(() => {
+    programs = [start_limbs(), start_limbs(), start_limbs()]
+    for program in programs { program.type_text("ulna\rfemur\rq") }
+    for program in programs { expect program.wait_for_exit(1m) == 0 }
+    expect read_file(limbs_history)?.count("named") == 3
+  })
+}
+
+test "a round with nothing named, or that's interrupted, isn't kept" with scenarios {
+  on_machine(() => {
+    program = start_limbs()
+    press(program, "\x1b", "Give up and")
+    press(program, "y", "2 forgotten")
+    program.type_text("rulna\r\x03")
+    expect program.wait_for_exit(1m) == 130 and read_file(limbs_history) is none
+  })
+}
+
+test "a damaged history is reported and left alone" with scenarios {
+  on_machine(() => {
+    write_file(limbs_history, "oops")
+    program = start_limbs()
+    press(program, "ulna\rfemur\r", "This round wasn't saved")
+    program.type_text("q")
+    expect program.wait_for_exit(1m) == 1 and read_file(limbs_history) == "oops"
+  })
+}
+
+fn save_a_round() -> u8 {
+  _ = add_round(outline.parse("Red\nBlue", "colors"), Played {
+    named: 1,
+    last_groups: [],
+  }) catch _ {
+    return 1
+  }
+
+  0
+}
+
+test "a crash or a failing disk during a save loses no earlier round" with scenarios {
+  scenarios.run(save_a_round, autostart: false, settings: ["XDG_STATE_HOME=state"], () => {
+    expect scenarios.run_command("").exit_code == 0
+    scenarios.check_all_or_nothing("")
+  })
+}
