@@ -13,8 +13,22 @@ pub type Names = List<Phrase> where it.size > 0
 // A node is a group if the next one is deeper, and otherwise an entry.
 pub data Node { names: Names, depth: Size, parent: NodeId? }
 
-// `extra_words` may be added to any answer, as "left" and "bone" may in the skeleton.
-pub data Chart { nodes: List<Node>, extra_words: List<Text> }
+pub type Chart {
+  pub readonly nodes: List<Node>,
+  // may be added to any answer, as "left" may in the skeleton
+  pub readonly extra_words: List<Text>,
+  pub readonly vocabulary: Set<Text>,  // every word that the list uses, apart from numbers
+}
+
+pub fn Chart.new(take nodes: List<Node>, take extra_words: List<Text>) -> Chart {
+  var vocabulary = Set.of(extra_words)
+  for node in nodes {
+    for name in node.names { vocabulary.extend(name.words) }
+  }
+
+  vocabulary.retain(word => not words.is_number(word))
+  Chart { nodes, extra_words, vocabulary }
+}
 
 pub fn Chart.title(self, id: NodeId) -> Str { @nodes[id].names[0].written }
 
@@ -24,16 +38,6 @@ pub fn Chart.has_name(self, id: NodeId, text: Str) -> Bool {
 
 pub fn Chart.has_key(self, id: NodeId, key: words.Key) -> Bool {
   @nodes[id].names.any(name => name.key == key)
-}
-
-// Returns every word that the list uses.
-pub fn Chart.vocabulary(self) -> Set<Text> {
-  var known = Set.of(@extra_words)
-  for node in @nodes {
-    for name in node.names { known.extend(name.words) }
-  }
-
-  known
 }
 
 pub fn Chart.ids_where(self, is_wanted: fn(NodeId) -> Bool) -> List<NodeId> {

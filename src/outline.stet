@@ -51,7 +51,7 @@ pub fn parse(text: Str, fallback_title: Str) -> Chart {
     }
   }
 
-  Chart { nodes, extra_words }
+  Chart(nodes, extra_words)
 }
 
 // Returns the lines that name something, and the extra words.

@@ -15,18 +15,11 @@ pub fn Reading.strict(answer: Phrase) -> Reading {
 // Lets each word that the list doesn't use stand for those that it's close to. Returns none if
 // there is no such word, since "metacarpal 1 of the foot" is a wrong answer and not a misspelling.
 pub fn Reading.forgiving(answer: Phrase, list: Chart) -> Reading? {
-  known = list.vocabulary()
+  known = list.vocabulary
   var choices = Reading.strict(answer).choices, has_misspelling = false
   for at, word in answer.words {
     if words.is_number(word) or choices[at].any(meant => known.has(meant)) { continue }
-    close = known.filter_map(meant => {
-      if not words.is_number(meant) and typos.is_close(word, meant) {
-        some("{meant}")
-      } else {
-        none
-      }
-    })
-
+    close = known.keys().filter(meant => typos.is_close(word, meant))
     choices[at] = with_singulars(answer, close + words.misspelled_numbers(word))
     has_misspelling = true
   }

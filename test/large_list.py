@@ -1,0 +1,41 @@
+#!/usr/bin/env python3
+"""Plays a list of 11,000 entries through the built program, and claims the longest series at once."""
+import fcntl, os, pty, select, struct, subprocess, termios, time
+
+with open("large.txt", "w") as out:
+    out.write("Large\n  Numbered\n    Item {0-9999}\n")
+    for group in range(100):
+        out.write(f"  Shelf {group}\n")
+        for letter in "abcdefghjk":
+            out.write(f"    Book {letter * 5}\n")
+
+terminal, child_side = pty.openpty()
+fcntl.ioctl(terminal, termios.TIOCSWINSZ, struct.pack("HHHH", 24, 80, 0, 0))
+child = subprocess.Popen(
+    [os.environ["PROGRAM"], "large.txt"],
+    stdin=child_side, stdout=child_side, stderr=child_side,
+    env={**os.environ, "TERM": "xterm", "XDG_STATE_HOME": os.getcwd()},
+)
+
+
+def press(keys, expected):
+    start, seen = time.monotonic(), b""
+    os.write(terminal, keys.encode())
+    while expected.encode() not in seen:
+        assert select.select([terminal], [], [], 120)[0], f"it didn't show {expected}"
+        seen += os.read(terminal, 65536)
+    print(f"{keys!r}: {time.monotonic() - start:.2f} s")
+
+
+try:
+    press("", "0/11000")
+    press("bok ccccc shelf 42\r", "though you typed")
+    press("item\r", "10000 still to name")
+    press("0-4999\r", "5000 more")
+    press("itemm 0-9999\r", "10001/11000")
+    press("\x1b", "Give up and")
+    press("y", "999 forgotten")
+    press("q", "\x1b[?1049l")
+    assert child.wait(10) == 0
+finally:
+    child.kill()
