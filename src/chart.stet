@@ -41,8 +41,16 @@ pub fn Chart.has_key(self, id: NodeId, key: words.Key) -> Bool {
 }
 
 pub fn Chart.ids_where(self, is_wanted: fn(NodeId) -> Bool) -> List<NodeId> {
+  claim every id in result { id < @nodes.size }
+  claim every id in 0..@nodes.size { result.has(id) == is_wanted(id) }
+  claim every at in 1..result.size { result[at - 1] < result[at] }
+
   var ids = List<NodeId>()
   for id in 0..@nodes.size {
+    invariant every earlier in ids { earlier < id }
+    invariant every earlier in 0..id { ids.has(earlier) == is_wanted(earlier) }
+    invariant every at in 1..ids.size { ids[at - 1] < ids[at] }
+
     if is_wanted(id) { ids.push(id) }
   }
 
@@ -57,6 +65,10 @@ pub fn Chart.is_entry(self, id: NodeId) -> Bool {
 pub fn Chart.end_of(self, id: NodeId) -> Size {
   require id < @nodes.size
 
+  claim id < result <= @nodes.size
+  claim every inner in id + 1..result { @nodes[inner].depth > @nodes[id].depth }
+  claim result == @nodes.size or @nodes[result].depth <= @nodes[id].depth
+
   for later in id + 1..@nodes.size {
     if @nodes[later].depth <= @nodes[id].depth { return later }
   }
@@ -64,13 +76,26 @@ pub fn Chart.end_of(self, id: NodeId) -> Size {
   @nodes.size
 }
 
+// Says that the first of these nodes is at `start`, and each ends where the next begins, or at
+// `end`.
+pub spec fn Chart.are_adjacent(self, ids: [NodeId], start: Int, end: Int) -> Bool {
+  (ids.first() else end) == start and every at in 0..ids.size {
+    ids[at] < @nodes.size and @end_of(ids[at]) == if at + 1 < ids.size { ids[at + 1] } else { end }
+  }
+}
+
 // Returns the groups and entries that are directly in a group.
 pub fn Chart.parts(self, group: NodeId) -> List<NodeId> {
   require group < @nodes.size
 
+  // The parts fill the group from end to end, with no gap or overlap.
+  claim @are_adjacent(result, group + 1, @end_of(group))
+
   end = @end_of(group)
   var parts = List<NodeId>(), next = group + 1
   while next < end {
+    invariant group < next <= end and @are_adjacent(parts, group + 1, next)
+
     parts.push(next)
     next = @end_of(next)
   }

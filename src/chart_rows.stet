@@ -3,7 +3,8 @@
 import unicode
 import extra/tui { Run, Style }
 import ./chart { Chart, NodeId }
-import ./round { Round, Tally }
+import ./round { Round }
+import ./tallies { Tally }
 import ./words
 
 pub const muted = Style { dim: true }

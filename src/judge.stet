@@ -23,7 +23,29 @@ pub fn Verdict.earned(self) -> List<NodeId> {
   }
 }
 
+spec fn is_entry_called(list: Chart, id: NodeId, typed: Str) -> Bool {
+  list.is_entry(id) and list.has_name(id, typed)
+}
+
+spec fn is_only_entry_called(list: Chart, entry: NodeId, typed: Str) -> Bool {
+  every id in 0..list.nodes.size { is_entry_called(list, id, typed) == (id == entry) }
+}
+
+spec fn is_only_close_entry(list: Chart, entry: NodeId, answer: Phrase) -> Bool {
+  forgiving = Reading.forgiving(answer, list) else return false
+  list.is_entry(entry)
+    and every id in 0..list.nodes.size { is_close(list, id, answer, forgiving) == (id == entry) }
+}
+
 pub fn verdict(list: Chart, typed: Str) -> Verdict {
+  // An exact name always wins.
+  claim every entry in 0..list.nodes.size {
+    if is_only_entry_called(list, entry, typed) { result == :named(entry) }
+  }
+
+  // A misspelling is accepted only when it's close to exactly one entry.
+  claim if result is :corrected(entry) { is_only_close_entry(list, entry, Phrase(typed)) }
+
   answer = Phrase(typed)
   if by_name(list, answer) is some(exact) { return exact }
 
@@ -37,6 +59,8 @@ pub fn verdict(list: Chart, typed: Str) -> Verdict {
 // A range earns all of its members or none. It stops at the first that's missing, so the work is
 // limited by the size of the list, however large the numbers are.
 fn by_range(list: Chart, range: NumberRange) -> Verdict {
+  claim result is not :corrected(_)
+
   var entries = List<NodeId>(), is_broad = false
   for span in range.spans {
     for number in span.first..=span.last {
@@ -63,11 +87,18 @@ fn by_name(list: Chart, answer: Phrase) -> Verdict? {
 
 // This comes before the names' keys, to tell apart names such as "Co" and "CO".
 fn by_exact_name(list: Chart, typed: Str) -> Verdict? {
+  claim result is not some(:corrected(_))
+  claim every entry in 0..list.nodes.size {
+    if is_only_entry_called(list, entry, typed) { result == some(:named(entry)) }
+  }
+
   choose(list.ids_where(id => list.is_entry(id) and list.has_name(id, typed)))
 }
 
 // Judges an answer that isn't the name of an entry.
 fn by_likeness(list: Chart, answer: Phrase) -> Verdict {
+  claim if result is :corrected(entry) { is_only_close_entry(list, entry, answer) }
+
   ask_which(list, list.ids_where(id => list.has_key(id, answer.key)))
     else by_words(list, answer)
     else by_spelling(list, answer)
@@ -82,6 +113,8 @@ fn by_words(list: Chart, answer: Phrase) -> Verdict? {
 
 // The nearer of two close entries doesn't win, or "fibia" would earn a bone.
 fn by_spelling(list: Chart, answer: Phrase) -> Verdict? {
+  claim if result is some(:corrected(entry)) { is_only_close_entry(list, entry, answer) }
+
   forgiving = try Reading.forgiving(answer, list)
   close = list.ids_where(id => is_close(list, id, answer, forgiving))
   if close is [only] and list.is_entry(only) { return :corrected(only) }

@@ -2,6 +2,7 @@
 import ./chart { Chart, NodeId }
 import ./judge { Verdict }
 import ./ranges
+import ./tallies { Tally }
 import ./words { Phrase }
 
 // `asked` is a broad answer, and `candidates` are the entries that it could mean.
@@ -17,11 +18,23 @@ pub type Round {
 // for the first time.
 pub data Outcome { understood: Text, verdict: Verdict, added: List<NodeId> }
 
-pub data Tally { named: Size, total: Size }
-
 pub fn Round.new(take list: Frozen<Chart>) -> Round { Round { list } }
 
 pub fn Round.answer(edit self, typed: Str) -> Outcome {
+  // An answer adds just what it earned, and nothing is lost.
+  claim every id: NodeId {
+    @named.has(id) == ((old @named).has(id) or result.verdict.earned().has(id))
+  }
+
+  // Each entry counts once.
+  claim every entry in result.added { not (old @named).has(entry) }
+  claim @named.size == (old @named).size + result.added.size
+
+  // A vague or doubtful answer earns nothing.
+  claim if result.verdict is :too_broad(_) | :unclear | :broken_range(_) | :unknown {
+    @named == old @named
+  }
+
   (understood, verdict) = @interpret(typed)
   added = @credit(verdict.earned())
   match verdict {
@@ -52,6 +65,10 @@ fn Round.interpret(self, typed: Str) -> (Text, Verdict) {
 
 // Returns the entries that hadn't been named before.
 fn Round.credit(edit self, entries: [NodeId]) -> List<NodeId> {
+  claim every id: NodeId { @named.has(id) == ((old @named).has(id) or entries.has(id)) }
+  claim every entry in result { not (old @named).has(entry) }
+  claim @named.size == (old @named).size + result.size
+
   var added = List<NodeId>()
   for entry in entries {
     if @named.has(entry) { continue }
@@ -66,11 +83,6 @@ pub fn Round.unnamed_count(self, entries: [NodeId]) -> Size {
   entries.count(entry => not @named.has(entry))
 }
 
-pub fn Round.tally(self, id: NodeId) -> Tally {
-  entries = @list.value.entries(id)
-  Tally { named: entries.count(entry => @named.has(entry)), total: entries.size }
-}
+pub fn Round.tally(self, id: NodeId) -> Tally { tallies.of(@list.value, @named, id) }
 
 pub fn Round.score(self) -> Tally { @tally(chart.root) }
-
-pub fn Tally.is_complete(self) -> Bool { @named == @total }

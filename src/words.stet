@@ -35,6 +35,8 @@ pub data Key { letters: Text, numbers: List<Text> }
 pub data Phrase { written: Text, words: List<Text>, key: Key }
 
 pub fn Phrase.new(written: Str) -> Phrase {
+  claim result.written == written
+
   words = tokens(written).filter(token => not is_mark(token))
   key = Key {
     letters: words.filter(word => not is_number(word)).join(""),
