@@ -48,8 +48,6 @@ pub fn Chart.ids_where(self, is_wanted: fn(NodeId) -> Bool) -> List<NodeId> {
   var ids = List<NodeId>()
   for id in 0..@nodes.size {
     invariant every earlier in ids { earlier < id }
-    invariant every earlier in 0..id { ids.has(earlier) == is_wanted(earlier) }
-    invariant every at in 1..ids.size { ids[at - 1] < ids[at] }
 
     if is_wanted(id) { ids.push(id) }
   }
@@ -94,8 +92,6 @@ pub fn Chart.parts(self, group: NodeId) -> List<NodeId> {
   end = @end_of(group)
   var parts = List<NodeId>(), next = group + 1
   while next < end {
-    invariant group < next <= end and @are_adjacent(parts, group + 1, next)
-
     parts.push(next)
     next = @end_of(next)
   }

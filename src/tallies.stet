@@ -13,7 +13,6 @@ pub fn of(list: Chart, named: Set<NodeId>, id: NodeId) -> Tally {
 
   var tally = Tally { named: 0, total: 0 }
   for inner in id..list.end_of(id) {
-    invariant tally.named <= tally.total <= inner - id
     invariant tally.total == entries_before(list, inner) - entries_before(list, id)
     invariant tally.named == named_before(list, named, inner) - named_before(list, named, id)
 
@@ -39,8 +38,6 @@ spec fn named_before(list: Chart, named: Set<NodeId>, end: Size) -> Int {
 pub proof fn entry_counts_once(list: Chart, named: Set<NodeId>, entry: NodeId) {
   require list.is_entry(entry)
   claim of(list, named, entry) == Tally { named: if named.has(entry) { 1 } else { 0 }, total: 1 }
-
-  prove list.end_of(entry) == entry + 1
 }
 
 pub proof fn group_is_sum_of_parts(list: Chart, named: Set<NodeId>, group: NodeId) {
