@@ -85,7 +85,7 @@ Skeleton | bone | bones
 
   Lower limb | lower extremity
     Pelvis | pelvic girdle
-      Hip bone | hip | os coxae | coxal | innominate | pelvic bone | ilium | ischium | pubis
+      Hip bone | hip | pelvis | os coxae | coxal | innominate | pelvic bone | ilium | ischium | pubis
     Leg
       Femur | femora | thighbone | thigh bone
       Patella | patellae | kneecap | knee cap

@@ -21,6 +21,8 @@ pub fn on(outcome: Outcome, current: Round) -> Run {
     :broken_range(member) => ("There's no “{member}”, so none of that range counts.", refused)
     :unclear => ("“{typed}” is close to more than one name. Check the spelling.", asking)
     :too_broad(candidates) => ask_which(typed, candidates, current)
+    :unknown if typed.has(',') or typed.contains(" and ") =>
+      ("“{typed}” isn't on the list. Try one name at a time.", refused)
     :unknown => ("“{typed}” isn't on the list.", refused)
   }
 

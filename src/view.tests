@@ -37,6 +37,7 @@ test "each kind of answer gets its reply" {
   expect screen_after(["lumbar\r"]).contains("Which “lumbar”? Give a number or a range.")
   expect screen_after(["distal phalanx 2\r"]).contains("in which group? 2 still to name.")
   expect screen_after(["l1-5\r", "lumbar\r"]).contains("You already have all that “lumbar”")
+  expect screen_after(["tibia and fibula\r"]).contains("Try one name at a time.")
   expect screen_after(["spleen\r"]).contains("“spleen” isn't on the list.")
 }
 

@@ -55,10 +55,20 @@ pub fn tokens(text: Str) -> List<Text> {
   pieces = split(text_search.fold(unicode.nfkc(text)).replace("..", "-"))
   var found = List<Text>()
   for at, piece in pieces {
-    if at > 0 and is_number(pieces[at - 1]) and piece is "st" | "nd" | "rd" | "th" { continue }
+    follows_number = at > 0 and is_number(pieces[at - 1])
+    if follows_number and piece is "st" | "nd" | "rd" | "th" { continue }
 
-    // A word by itself is a name, such as the letter xi, and not a number.
-    found.push(if pieces.size > 1 and spelled_number(piece) is some(n) { "{n}" } else { piece })
+    // The zero of "track 05" is padding, but that of "1.05" isn't. A word by itself is a name, such
+    // as the letter xi, and not a number.
+    number: Int? = if is_number(piece) and not follows_number {
+      piece.to_int()
+    } else if pieces.size > 1 {
+      spelled_number(piece)
+    } else {
+      none
+    }
+
+    found.push(if number is some(value) { "{value}" } else { piece })
   }
 
   found

@@ -26,3 +26,7 @@ test "no text has an empty word" (text: Text) {
 test "invisible characters are dropped" {
   expect Phrase("\u{200d}").words.is_empty() and is_same("fe\u{ad}mur", "femur")
 }
+
+test "zeros that pad a number don't matter" {
+  expect is_same("Track 05", "track 5") and not is_same("Code 1.05", "code 1.5")
+}
