@@ -18,3 +18,22 @@
 5. A broad answer earns nothing, and a range earns just the numbers that I gave.
 6. No entry's name is shown to me before I've recalled it or ended the round.
 7. A round that was saved is never lost or overwritten.
+
+## Other rules
+- A misspelling is refused if it's close to a group's name as well as an entry's, as "tarus" is to
+  Tarsus and Talus. Entries that are already named still count as rivals.
+- A word that the list itself uses is never taken for a misspelling of another. A number in digits is
+  never corrected, and one that's spelled out gets one slip, as in "twelth".
+- Numbers can be words or Roman numerals up to twenty, but a word by itself, such as Xi, is a name.
+- Part of a name is a broad answer, even if only one entry has it, as with "concha".
+- A question stays open until its entries are all named, another subject is typed, or Esc is pressed.
+  An answer that stands by itself is never taken as a reply.
+- A range may run backward. It's all or nothing, and entries in it that are already named are skipped.
+- The list's title and its top regions always show, so an entry with the same name is given away.
+- Ilium, ischium and pubis all count as the hip bone.
+- Groups that tie for last all come last, unless every group beside them ties too.
+- A round isn't saved if nothing was named, or if Ctrl-C or a signal ends it.
+- A history belongs to a list's entries and groups, in their order. Changing those starts a new one,
+  while changing synonyms or the file's name doesn't.
+- If a round can't be saved, the final chart says so, and quitting from there exits with 1. A damaged
+  history is left as it is. A list that can't be used exits with 2, and Ctrl-C with 130.
