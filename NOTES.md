@@ -25,6 +25,9 @@
 - A word that the list itself uses is never taken for a misspelling of another. A number in digits is
   never corrected, and one that's spelled out gets one slip, as in "twelth".
 - Numbers can be words or Roman numerals up to twenty, but a word by itself, such as Xi, is a name.
+- An answer may join words from several of an entry's names, as "inferior nasal turbinate" does. It's
+  refused if a word from a name that it gives only in part spells another entry too, as in "distal
+  middle phalanx 3".
 - Part of a name is a broad answer, even if only one entry has it, as with "concha".
 - A question stays open until its entries are all named, another subject is typed, or Esc is pressed.
   An answer that stands by itself is never taken as a reply.

@@ -107,8 +107,9 @@ fn by_likeness(list: Chart, answer: Phrase) -> Verdict {
 
 fn by_words(list: Chart, answer: Phrase) -> Verdict? {
   strict = Reading.strict(answer)
-  choose(list.ids_where(id => list.is_entry(id) and strict.names(list, id)))
-    else ask_which(list, list.ids_where(id => strict.describes(list, id)))
+  named = list.ids_where(id => list.is_entry(id) and strict.names(list, id))
+  if named is [only] and strict.contradicts(list, only) { return :unknown }
+  choose(named) else ask_which(list, list.ids_where(id => strict.describes(list, id)))
 }
 
 // The nearer of two close entries doesn't win, or "fibia" would earn a bone.
@@ -117,7 +118,10 @@ fn by_spelling(list: Chart, answer: Phrase) -> Verdict? {
 
   forgiving = try Reading.forgiving(answer, list)
   close = list.ids_where(id => is_close(list, id, answer, forgiving))
-  if close is [only] and list.is_entry(only) { return :corrected(only) }
+  if close is [only] and list.is_entry(only) {
+    return if forgiving.contradicts(list, only) { :unknown } else { :corrected(only) }
+  }
+
   if close.any(id => list.is_entry(id)) { return :unclear }
   ask_which(list, close + list.ids_where(id => forgiving.describes(list, id)))
 }

@@ -157,3 +157,21 @@ test "a name may look like a range" {
   expect said(list, "warr 1914-1918") == "~War 1914-1918"
   expect said(list, "ribs 1-3") == "Rib 1, Rib 2, Rib 3" and said(list, "rib 1-2") == "Rib 1, Rib 2"
 }
+
+test "words from different names earn nothing if they spell another entry too" {
+  typed = each(
+    "distal middle phalanx 3",
+    "middle proximal phalanges 3 hand",
+    "distal midle phalanx 3",
+    "middle distal phalanx 2 hand",
+  )
+  expect said(bones, typed) == "unknown"
+  expect said(bones, "distal middle phalanx 3-3") == "no distal middle phalanx 3"
+}
+
+test "an entry's names may be joined where that leaves no doubt" {
+  expect said(bones, "middle finger distal phalanx 3") == "Distal phalanx 3"
+  expect said(bones, "distal phalanges 1 thumb") == "Distal phalanx 1"
+  expect said(bones, "inferior nasal turbinate") == "Inferior nasal concha"
+  expect said(bones, "calf fibia") == "~Fibula"
+}

@@ -45,6 +45,25 @@ pub fn Reading.names(self, list: Chart, id: NodeId) -> Bool {
   list.nodes[id].names.any(name => @covers(name)) and @describes(list, id)
 }
 
+// Returns whether a word from a name that the answer gives only in part makes it another entry's
+// name too. In "distal middle phalanx 3", "middle" comes from "middle finger distal phalanx".
+pub fn Reading.contradicts(self, list: Chart, entry: NodeId) -> Bool {
+  own_names = list.nodes[entry].names
+  borrowed = @choices.filter(choice => {
+    not is_context(list, entry, choice)
+      and not own_names.any(name => has_any(name, choice) and @covers(name))
+  })
+
+  // A name that's part of the entry's own, as Nasal is of Inferior nasal concha, is no rival.
+  not borrowed.is_empty() and list.entries(chart.root).any(other => {
+    list.nodes[other].names.any(rival => {
+      borrowed.any(choice => has_any(rival, choice))
+        and @covers(rival)
+        and not own_names.any(name => rival.words.all(word => name.words.has(word)))
+    })
+  })
+}
+
 // A word that a name has twice is needed twice, as in "middle finger middle phalanx".
 fn Reading.covers(self, name: Phrase) -> Bool {
   name.words.size <= @choices.size and name.words.all(word => {
@@ -53,11 +72,14 @@ fn Reading.covers(self, name: Phrase) -> Bool {
 }
 
 fn belongs(list: Chart, id: NodeId, choice: [Text]) -> Bool {
-  uses_any(list.nodes[id], choice)
-    or list.extra_words.any(word => choice.has(word))
+  uses_any(list.nodes[id], choice) or is_context(list, id, choice)
+}
+
+fn is_context(list: Chart, id: NodeId, choice: [Text]) -> Bool {
+  list.extra_words.any(word => choice.has(word))
     or list.groups_around(id).any(group => uses_any(list.nodes[group], choice))
 }
 
-fn uses_any(node: Node, choice: [Text]) -> Bool {
-  node.names.any(name => name.words.any(word => choice.has(word)))
-}
+fn uses_any(node: Node, choice: [Text]) -> Bool { node.names.any(name => has_any(name, choice)) }
+
+fn has_any(name: Phrase, choice: [Text]) -> Bool { name.words.any(word => choice.has(word)) }
