@@ -50,10 +50,22 @@ pub fn verdict(list: Chart, typed: Str) -> Verdict {
   if by_name(list, answer) is some(exact) { return exact }
 
   whole = by_likeness(list, answer)
-  ranged = by_range(list, ranges.parse(typed) else return whole)
+  range = ranges.parse(typed) else return whole
+  ranged = by_range(list, range)
+  if ranged is :range(_) { return ranged }
 
   // What looks like a range may be part of one name, as in "War of 1914-1918".
-  if ranged is not :range(_) and not whole.earned().is_empty() { whole } else { ranged }
+  if whole is :named(entry) | :corrected(entry) and is_named_with(list, entry, range) {
+    return whole
+  }
+
+  ranged
+}
+
+fn is_named_with(list: Chart, entry: NodeId, range: NumberRange) -> Bool {
+  ([entry] + list.groups_around(entry)).any(id => {
+    list.nodes[id].names.any(name => range.is_part_of(name))
+  })
 }
 
 // A range earns all of its members or none. It stops at the first that's missing, so the work is

@@ -175,3 +175,18 @@ test "an entry's names may be joined where that leaves no doubt" {
   expect said(bones, "inferior nasal turbinate") == "Inferior nasal concha"
   expect said(bones, "calf fibia") == "~Fibula"
 }
+
+test "a range that's refused doesn't earn one member, by lending its other end to a group" {
+  list = list_of("Chapter 5\n  Verse \{1-4}\nYears 1900-1950\n  Einstein")
+  expect verdict(list, each("verse 1-5", "verse 2 and 5", "versse 1-5")).earned().is_empty()
+  expect said(list, "einstein 1900-1950") == "Einstein"
+
+  // As one name, this would be a misspelling of "middle phalanges 2 hand".
+  expect said(bones, "middle phalanges 2 and 2") == "which of 2"
+}
+
+test "the parts of a number such as 3.1 keep their order and their zeros" {
+  list = list_of("Code 1.1\nCode 1.2\nCode 3.1\nCode 4.05\nCode 4.06\nCode 4.5\nCode 4.6")
+  expect verdict(list, each("code 1.3", "codde 1.3", "code 1.1-3", "code 4.05-06")).earned() == []
+  expect said(list, "codes 3.1") == "Code 3.1" and said(list, "code 1.1-2") == "Code 1.1, Code 1.2"
+}

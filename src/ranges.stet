@@ -9,6 +9,12 @@ pub data NumberRange { before: List<Text>, spans: List<Span>, after: List<Text> 
 // Returns the answer that names just one of the numbers.
 pub fn NumberRange.member(self, number: Int) -> Text { (@before + ["{number}"] + @after).join(" ") }
 
+// Returns whether a name has these numbers in it, as "War of 1914-1918" does.
+pub fn NumberRange.is_part_of(self, name: words.Phrase) -> Bool {
+  name.key.numbers.size > 1
+    and @spans.all(span => name.words.has("{span.first}") and name.words.has("{span.last}"))
+}
+
 type Link = through | also
 
 table link_of(token: Str) -> Link? {
@@ -58,8 +64,10 @@ fn next_number(tokens: [Text], before: [Text]) -> (Link, Int, Size)? {
   none
 }
 
+// A zero that's still there isn't padding, and counting up from the 05 of "1.05" would lose it.
 fn number_in(token: Str) -> Int? {
-  if words.is_number(token) { token.to_int() } else { none }
+  has_leading_zero = token.size > 1 and token.starts_with("0")
+  if words.is_number(token) and not has_leading_zero { token.to_int() } else { none }
 }
 
 // Sorts the spans and joins those that overlap, so that no number comes twice.

@@ -72,3 +72,61 @@ test "no answers lose an entry or upset a total" (answers: [Answer; 6]) {
     expect current.tally(group).total == parts.sum(tally => tally.total)
   }
 }
+
+// How a number is linked to the one before it in a range.
+table Link | text: Str | takes_between: Bool {
+  dash     | "-"       | true
+  to       | " to "    | true
+  comma    | ", "      | false
+  also     | " and "   | false
+}
+
+type Picks = List<(Link, u8)> where 2 <= it.size <= 5
+
+// Returns a range as it's typed, and the numbers that it stands for. Its numbers go from just below
+// `low` to just above `high`, and the first link isn't used.
+fn write_range(picks: Picks, low: Int, high: Int) -> (Text, List<Int>) {
+  choices = List.filled_by(high - low + 1, at => low + at) + [high + 1, low - 1]
+  var typed = "", numbers = Set<Int>(), previous = 0
+  for at, (link, pick) in picks {
+    number = choices[Int(pick) % choices.size]
+    from = if at > 0 and link.takes_between { previous } else { number }
+    for between in min(from, number)..=max(from, number) { numbers.add(between) }
+    typed.add(if at == 0 { "{number}" } else { "{link.text}{number}" })
+    previous = number
+  }
+
+  (typed, numbers.keys().sorted())
+}
+
+// `stem` starts the title of each entry that the subject has, from `low` to `high`.
+table Subject | text: Str         | stem: Str     | low: Int | high: Int {
+  ribs        | "ribs"            | "Rib "        | 1        | 12
+  false_ribs  | "false ribs"      | "Rib "        | 8        | 12
+  thoracic    | "thoracic"        | "T"           | 1        | 12
+  misspelled  | "lumbr"           | "L"           | 1        | 5
+  metatarsals | "left metatarsal" | "Metatarsal " | 1        | 5
+}
+
+test "a range earns just its numbers or nothing, alone or as a reply" (
+  subject: Subject,
+  picks: Picks,
+) {
+  (range, numbers) = write_range(picks, subject.low, subject.high)
+  is_whole = numbers.all(number => subject.low <= number <= subject.high)
+  wanted = numbers.map(number => "{subject.stem}{number}").join(", ")
+  expected = if is_whole { wanted } else { "" }
+
+  expect titles(["{subject.text} {range}"]) == expected
+  expect titles(["{range} {subject.text}"]) == expected
+  expect titles([subject.text, range]) == expected
+}
+
+test "a range that's asked about earns just its numbers, in the group that's given" (picks: Picks) {
+  (range, numbers) = write_range(picks, 2, 5)
+  named = after(["middle phalanges", range, "foot"]).named.keys()
+  wanted = numbers.map(number => "Middle phalanx {number}")
+  is_whole = numbers.all(number => 2 <= number <= 5)
+  expect named.map(entry => "{bones.title(entry)}") == if is_whole { wanted } else { [] }
+  expect named.all(entry => bones.title(bones.groups_around(entry)[0]) == "Toes")
+}
