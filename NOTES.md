@@ -8,7 +8,10 @@
 - **How long is "always"?** The last five rounds on that list, and at least two. Over all rounds, one
   odd round would hide a weak group for good.
 - **Do the groups' names count as prompts?** Yes, since "Metacarpals" gives its members away. Only
-  the top regions show from the start, and a group inside one shows once it has a member named.
+  the top regions show from the start, and a group inside one shows once it has a member named. If
+  its title has all the words of an entry's name or synonym, it also waits for that entry.
+- **What if an entry's title has another's name in it,** as Inferior nasal concha has Nasal? It's
+  shown in full once it's recalled, since a chart with holes in its names would teach less.
 
 ## Rules that must always hold
 1. An exact name always wins: if I type a name that only one entry has, I get that entry.

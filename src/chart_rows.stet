@@ -4,6 +4,7 @@ import unicode
 import extra/tui { Run, Style }
 import ./chart { Chart, NodeId }
 import ./round { Round }
+import ./spoilers
 import ./tallies { Tally }
 import ./words
 
@@ -41,9 +42,8 @@ pub fn lay_out(current: Round, marks: Marks, columns: Size) -> List<Row> {
   for group in groups {
     tally = current.tally(group)
     is_region = list.nodes[group].depth <= 1
-    is_shown = is_region or tally.named > 0 or marks.reveals_all
     lines = unicode.truncate(branch(list, group), title_width)
-    title = if is_shown { list.title(group) } else { hidden }
+    title = title_of(current, marks, group)
     style = Style { ..tally_style(tally), bold: is_region }
     heading: List<Run> = [
       Run { text: lines, style: muted },
@@ -54,6 +54,21 @@ pub fn lay_out(current: Round, marks: Marks, columns: Size) -> List<Row> {
   }
 
   rows
+}
+
+fn title_of(current: Round, marks: Marks, group: NodeId) -> Text {
+  require group < current.list.value.nodes.size
+
+  // Until the round ends, a title inside a region gives away no entry that's still to be named.
+  spec list = current.list.value
+  claim if not marks.reveals_all and spoilers.is_inner_group(list, group) and result != hidden {
+    every entry in 0..list.nodes.size {
+      if spoilers.gives_away(list, group, entry) { current.named.has(entry) }
+    }
+  }
+
+  is_shown = marks.reveals_all or current.shows_title(group)
+  if is_shown { current.list.value.title(group) } else { hidden }
 }
 
 // The screen's top line already has the whole list's name and total.
@@ -130,6 +145,13 @@ fn with_entries(
 }
 
 fn place_of(current: Round, marks: Marks, entry: NodeId) -> Run {
+  // An entry's place shows its name just when it has been recalled or the round has ended.
+  claim if current.named.has(entry) or marks.reveals_all {
+    result.text == current.list.value.title(entry)
+  } else {
+    result.text == hidden or result.text == "??"
+  }
+
   title = current.list.value.title(entry)
   if current.named.has(entry) {
     Run { text: title, style: if marks.lit.has(entry) { just_lit } else { recalled } }

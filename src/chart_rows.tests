@@ -1,3 +1,4 @@
+import ./drawn_lists { Outline }
 import ./outline
 import ./skeleton
 
@@ -56,4 +57,37 @@ test "the empty skeleton has a place for every entry, and gives none away" (colu
 test "the tree's lines carry on past a row that wraps" {
   rows = drawn(skeleton.load(), [], Marks { reveals_all: true }, 77)
   expect rows[1].starts_with("├ Cranium") and rows[2].starts_with("│  ")
+}
+
+fn has_words(title: Str, name: Str) -> Bool { name.words().all(word => title.words().has(word)) }
+
+test "a row shows its true total, and its title just when that gives no name away" (
+  outline_drawn: Outline,
+  picks: [u8; 4],
+) {
+  list = outline_drawn.list()
+  entries = list.entries(chart.root)
+  var current = Round(Frozen.of(list))
+  for pick in picks {
+    names = list.nodes[entries[Int(pick) % entries.size]].names
+    _ = current.answer(names[names.size - 1].written)
+  }
+
+  rows = lay_out(current, Marks {}, 500)
+  groups = list.ids_where(id => not list.is_entry(id) and needs_row(list, id))
+  expect rows.size == groups.size
+  for at, group in groups {
+    members = entries.filter(entry => list.groups_around(entry).has(group))
+    named = members.count(entry => current.named.has(entry))
+    expect rows[at].runs[2].text.trim() == "{named}/{members.size}"
+
+    title = list.title(group)
+    is_secret = entries.any(entry => {
+      not current.named.has(entry)
+        and list.nodes[entry].names.any(name => has_words(title, name.written))
+    })
+
+    is_shown = list.nodes[group].depth <= 1 or (named > 0 and not is_secret)
+    expect rows[at].runs[1].text.trim() == if is_shown { title } else { "··" }
+  }
 }

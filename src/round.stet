@@ -2,6 +2,7 @@
 import ./chart { Chart, NodeId }
 import ./judge { Verdict }
 import ./ranges
+import ./spoilers
 import ./tallies { Tally }
 import ./words { Phrase }
 
@@ -12,13 +13,18 @@ pub type Round {
   pub readonly list: Frozen<Chart>,
   pub readonly named: Set<NodeId> = Set(),  // in the order that they were recalled
   pub readonly question: Question? = none,
+  given_away: List<List<NodeId>>,  // by each group's title, found once since it's slow
 }
+  claim spoilers.are_all_found(@list.value, @given_away)
 
 // `understood` is the answer with any question that it replied to, and `added` is what it earned
 // for the first time.
 pub data Outcome { understood: Text, verdict: Verdict, added: List<NodeId> }
 
-pub fn Round.new(take list: Frozen<Chart>) -> Round { Round { list } }
+pub fn Round.new(take list: Frozen<Chart>) -> Round {
+  given_away = spoilers.of(list.value)
+  Round { list, given_away }
+}
 
 pub fn Round.answer(edit self, typed: Str) -> Outcome {
   // An answer adds just what it earned, and nothing is lost.
@@ -81,6 +87,13 @@ fn Round.credit(edit self, entries: [NodeId]) -> List<NodeId> {
 
 pub fn Round.unnamed_count(self, entries: [NodeId]) -> Size {
   entries.count(entry => not @named.has(entry))
+}
+
+// A group inside a region shows its title once it has a member named, unless that would give away
+// an entry that's still to be named.
+pub fn Round.shows_title(self, group: NodeId) -> Bool {
+  not spoilers.is_inner_group(@list.value, group)
+    or (@tally(group).named > 0 and @given_away[group].all(entry => @named.has(entry)))
 }
 
 pub fn Round.tally(self, id: NodeId) -> Tally { tallies.of(@list.value, @named, id) }

@@ -1,4 +1,5 @@
 // A Session runs the view with no terminal.
+import ./drawn_lists { Name, Outline }
 import ./outline
 import ./skeleton
 
@@ -77,4 +78,50 @@ test "a screen of any size can be drawn" (columns: u8, rows: u8) {
 test "the final chart marks the groups that came last" {
   final = screen_after(["ulna\r", "femur\r", "sacrum\r", "sternum\r", escape, "y"])
   expect final.contains("▽ Came last: Head, Cervical,") and final.contains("0/18▽")
+}
+
+test "a group's title stays hidden while it would give an entry away" {
+  title = each("Sternum", "Sternums", "Sternum and ribs", "Breast bone")
+  list = outline.parse(
+    "Chest\n  {title}\n    Sternum | breastbone\n    Manubrium\nHead\n  Vomer",
+    "Body",
+  )
+  expect frame_after(list, ["manubrium\r"]).text().contains("└ ··")
+  expect frame_after(list, ["manubrium\r", "sternum\r"]).text().contains("└ {title}")
+}
+
+test "a title gives away a name that could be read as a number" {
+  list = outline.parse("Greek\n  Xi and Mu\n    Xi\n    Mu\nLatin\n  Q", "Letters")
+  expect not frame_after(list, ["mu\r"]).text().contains("Xi")
+}
+
+// Returns the words that the player has a right to see: those of their own answers, of the titles
+// that always show, and of the entries that they have named.
+fn words_owed(state: App) -> Text {
+  list = state.current.list.value
+  owed = list.ids_where(id => {
+    is_region = list.nodes[id].depth <= 1 and not list.is_entry(id)
+    is_region or state.current.named.has(id)
+  })
+
+  (owed.map(id => "{list.title(id)}") + state.answers).join(" ")
+}
+
+test "no screen shows a one-word name before it's recalled" (drawn: Outline, answers: [Name; 5]) {
+  list = drawn.list()
+  var state = App(list), session = ui.Session.new((120, 16))
+  _ = render(edit session, edit state)
+  for answer in answers {
+    session.send_keys("{answer.text()}\r")
+    screen = render(edit session, edit state).text()
+    if state.phase is :finished { return }
+
+    for entry in list.entries(chart.root).filter(id => not state.current.named.has(id)) {
+      for name in list.nodes[entry].names {
+        // A number by itself could be part of a tally.
+        if name.words.size > 1 or name.key.letters.is_empty() { continue }
+        expect words_owed(state).contains(name.written) or not screen.contains(name.written)
+      }
+    }
+  }
 }

@@ -52,7 +52,7 @@ pub fn is_mark(token: Str) -> Bool { token is "-" | "," }
 
 // Returns the words in lower case, the numbers as digits, and the marks that a range may need.
 pub fn tokens(text: Str) -> List<Text> {
-  pieces = split(text_search.fold(unicode.nfkc(text)).replace("..", "-"))
+  pieces = pieces_of(text)
   var found = List<Text>()
   for at, piece in pieces {
     follows_number = at > 0 and is_number(pieces[at - 1])
@@ -72,6 +72,19 @@ pub fn tokens(text: Str) -> List<Text> {
   }
 
   found
+}
+
+fn pieces_of(text: Str) -> List<Text> {
+  split(text_search.fold(unicode.nfkc(text)).replace("..", "-"))
+}
+
+// Returns the words that someone would see in a phrase. "Ribs" shows "rib", and "Xi and Mu" shows
+// "xi", which is otherwise read as a number.
+pub fn Phrase.words_on_show(self) -> List<Text> {
+  claim every word in @words { result.has(word) }
+
+  pieces = pieces_of(@written)
+  @words + pieces + pieces.filter_map(word => word.strip_suffix("s").map(singular => "{singular}"))
 }
 
 fn spelled_number(word: Str) -> Int? {
