@@ -44,6 +44,9 @@ pub fn Chart.ids_where(self, is_wanted: fn(NodeId) -> Bool) -> List<NodeId> {
   claim every id in result { id < @nodes.size }
   claim every id in 0..@nodes.size { result.has(id) == is_wanted(id) }
   claim every at in 1..result.size { result[at - 1] < result[at] }
+  claim if result.size > 1 {
+    result[0] != result[1] and is_wanted(result[0]) and is_wanted(result[1])
+  }
 
   var ids = List<NodeId>()
   for id in 0..@nodes.size {

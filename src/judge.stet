@@ -31,6 +31,13 @@ spec fn is_only_entry_called(list: Chart, entry: NodeId, typed: Str) -> Bool {
   every id in 0..list.nodes.size { is_entry_called(list, id, typed) == (id == entry) }
 }
 
+// Says that just this entry has the name, however it's capitalized, spaced or punctuated.
+pub spec fn is_only_entry_with_key(list: Chart, entry: NodeId, key: words.Key) -> Bool {
+  every id in 0..list.nodes.size {
+    (list.is_entry(id) and list.has_key(id, key)) == (id == entry)
+  }
+}
+
 spec fn is_only_close_entry(list: Chart, entry: NodeId, answer: Phrase) -> Bool {
   forgiving = Reading.forgiving(answer, list) else return false
   list.is_entry(entry)
@@ -38,7 +45,12 @@ spec fn is_only_close_entry(list: Chart, entry: NodeId, answer: Phrase) -> Bool 
 }
 
 pub fn verdict(list: Chart, typed: Str) -> Verdict {
-  // An exact name always wins.
+  // An exact name always wins, in any case and spacing.
+  claim every entry in 0..list.nodes.size {
+    if is_only_entry_with_key(list, entry, Phrase(typed).key) { result == :named(entry) }
+  }
+
+  // So does one that only its case sets apart, if it's typed just as it's written.
   claim every entry in 0..list.nodes.size {
     if is_only_entry_called(list, entry, typed) { result == :named(entry) }
   }
@@ -93,6 +105,19 @@ fn by_range(list: Chart, range: NumberRange) -> Verdict {
 }
 
 fn by_name(list: Chart, answer: Phrase) -> Verdict? {
+  claim result is not some(:corrected(_))
+  claim every entry in 0..list.nodes.size {
+    if is_only_entry_with_key(list, entry, answer.key) { result == some(:named(entry)) }
+  }
+
+  claim every entry in 0..list.nodes.size {
+    if is_only_entry_called(list, entry, answer.written) { result == some(:named(entry)) }
+  }
+
+  prove every id in 0..list.nodes.size {
+    if list.has_name(id, answer.written) { list.has_key(id, answer.key) }
+  }
+
   by_exact_name(list, answer.written)
     else choose(list.ids_where(id => list.is_entry(id) and list.has_key(id, answer.key)))
 }
@@ -102,6 +127,10 @@ fn by_exact_name(list: Chart, typed: Str) -> Verdict? {
   claim result is not some(:corrected(_))
   claim every entry in 0..list.nodes.size {
     if is_only_entry_called(list, entry, typed) { result == some(:named(entry)) }
+  }
+
+  claim if result is not none {
+    any id in 0..list.nodes.size { is_entry_called(list, id, typed) }
   }
 
   choose(list.ids_where(id => list.is_entry(id) and list.has_name(id, typed)))

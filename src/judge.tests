@@ -1,3 +1,4 @@
+import ./drawn_lists { Outline }
 import ./outline
 import ./skeleton
 
@@ -53,6 +54,36 @@ test "an exact name beats a longer name, a group and another case" {
   list = list_of("Guinea\n  Guinea\n  Equatorial Guinea\n  Co\n  CO")
   expect said(list, each("Guinea", "guinea")) == "Guinea"
   expect said(list, "Co") == "Co" and said(list, "CO") == "CO" and said(list, "co") == "which of 2"
+}
+
+// Changes the case of the letters that have a bit set.
+fn in_mixed_case(name: Str, bits: u16) -> Text {
+  var typed = ""
+  for at, letter in name.char_list() {
+    text = "{letter}"
+    typed.add(if (bits >> (at % 16)) & 1 == 1 { text.upper_ascii() } else { text.lower_ascii() })
+  }
+
+  typed
+}
+
+test "a name that one entry has wins in any case and spacing" (drawn: Outline, bits: u16) {
+  list = drawn.list()
+  entries = list.entries(chart.root)
+  for entry in entries {
+    for name in list.nodes[entry].names {
+      // A number may come on either side of its word, so names are compared as sets of words.
+      sorted = name.words.sorted()
+      is_shared = entries.any(other => {
+        other != entry and list.nodes[other].names.any(rival => rival.words.sorted() == sorted)
+      })
+
+      if is_shared { continue }
+      typed = in_mixed_case(name.written, bits)
+      expect verdict(list, typed) == :named(entry)
+      expect verdict(list, " " + typed.replace(" ", "  ") + "?") == :named(entry)
+    }
+  }
 }
 
 test "what isn't on the list is unknown" {

@@ -32,18 +32,36 @@ const number_spellings: [[Str; 3]; 20] = [
 // "knee cap".
 pub data Key { letters: Text, numbers: List<Text> }
 
-pub data Phrase { written: Text, words: List<Text>, key: Key }
+pub type Phrase {
+  pub readonly written: Text,
+  pub readonly words: List<Text>,
+  pub readonly key: Key,
+}
+  claim @words == words_of(@written)
+  claim @key == key_of(@words)
 
 pub fn Phrase.new(written: Str) -> Phrase {
   claim result.written == written
 
-  words = tokens(written).filter(token => not is_mark(token))
-  key = Key {
+  words = words_of(written)
+  key = key_of(words)
+  Phrase { written, words, key }
+}
+
+fn words_of(text: Str) -> List<Text> { tokens(text).filter(token => not is_mark(token)) }
+
+fn key_of(words: [Text]) -> Key {
+  Key {
     letters: words.filter(word => not is_number(word)).join(""),
     numbers: words.filter(word => is_number(word)),
   }
+}
 
-  Phrase { written, words, key }
+// Texts that differ only in what std's `fold` drops, which is case and accents, are the same name.
+pub proof fn case_and_accents_are_ignored(first: Phrase, second: Phrase) {
+  require text_search.fold(unicode.nfkc(first.written))
+    == text_search.fold(unicode.nfkc(second.written))
+  claim first.key == second.key
 }
 
 pub fn is_number(token: Str) -> Bool { not token.is_empty() and token.bytes.all(b => b.is_digit()) }
