@@ -19,11 +19,42 @@ pub type Chart {
   pub readonly extra_words: List<Text>,
   pub readonly vocabulary: Set<Text>,  // every word that the list uses, apart from numbers
 }
+  claim parents_come_first(@nodes)
+  claim every word: Text {
+    @vocabulary.has(word)
+      == (not words.is_number(word)
+        and (@extra_words.has(word) or any node in @nodes { node.uses(word) }))
+  }
+
+fn parents_come_first(nodes: [Node]) -> Bool {
+  every id, node in nodes {
+    if node.parent is some(group) { group < id } else { true }
+  }
+}
+
+pub spec fn Node.uses(self, word: Str) -> Bool {
+  any name in @names { name.words.has(word) }
+}
 
 pub fn Chart.new(take nodes: List<Node>, take extra_words: List<Text>) -> Chart {
+  require parents_come_first(nodes)
+
   var vocabulary = Set.of(extra_words)
-  for node in nodes {
-    for name in node.names { vocabulary.extend(name.words) }
+  for id, node in nodes {
+    invariant every word: Text {
+      vocabulary.has(word)
+        == (extra_words.has(word) or any done in 0..id { nodes[done].uses(word) })
+    }
+
+    spec before = vocabulary
+    for at, name in node.names {
+      invariant every word: Text {
+        vocabulary.has(word)
+          == (before.has(word) or any done in 0..at { node.names[done].words.has(word) })
+      }
+
+      vocabulary.extend(name.words)
+    }
   }
 
   vocabulary.retain(word => not words.is_number(word))
@@ -114,8 +145,18 @@ pub fn Chart.entries(self, id: NodeId) -> List<NodeId> {
 
 // Returns the groups around a node, from the inside out.
 pub fn Chart.groups_around(self, id: NodeId) -> List<NodeId> {
+  require id < @nodes.size
+
+  claim never panics
+  claim terminates
+  claim every group in result { group < id }
+
   var groups = List<NodeId>(), inner = id
   while @nodes[inner].parent is some(group) {
+    invariant groups.size + inner <= id
+    invariant every outer in groups { outer < id }
+    decreases inner
+
     groups.push(group)
     inner = group
   }

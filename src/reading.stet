@@ -1,23 +1,62 @@
 // Compares an answer with a node word by word, so that the order of the words doesn't matter and a
 // group's name can tell two entries apart, as in "distal phalanx 2 of the foot".
+part proofs/reading
+
 import ./chart { Chart, Node, NodeId }
+import ./meaning { Spelling }
 import ./typos
 import ./words { Phrase }
 
 // For each word of an answer, the words that it may stand for.
 pub type Reading { choices: List<List<Text>> }
 
+// Says that the choices are just what each of the answer's words may mean.
+pub spec fn Reading.is_of(self, list: Chart, answer: Phrase, spelling: Spelling) -> Bool {
+  @choices.size == answer.words.size and every at, word in answer.words {
+    every meant: Text {
+      @choices[at].has(meant) == meaning.may_mean(list, answer, spelling, word, meant)
+    }
+  }
+}
+
 // Takes each word as it's spelled.
 pub fn Reading.strict(answer: Phrase) -> Reading {
+  claim result.choices.size == answer.words.size
+  claim every at, word in answer.words {
+    every meant: Text {
+      result.choices[at].has(meant) == meaning.stands_for(answer, word, meant)
+    }
+  }
+
   Reading { choices: answer.words.map(word => with_singulars(answer, [word])) }
 }
 
 // Lets each word that the list doesn't use stand for those that it's close to. Returns none if
 // there is no such word, since "metacarpal 1 of the foot" is a wrong answer and not a misspelling.
 pub fn Reading.forgiving(answer: Phrase, list: Chart) -> Reading? {
+  claim (result is not none)
+    == any word in answer.words { meaning.is_misspelled(list, answer, word) }
+  claim if result is some(reading) { reading.is_of(list, answer, :with_slips) }
+
   known = list.vocabulary
   var choices = Reading.strict(answer).choices, has_misspelling = false
   for at, word in answer.words {
+    invariant choices.size == answer.words.size
+    invariant has_misspelling
+      == any done in 0..at { meaning.is_misspelled(list, answer, answer.words[done]) }
+    invariant every done in 0..at {
+      every meant: Text {
+        choices[done].has(meant)
+          == meaning.may_mean(list, answer, :with_slips, answer.words[done], meant)
+      }
+    }
+
+    invariant every later in at..answer.words.size {
+      every meant: Text {
+        choices[later].has(meant) == meaning.stands_for(answer, answer.words[later], meant)
+      }
+    }
+
     if words.is_number(word) or choices[at].any(meant => known.has(meant)) { continue }
     close = known.keys().filter(meant => typos.is_close(word, meant))
     choices[at] = with_singulars(answer, close + words.misspelled_numbers(word))
@@ -29,6 +68,10 @@ pub fn Reading.forgiving(answer: Phrase, list: Chart) -> Reading? {
 
 // Beside a number, a plural stands for its singular, as in "ribs 3".
 fn with_singulars(answer: Phrase, take choice: List<Text>) -> List<Text> {
+  claim every meant: Text {
+    result.has(meant) == any word in old choice { meaning.stands_for(answer, word, meant) }
+  }
+
   if answer.key.numbers.is_empty() { return choice }
   singulars = choice.filter_map(word => word.strip_suffix("s").map(singular => "{singular}"))
   choice + singulars
@@ -36,12 +79,18 @@ fn with_singulars(answer: Phrase, take choice: List<Text>) -> List<Text> {
 
 // Returns whether the answer uses a word of the node's own, and none that's foreign to it.
 pub fn Reading.describes(self, list: Chart, id: NodeId) -> Bool {
+  require id < list.nodes.size
+
   @choices.any(choice => uses_any(list.nodes[id], choice))
     and @choices.all(choice => belongs(list, id, choice))
 }
 
 // Returns whether the answer describes the node, and has every word of one of its names.
 pub fn Reading.names(self, list: Chart, id: NodeId) -> Bool {
+  require id < list.nodes.size
+
+  claim never panics
+
   list.nodes[id].names.any(name => @covers(name)) and @describes(list, id)
 }
 
@@ -84,10 +133,17 @@ fn Reading.keeps_numbers_together(self, name: Phrase) -> Bool {
 }
 
 fn belongs(list: Chart, id: NodeId, choice: [Text]) -> Bool {
+  require id < list.nodes.size
+
   uses_any(list.nodes[id], choice) or is_context(list, id, choice)
 }
 
 fn is_context(list: Chart, id: NodeId, choice: [Text]) -> Bool {
+  require id < list.nodes.size
+
+  claim never panics
+  claim terminates
+
   list.extra_words.any(word => choice.has(word))
     or list.groups_around(id).any(group => uses_any(list.nodes[group], choice))
 }

@@ -1,0 +1,85 @@
+// What it takes for an answer to name an entry, or to be close to one. Only claims use this. It's
+// written apart from the code that judges answers, so that one slip can't change both.
+import ./chart { Chart, NodeId }
+import ./typos
+import ./words { Phrase }
+
+// Whether an answer's words are taken as they're spelled, or may have slips in them.
+pub type Spelling = as_typed | with_slips
+
+// Says that a word is the one that's meant, or beside a number its plural, as in "ribs 3".
+pub spec fn stands_for(answer: Phrase, word: Str, meant: Str) -> Bool {
+  word == meant or (answer.key.numbers.size > 0 and word == meant + "s")
+}
+
+// Says that a word isn't a number, and isn't one that the list uses.
+pub spec fn is_misspelled(list: Chart, answer: Phrase, word: Str) -> Bool {
+  not words.is_number(word) and not any known in list.vocabulary { stands_for(answer, word, known) }
+}
+
+pub spec fn is_slip_for(list: Chart, answer: Phrase, word: Str, meant: Str) -> Bool {
+  (any known in list.vocabulary {
+    typos.are_close(word, known) and stands_for(answer, known, meant)
+  }) or any number in words.misspelled_numbers(word) { stands_for(answer, number, meant) }
+}
+
+pub spec fn may_mean(
+  list: Chart,
+  answer: Phrase,
+  spelling: Spelling,
+  word: Str,
+  meant: Str,
+) -> Bool {
+  opaque
+
+  if spelling is :with_slips and is_misspelled(list, answer, word) {
+    is_slip_for(list, answer, word, meant)
+  } else {
+    stands_for(answer, word, meant)
+  }
+}
+
+// Says that the answer has every word of a name, as often as the name does, and keeps the parts of
+// a number such as 3.1 together.
+pub spec fn gives_in_full(list: Chart, answer: Phrase, spelling: Spelling, name: Phrase) -> Bool {
+  name.words.size <= answer.words.size
+    and (every meant in name.words {
+      answer.words.count(word => may_mean(list, answer, spelling, word, meant))
+        >= name.words.count(other => other == meant)
+    })
+    and every at in 1..name.words.size {
+      if words.is_number(name.words[at - 1]) and words.is_number(name.words[at]) {
+        any place in 1..answer.words.size {
+          may_mean(list, answer, spelling, answer.words[place - 1], name.words[at - 1])
+            and may_mean(list, answer, spelling, answer.words[place], name.words[at])
+        }
+      }
+    }
+}
+
+pub spec fn is_word_of(
+  list: Chart,
+  answer: Phrase,
+  spelling: Spelling,
+  word: Str,
+  id: NodeId,
+) -> Bool {
+  id < list.nodes.size and any name in list.nodes[id].names {
+    any meant in name.words { may_mean(list, answer, spelling, word, meant) }
+  }
+}
+
+// Says that a word is the node's own, one of the list's extra words, or a group's around it.
+pub spec fn fits(list: Chart, answer: Phrase, spelling: Spelling, word: Str, id: NodeId) -> Bool {
+  is_word_of(list, answer, spelling, word, id)
+    or (any extra in list.extra_words { may_mean(list, answer, spelling, word, extra) })
+    or any group in list.groups_around(id) { is_word_of(list, answer, spelling, word, group) }
+}
+
+// Says that the answer is one of a node's names in any order, with no word that's foreign to it.
+pub spec fn reads_as(list: Chart, answer: Phrase, spelling: Spelling, id: NodeId) -> Bool {
+  id < list.nodes.size
+    and (any name in list.nodes[id].names { gives_in_full(list, answer, spelling, name) })
+    and (any word in answer.words { is_word_of(list, answer, spelling, word, id) })
+    and every word in answer.words { fits(list, answer, spelling, word, id) }
+}

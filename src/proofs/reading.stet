@@ -1,0 +1,70 @@
+// Why a Reading names just the nodes that meaning.stet says its answer does.
+part of reading
+
+pub proof fn names_as_specified(
+  reading: Reading,
+  list: Chart,
+  answer: Phrase,
+  spelling: Spelling,
+  id: NodeId,
+) {
+  require reading.is_of(list, answer, spelling) and id < list.nodes.size
+  claim reading.names(list, id) == meaning.reads_as(list, answer, spelling, id)
+
+  prove every name in list.nodes[id].names {
+    reading.covers(name) == meaning.gives_in_full(list, answer, spelling, name)
+  } by {
+    covers_as_specified(reading, list, answer, spelling, name)
+  }
+
+  prove every at in 0..answer.words.size {
+    uses_any(list.nodes[id], reading.choices[at])
+        == meaning.is_word_of(list, answer, spelling, answer.words[at], id)
+      and belongs(list, id, reading.choices[at])
+        == meaning.fits(list, answer, spelling, answer.words[at], id)
+  } by {
+    belongs_as_specified(reading.choices[at], list, answer, spelling, answer.words[at], id)
+  }
+
+  prove reading.choices.any(choice => uses_any(list.nodes[id], choice))
+    == any word in answer.words { meaning.is_word_of(list, answer, spelling, word, id) }
+  prove reading.choices.all(choice => belongs(list, id, choice))
+    == every word in answer.words { meaning.fits(list, answer, spelling, word, id) }
+}
+
+proof fn covers_as_specified(
+  reading: Reading,
+  list: Chart,
+  answer: Phrase,
+  spelling: Spelling,
+  name: Phrase,
+) {
+  require reading.is_of(list, answer, spelling)
+  claim reading.covers(name) == meaning.gives_in_full(list, answer, spelling, name)
+
+  prove every meant in name.words {
+    reading.choices.count(choice => choice.has(meant))
+      == answer.words.count(word => meaning.may_mean(list, answer, spelling, word, meant))
+  }
+}
+
+proof fn belongs_as_specified(
+  choice: [Text],
+  list: Chart,
+  answer: Phrase,
+  spelling: Spelling,
+  word: Str,
+  id: NodeId,
+) {
+  require id < list.nodes.size
+  require every meant: Text {
+    choice.has(meant) == meaning.may_mean(list, answer, spelling, word, meant)
+  }
+
+  claim uses_any(list.nodes[id], choice) == meaning.is_word_of(list, answer, spelling, word, id)
+  claim belongs(list, id, choice) == meaning.fits(list, answer, spelling, word, id)
+
+  prove every node in 0..list.nodes.size {
+    uses_any(list.nodes[node], choice) == meaning.is_word_of(list, answer, spelling, word, node)
+  }
+}
