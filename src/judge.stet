@@ -1,5 +1,6 @@
 // Decides what an answer means. That never depends on what has been named so far.
 import ./chart { Chart, NodeId }
+import ./meaning
 import ./ranges { NumberRange }
 import ./reading { Reading }
 import ./typos
@@ -38,10 +39,41 @@ pub spec fn is_only_entry_with_key(list: Chart, entry: NodeId, key: words.Key) -
   }
 }
 
-spec fn is_only_close_entry(list: Chart, entry: NodeId, answer: Phrase) -> Bool {
-  forgiving = Reading.forgiving(answer, list) else return false
-  list.is_entry(entry)
-    and every id in 0..list.nodes.size { is_close(list, id, answer, forgiving) == (id == entry) }
+// Says that these are just the entries that the range's members earn, and that each earns one.
+pub spec fn are_earned_by(list: Chart, range: NumberRange, entries: [NodeId]) -> Bool {
+  (every entry in entries { list.is_entry(entry) and is_earned_by(list, range, entry) })
+    and every span in range.spans {
+      every number in span.first..=span.last { has_member(list, range, number, entries) }
+    }
+}
+
+spec fn is_earned_by(list: Chart, range: NumberRange, entry: NodeId) -> Bool {
+  any span in range.spans {
+    any number in span.first..=span.last { member_earns(list, range, number, entry) }
+  }
+}
+
+spec fn has_member(list: Chart, range: NumberRange, number: Int, entries: [NodeId]) -> Bool {
+  any entry in entries { member_earns(list, range, number, entry) }
+}
+
+pub spec fn member_earns(list: Chart, range: NumberRange, number: Int, entry: NodeId) -> Bool {
+  opaque
+
+  member_of(range, number) is some(member) and meaning.earns(list, member, entry)
+}
+
+// To a proof, this is none if memory runs out.
+fn member_of(range: NumberRange, number: Int) -> Phrase? { range.member(number) }
+
+// Says that a verdict on one name earns no more than the answer deserves.
+pub spec fn is_fair(list: Chart, answer: Phrase, given: Verdict) -> Bool {
+  match given {
+    :named(entry) => list.is_entry(entry) and meaning.is_name_of(list, answer, entry)
+    :corrected(entry) => list.is_entry(entry) and meaning.is_misspelling_of(list, answer, entry)
+    :range(_) => false
+    :broken_range(_) | :unclear | :too_broad(_) | :unknown => true
+  }
 }
 
 pub fn verdict(list: Chart, typed: Str) -> Verdict {
@@ -56,7 +88,17 @@ pub fn verdict(list: Chart, typed: Str) -> Verdict {
   }
 
   // A misspelling is accepted only when it's close to exactly one entry.
-  claim if result is :corrected(entry) { is_only_close_entry(list, entry, Phrase(typed)) }
+  claim if result is :corrected(entry) { meaning.is_misspelling_of(list, Phrase(typed), entry) }
+
+  // Neither a misspelling nor part of a name passes for a name.
+  claim if result is :named(entry) { meaning.is_name_of(list, Phrase(typed), entry) }
+
+  // A range earns an entry for each of its numbers by those same rules, and nothing else.
+  claim if result is :range(entries) {
+    ranges.parse(typed) is some(range) and are_earned_by(list, range, entries)
+  }
+
+  claim every entry in result.earned() { list.is_entry(entry) }
 
   answer = Phrase(typed)
   if by_name(list, answer) is some(exact) { return exact }
@@ -83,14 +125,46 @@ fn is_named_with(list: Chart, entry: NodeId, range: NumberRange) -> Bool {
 // A range earns all of its members or none. It stops at the first that's missing, so the work is
 // limited by the size of the list, however large the numbers are.
 fn by_range(list: Chart, range: NumberRange) -> Verdict {
-  claim result is not :corrected(_)
+  claim result is not :named(_) | :corrected(_)
+  claim if result is :range(entries) { are_earned_by(list, range, entries) }
 
   var entries = List<NodeId>(), is_broad = false
-  for span in range.spans {
+  for at, span in range.spans {
+    invariant if not is_broad {
+      every entry in entries { list.is_entry(entry) and is_earned_by(list, range, entry) }
+    }
+
+    invariant if not is_broad {
+      every done in 0..at {
+        every number in range.spans[done].first..=range.spans[done].last {
+          has_member(list, range, number, entries)
+        }
+      }
+    }
+
     for number in span.first..=span.last {
-      member = Phrase(range.member(number))
+      invariant if not is_broad {
+        every entry in entries { list.is_entry(entry) and is_earned_by(list, range, entry) }
+      }
+
+      invariant if not is_broad {
+        every done in 0..at {
+          every earlier in range.spans[done].first..=range.spans[done].last {
+            has_member(list, range, earlier, entries)
+          }
+        }
+      }
+
+      invariant if not is_broad {
+        every earlier in span.first..number { has_member(list, range, earlier, entries) }
+      }
+
+      member = range.member(number)
       match by_name(list, member) else by_likeness(list, member) {
-        :named(entry) | :corrected(entry) => entries.push(entry)
+        :named(entry) | :corrected(entry) => {
+          prove member_earns(list, range, number, entry)
+          entries.push(entry)
+        }
         :too_broad(candidates) => {
           entries += candidates
           is_broad = true
@@ -105,7 +179,7 @@ fn by_range(list: Chart, range: NumberRange) -> Verdict {
 }
 
 fn by_name(list: Chart, answer: Phrase) -> Verdict? {
-  claim result is not some(:corrected(_))
+  claim if result is some(given) { is_fair(list, answer, given) }
   claim every entry in 0..list.nodes.size {
     if is_only_entry_with_key(list, entry, answer.key) { result == some(:named(entry)) }
   }
@@ -124,7 +198,8 @@ fn by_name(list: Chart, answer: Phrase) -> Verdict? {
 
 // This comes before the names' keys, to tell apart names such as "Co" and "CO".
 fn by_exact_name(list: Chart, typed: Str) -> Verdict? {
-  claim result is not some(:corrected(_))
+  claim result is none | some(:named(_)) | some(:too_broad(_))
+  claim if result is some(:named(entry)) { is_entry_called(list, entry, typed) }
   claim every entry in 0..list.nodes.size {
     if is_only_entry_called(list, entry, typed) { result == some(:named(entry)) }
   }
@@ -138,7 +213,7 @@ fn by_exact_name(list: Chart, typed: Str) -> Verdict? {
 
 // Judges an answer that isn't the name of an entry.
 fn by_likeness(list: Chart, answer: Phrase) -> Verdict {
-  claim if result is :corrected(entry) { is_only_close_entry(list, entry, answer) }
+  claim is_fair(list, answer, result)
 
   ask_which(list, list.ids_where(id => list.has_key(id, answer.key)))
     else by_words(list, answer)
@@ -147,7 +222,16 @@ fn by_likeness(list: Chart, answer: Phrase) -> Verdict {
 }
 
 fn by_words(list: Chart, answer: Phrase) -> Verdict? {
+  claim if result is some(given) { is_fair(list, answer, given) }
+
   strict = Reading.strict(answer)
+  prove strict.is_of(list, answer, :as_typed)
+  prove every id in 0..list.nodes.size {
+    if strict.names(list, id) { meaning.reads_as(list, answer, :as_typed, id) }
+  } by {
+    reading.names_as_specified(strict, list, answer, :as_typed, id)
+  }
+
   named = list.ids_where(id => list.is_entry(id) and strict.names(list, id))
   if named is [only] and strict.contradicts(list, only) { return :unknown }
   choose(named) else ask_which(list, list.ids_where(id => strict.describes(list, id)))
@@ -155,10 +239,11 @@ fn by_words(list: Chart, answer: Phrase) -> Verdict? {
 
 // The nearer of two close entries doesn't win, or "fibia" would earn a bone.
 fn by_spelling(list: Chart, answer: Phrase) -> Verdict? {
-  claim if result is some(:corrected(entry)) { is_only_close_entry(list, entry, answer) }
+  claim if result is some(given) { is_fair(list, answer, given) }
 
   forgiving = try Reading.forgiving(answer, list)
   close = list.ids_where(id => is_close(list, id, answer, forgiving))
+  prove every id in 0..list.nodes.size { close.has(id) == meaning.is_close_to(list, answer, id) }
   if close is [only] and list.is_entry(only) {
     return if forgiving.contradicts(list, only) { :unknown } else { :corrected(only) }
   }
@@ -169,6 +254,13 @@ fn by_spelling(list: Chart, answer: Phrase) -> Verdict? {
 
 // An answer can be close word by word, or as a whole, which forgives a misplaced space too.
 fn is_close(list: Chart, id: NodeId, answer: Phrase, forgiving: Reading) -> Bool {
+  require id < list.nodes.size
+
+  claim if forgiving.is_of(list, answer, :with_slips) {
+    result == meaning.is_close_to(list, answer, id)
+  }
+
+  proof reading.names_as_specified(forgiving, list, answer, :with_slips, id)
   forgiving.names(list, id) or list.nodes[id].names.any(name => {
     name.key.numbers == answer.key.numbers and typos.is_close(answer.key.letters, name.key.letters)
   })
@@ -185,6 +277,8 @@ fn choose(entries: [NodeId]) -> Verdict? {
 
 // Asks which of the entries in these nodes is meant.
 fn ask_which(list: Chart, nodes: [NodeId]) -> Verdict? {
+  claim result is none | some(:too_broad(_))
+
   var entries = nodes.flat_map(id => list.entries(id)).sorted()
   entries.dedup()
   if entries.is_empty() { none } else { :too_broad(entries) }

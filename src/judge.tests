@@ -147,6 +147,58 @@ test "one-word answers follow the spec's rule" (names: [[Letter; 6]; 3], answer:
   expect said(list_of(titles.join("\n")), typed) == expected
 }
 
+// A plain model of being close, for an answer whose only misspelled word is `wrong`.
+fn is_near(list: Chart, id: NodeId, typed: [Text], wrong: Str) -> Bool {
+  around = ([id] + list.groups_around(id)).flat_map(node => list.nodes[node].names)
+  allowed = around.flat_map(name => name.words) + ["left"]
+  has_no_stranger = typed.all(word => allowed.any(meant => could_be(word, meant, wrong)))
+  whole = Phrase(typed.join(" ")).key
+  list.nodes[id].names.any(name => {
+    has_each_word = name.words.size <= typed.size and name.words.all(meant => {
+      typed.count(word => could_be(word, meant, wrong)) >= name.words.count(same => same == meant)
+    })
+
+    keeps_numbers = name.key.numbers.size < 2 or typed.join(" ").contains(name.written)
+    (has_each_word and keeps_numbers and has_no_stranger)
+      or (name.key.numbers == whole.numbers and typos.is_close(whole.letters, name.key.letters))
+  })
+}
+
+fn could_be(word: Str, meant: Str, wrong: Str) -> Bool {
+  if word == wrong { typos.is_close(word, meant) } else { word == meant }
+}
+
+type Addition = nothing | extra_word | its_group
+
+test "a slip in any name or synonym earns its entry just if no other name is close" (
+  drawn: Outline,
+  place: u8,
+  addition: Addition,
+  is_reversed: Bool,
+) {
+  list = drawn.list()
+  for entry in list.entries(chart.root) {
+    for name in list.nodes[entry].names {
+      var typed = copy name.words
+      at = typed.find_where(word => not words.is_number(word)) else continue
+      letter = Int(place) % typed[at].size
+      wrong = typed[at][..letter] + "z" + typed[at][letter + 1..]
+      typed[at] = wrong
+      if is_reversed { typed.reverse() }
+      match addition {
+        :nothing => {}
+        :extra_word => typed.push("left")
+        :its_group => typed += list.nodes[list.groups_around(entry)[0]].names[0].words
+      }
+
+      near = list.ids_where(id => is_near(list, id, typed, wrong))
+      expect near.has(entry)
+      expect verdict(list, typed.join(" "))
+        == if near.size == 1 { :corrected(entry) } else { :unclear }
+    }
+  }
+}
+
 test "a letter dropped from a bone's name never earns another bone" {
   for entry in bones.entries(chart.root) {
     title = bones.title(entry)

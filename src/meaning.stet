@@ -83,3 +83,37 @@ pub spec fn reads_as(list: Chart, answer: Phrase, spelling: Spelling, id: NodeId
     and (any word in answer.words { is_word_of(list, answer, spelling, word, id) })
     and every word in answer.words { fits(list, answer, spelling, word, id) }
 }
+
+// Says that an answer is close to one of a node's names, word by word or as a whole.
+pub spec fn is_close_to(list: Chart, answer: Phrase, id: NodeId) -> Bool {
+  opaque
+
+  id < list.nodes.size
+    and (reads_as(list, answer, :with_slips, id) or any name in list.nodes[id].names {
+      name.key.numbers == answer.key.numbers
+        and typos.are_close(answer.key.letters, name.key.letters)
+    })
+}
+
+// Says that an answer has a misspelled word, and is close to this entry and to no other entry or
+// group.
+pub spec fn is_misspelling_of(list: Chart, answer: Phrase, entry: NodeId) -> Bool {
+  opaque
+
+  list.is_entry(entry)
+    and (any word in answer.words { is_misspelled(list, answer, word) })
+    and every id in 0..list.nodes.size { is_close_to(list, answer, id) == (id == entry) }
+}
+
+// Says that an answer gives one of an entry's names in full, with no slip in it.
+pub spec fn is_name_of(list: Chart, answer: Phrase, entry: NodeId) -> Bool {
+  opaque
+
+  list.is_entry(entry)
+    and (list.has_key(entry, answer.key) or reads_as(list, answer, :as_typed, entry))
+}
+
+// These are the only two ways to earn an entry.
+pub spec fn earns(list: Chart, answer: Phrase, entry: NodeId) -> Bool {
+  is_name_of(list, answer, entry) or is_misspelling_of(list, answer, entry)
+}

@@ -7,7 +7,9 @@ pub data Span { first: Int, last: Int } where first <= last
 pub data NumberRange { before: List<Text>, spans: List<Span>, after: List<Text> }
 
 // Returns the answer that names just one of the numbers.
-pub fn NumberRange.member(self, number: Int) -> Text { (@before + ["{number}"] + @after).join(" ") }
+pub fn NumberRange.member(self, number: Int) -> words.Phrase {
+  words.Phrase((@before + ["{number}"] + @after).join(" "))
+}
 
 // Returns whether a name has these numbers in it, as "War of 1914-1918" does.
 pub fn NumberRange.is_part_of(self, name: words.Phrase) -> Bool {

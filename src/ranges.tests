@@ -13,7 +13,7 @@ test "a list leaves out the numbers between" {
 }
 
 test "the other words and numbers stay around each member" {
-  expect parse("level 2 items 1-3 of mine")?.member(3) == "level 2 items 3 of mine"
+  expect parse("level 2 items 1-3 of mine")?.member(3).written == "level 2 items 3 of mine"
 }
 
 test "numbers that aren't linked are no range" {

@@ -8,9 +8,12 @@ pub proof fn names_as_specified(
   spelling: Spelling,
   id: NodeId,
 ) {
-  require reading.is_of(list, answer, spelling) and id < list.nodes.size
-  claim reading.names(list, id) == meaning.reads_as(list, answer, spelling, id)
+  require id < list.nodes.size
+  claim if reading.is_of(list, answer, spelling) {
+    reading.names(list, id) == meaning.reads_as(list, answer, spelling, id)
+  }
 
+  if not reading.is_of(list, answer, spelling) { return }
   prove every name in list.nodes[id].names {
     reading.covers(name) == meaning.gives_in_full(list, answer, spelling, name)
   } by {
