@@ -2,8 +2,10 @@
 import unicode
 import ./chart { Chart, NodeId }
 import ./history { History, Played }
+import ./judge
 import ./round { Outcome, Round }
 import ./standing
+import ./words { Phrase }
 
 pub type Phase = playing | giving_up | finished
 
@@ -22,6 +24,17 @@ pub data App {
 pub fn App.new(take list: Chart) -> App { App { current: Round(Frozen.of(list)) } }
 
 pub fn App.submit(edit self) {
+  // Enter credits an exact name that's in the input, and loses no entry.
+  spec list = (old @current).list.value
+  spec input = unicode.trim(old @typed)
+  claim every entry in 0..list.nodes.size {
+    if not input.is_empty() and judge.is_only_entry_with_key(list, entry, Phrase(input).key) {
+      @current.named.has(entry)
+    }
+  }
+
+  claim every entry in (old @current).named { @current.named.has(entry) }
+
   answer: Text = unicode.trim(@typed)
   @typed.clear()
   if answer.is_empty() { return }

@@ -135,8 +135,15 @@ pub fn Chart.parts(self, group: NodeId) -> List<NodeId> {
 
 // Returns the entries in a group, at any depth. An entry holds just itself.
 pub fn Chart.entries(self, id: NodeId) -> List<NodeId> {
+  require id < @nodes.size
+
+  claim not result.is_empty()
+
   var entries = List<NodeId>()
+  prove @is_entry(@end_of(id) - 1)
   for inner in id..@end_of(id) {
+    invariant if inner > id and @is_entry(inner - 1) { not entries.is_empty() }
+
     if @is_entry(inner) { entries.push(inner) }
   }
 

@@ -28,7 +28,7 @@ spec fn is_entry_called(list: Chart, id: NodeId, typed: Str) -> Bool {
   list.is_entry(id) and list.has_name(id, typed)
 }
 
-spec fn is_only_entry_called(list: Chart, entry: NodeId, typed: Str) -> Bool {
+pub spec fn is_only_entry_called(list: Chart, entry: NodeId, typed: Str) -> Bool {
   every id in 0..list.nodes.size { is_entry_called(list, id, typed) == (id == entry) }
 }
 
@@ -37,6 +37,11 @@ pub spec fn is_only_entry_with_key(list: Chart, entry: NodeId, key: words.Key) -
   every id in 0..list.nodes.size {
     (list.is_entry(id) and list.has_key(id, key)) == (id == entry)
   }
+}
+
+spec fn is_only_group_name(list: Chart, key: words.Key) -> Bool {
+  (any id in 0..list.nodes.size { list.has_key(id, key) })
+    and every id in 0..list.nodes.size { not (list.is_entry(id) and list.has_key(id, key)) }
 }
 
 // Says that these are just the entries that the range's members earn, and that each earns one.
@@ -99,6 +104,11 @@ pub fn verdict(list: Chart, typed: Str) -> Verdict {
   }
 
   claim every entry in result.earned() { list.is_entry(entry) }
+
+  // A name that only groups have brings a question, unless it's a range too, as "Ribs 1-3" is.
+  claim if is_only_group_name(list, Phrase(typed).key) and ranges.parse(typed) is none {
+    result is :too_broad(_)
+  }
 
   answer = Phrase(typed)
   if by_name(list, answer) is some(exact) { return exact }
@@ -180,6 +190,7 @@ fn by_range(list: Chart, range: NumberRange) -> Verdict {
 
 fn by_name(list: Chart, answer: Phrase) -> Verdict? {
   claim if result is some(given) { is_fair(list, answer, given) }
+  claim if is_only_group_name(list, answer.key) { result is none }
   claim every entry in 0..list.nodes.size {
     if is_only_entry_with_key(list, entry, answer.key) { result == some(:named(entry)) }
   }
@@ -214,6 +225,7 @@ fn by_exact_name(list: Chart, typed: Str) -> Verdict? {
 // Judges an answer that isn't the name of an entry.
 fn by_likeness(list: Chart, answer: Phrase) -> Verdict {
   claim is_fair(list, answer, result)
+  claim if is_only_group_name(list, answer.key) { result is :too_broad(_) }
 
   ask_which(list, list.ids_where(id => list.has_key(id, answer.key)))
     else by_words(list, answer)
@@ -278,6 +290,7 @@ fn choose(entries: [NodeId]) -> Verdict? {
 // Asks which of the entries in these nodes is meant.
 fn ask_which(list: Chart, nodes: [NodeId]) -> Verdict? {
   claim result is none | some(:too_broad(_))
+  claim if not nodes.is_empty() { result is not none }
 
   var entries = nodes.flat_map(id => list.entries(id)).sorted()
   entries.dedup()

@@ -17,6 +17,12 @@ pub type Round {
 }
   claim spoilers.are_all_found(@list.value, @given_away)
 
+  // Only entries count, and nothing that's done in a round loses one.
+  claim every id in @named { @list.value.is_entry(id) }
+  claim every method {
+    identical(@list, old @list) and every id in old @named { @named.has(id) }
+  }
+
 // `understood` is the answer with any question that it replied to, and `added` is what it earned
 // for the first time.
 pub data Outcome { understood: Text, verdict: Verdict, added: List<NodeId> }
@@ -27,6 +33,32 @@ pub fn Round.new(take list: Frozen<Chart>) -> Round {
 }
 
 pub fn Round.answer(edit self, typed: Str) -> Outcome {
+  // An exact name always wins, whatever question is open.
+  spec list = (old @list).value
+  claim every entry in 0..list.nodes.size {
+    if judge.is_only_entry_with_key(list, entry, Phrase(typed).key)
+        or judge.is_only_entry_called(list, entry, typed) {
+      result.verdict == :named(entry) and @named.has(entry)
+    }
+  }
+
+  // What's judged is what was typed, either alone or after the open question, so all of the claims
+  // on `judge.verdict` hold of it.
+  claim result.verdict == judge.verdict(list, result.understood)
+  claim result.understood == typed
+    or (old @question is some(open) and result.understood == "{open.asked} {typed}")
+
+  // A question changes nothing about an answer that earns something by itself, and doesn't settle a
+  // misspelling that's close to two names.
+  claim if judge.verdict(list, typed) is :named(_) | :corrected(_) | :range(_) | :unclear {
+    result.understood == typed
+  }
+
+  // A question only ever holds the player's own words.
+  claim if @question is some(open) {
+    @question == old @question or open.asked == result.understood
+  }
+
   // An answer adds just what it earned, and nothing is lost.
   claim every id: NodeId {
     @named.has(id) == ((old @named).has(id) or result.verdict.earned().has(id))
@@ -71,6 +103,8 @@ fn Round.interpret(self, typed: Str) -> (Text, Verdict) {
 
 // Returns the entries that hadn't been named before.
 fn Round.credit(edit self, entries: [NodeId]) -> List<NodeId> {
+  proved require every entry in entries { @list.value.is_entry(entry) }
+
   claim every id: NodeId { @named.has(id) == ((old @named).has(id) or entries.has(id)) }
   claim every entry in result { not (old @named).has(entry) }
   claim @named.size == (old @named).size + result.size

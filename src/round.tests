@@ -1,3 +1,4 @@
+import ./drawn_lists { Name, Outline }
 import ./skeleton
 
 const bones = skeleton.load()
@@ -71,6 +72,32 @@ test "no answers lose an entry or upset a total" (answers: [Answer; 6]) {
     expect current.tally(group).named == parts.sum(tally => tally.named)
     expect current.tally(group).total == parts.sum(tally => tally.total)
   }
+}
+
+test "after any answers, each unshared name wins and the score counts what's named" (
+  drawn: Outline,
+  answers: [Name; 4],
+) {
+  list = drawn.list()
+  entries = list.entries(chart.root)
+  var current = Round(Frozen.of(list))
+  for answer in answers {
+    _ = current.answer(answer.text())
+    expect current.score() == Tally { named: current.named.size, total: entries.size }
+
+    for entry in entries {
+      title = list.nodes[entry].names[0]
+      if entries.count(other => list.has_key(other, title.key)) > 1 { continue }
+      var next = copy current
+      _ = next.answer(title.written.lower_ascii())
+      expect next.named == current.named.union(Set.of([entry]))
+    }
+  }
+}
+
+test "a reply that contradicts its question earns nothing" {
+  expect titles(["distal phalanx 3", "middle"]) == ""
+  expect titles(["distal phalanx 3", "middle finger"]) == "Distal phalanx 3"
 }
 
 // How a number is linked to the one before it in a range.
