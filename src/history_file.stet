@@ -16,23 +16,48 @@ pub Damaged is Shown {
 // Adds a round to the list's history, and returns all of that. A file that can't be understood is
 // left as it is.
 pub fn add_round(list: Chart, played: Played) -> History {
+  claim never uses files except [io.make_private_folders, io.update]
+
   folder = state_folder()
   io.make_private_folders(folder)
 
   path: Path = "{folder}/{file_name(list)}"
   var all = History { rounds: [] }
   io.update(path, contents => {
-    all = if contents is some(saved) {
-      json.decode_saved<History>(saved) catch _ { fail Damaged { file: path.display() } }
-    } else {
-      History { rounds: [] }
-    }
-
-    all.rounds.push(played)
-    json.encode(all).into_bytes()
+    (longer, text) = with_round(contents, played) catch _ { fail Damaged { file: path.display() } }
+    all = longer
+    text.into_bytes()
   })
 
   all
+}
+
+// Returns what a file's history becomes with one more round, and the text to save in its place.
+fn with_round(contents: [u8]?, played: Played) -> (History, Text) {
+  // Every round that was saved is kept, in order, and the new text reads back with all of them.
+  claim every past: History {
+    if contents is some(saved) and json.spells(saved, past) {
+      succeeds and result.0.rounds == past.rounds + [played]
+    }
+  }
+
+  claim if contents is none { succeeds and result.0.rounds == [played] }
+  claim if succeeds { json.spells(result.1, result.0) }
+
+  // A file that can't be read is never taken for an empty one.
+  claim if succeeds and contents is some(saved) {
+    json.decode_saved<History>(saved).rounds + [played] == result.0.rounds
+  }
+
+  var all = if contents is some(saved) {
+    json.decode_saved<History>(saved)
+  } else {
+    History { rounds: [] }
+  }
+
+  all.rounds.push(played)
+  text = json.encode(all)
+  (all, text)
 }
 
 fn state_folder() -> Path {

@@ -82,6 +82,29 @@ test "a damaged history is reported and left alone" with scenarios {
   })
 }
 
+test "a history that's empty, cut short or from a later version is left alone" with scenarios {
+  contents = each("", `{"rounds":[{"named":2,"last_gr`, `{"rounds":[],"best":2}`)
+  on_machine(() => {
+    write_file(limbs_history, contents)
+    program = start_limbs()
+    program.type_text("ulna\rfemur\rq")
+    expect program.wait_for_exit(1m) == 1 and read_file(limbs_history) == contents
+  })
+}
+
+test "rounds too old to be shown are still kept" with scenarios {
+  on_machine(() => {
+    earlier = History { rounds: List.filled_by(50, named => Played { named, last_groups: [1] }) }
+    write_file(limbs_history, json.encode(earlier))
+    program = start_limbs()
+    program.type_text("ulna\rfemur\rq")
+    expect program.wait_for_exit(1m) == 0
+
+    saved = json.decode_saved<History>(read_file(limbs_history) else "")
+    expect saved.rounds == earlier.rounds + [Played { named: 2, last_groups: [3] }]
+  })
+}
+
 fn save_a_round() -> u8 {
   _ = add_round(outline.parse("Red\nBlue", "colors"), Played {
     named: 1,

@@ -14,6 +14,9 @@ import ./list_file
 import ./skeleton
 import ./view
 
+// Adding a round to a history is the only way that the program changes a file.
+claim never uses files except [files.read, history_file.add_round]
+
 // A quiz in which you name every member of a nested list.
 data Options {
   list: cli.File?,  // an indented list to play in place of the skeleton
