@@ -252,6 +252,18 @@ test "words from different names earn nothing if they spell another entry too" {
   expect said(bones, "distal middle phalanx 3-3") == "no distal middle phalanx 3"
 }
 
+test "two bones' names that share a word earn nothing when they're run together" {
+  titles = Set.of(bones.entries(chart.root).map(entry => bones.nodes[entry].names[0].words)).keys()
+  for at, first in titles {
+    for second in titles[..at] {
+      added = second.filter(word => not first.has(word))
+      is_inside = added.is_empty() or first.all(word => second.has(word))
+      if is_inside or added.size == second.size { continue }
+      expect verdict(bones, (added + first).join(" ")).earned() == []
+    }
+  }
+}
+
 test "an entry's names may be joined where that leaves no doubt" {
   expect said(bones, "middle finger distal phalanx 3") == "Distal phalanx 3"
   expect said(bones, "distal phalanges 1 thumb") == "Distal phalanx 1"
