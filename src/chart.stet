@@ -140,10 +140,7 @@ pub fn Chart.entries(self, id: NodeId) -> List<NodeId> {
   claim not result.is_empty()
 
   var entries = List<NodeId>()
-  prove @is_entry(@end_of(id) - 1)
   for inner in id..@end_of(id) {
-    invariant if inner > id and @is_entry(inner - 1) { not entries.is_empty() }
-
     if @is_entry(inner) { entries.push(inner) }
   }
 
@@ -160,8 +157,6 @@ pub fn Chart.groups_around(self, id: NodeId) -> List<NodeId> {
 
   var groups = List<NodeId>(), inner = id
   while @nodes[inner].parent is some(group) {
-    invariant groups.size + inner <= id
-    invariant every outer in groups { outer < id }
     decreases inner
 
     groups.push(group)

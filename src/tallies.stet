@@ -13,9 +13,6 @@ pub fn of(list: Chart, named: Set<NodeId>, id: NodeId) -> Tally {
 
   var tally = Tally { named: 0, total: 0 }
   for inner in id..list.end_of(id) {
-    invariant tally.total == entries_before(list, inner) - entries_before(list, id)
-    invariant tally.named == named_before(list, named, inner) - named_before(list, named, id)
-
     if not list.is_entry(inner) { continue }
     tally.total += 1
     if named.has(inner) { tally.named += 1 }

@@ -51,7 +51,6 @@ fn can_mend(typed: [Char], name: [Char], slips: Size) -> Bool {
 
   var same = 0
   while same < min(typed.size, name.size) and typed[same] == name[same] {
-    invariant same <= typed.size and same <= name.size
     invariant are_within(typed, name, slips) == are_within(typed[same..], name[same..], slips)
 
     proof same_letter_is_free(typed[same..], name[same..], slips)

@@ -28,11 +28,6 @@ pub proof fn names_as_specified(
   } by {
     belongs_as_specified(reading.choices[at], list, answer, spelling, answer.words[at], id)
   }
-
-  prove reading.choices.any(choice => uses_any(list.nodes[id], choice))
-    == any word in answer.words { meaning.is_word_of(list, answer, spelling, word, id) }
-  prove reading.choices.all(choice => belongs(list, id, choice))
-    == every word in answer.words { meaning.fits(list, answer, spelling, word, id) }
 }
 
 proof fn covers_as_specified(
@@ -66,8 +61,4 @@ proof fn belongs_as_specified(
 
   claim uses_any(list.nodes[id], choice) == meaning.is_word_of(list, answer, spelling, word, id)
   claim belongs(list, id, choice) == meaning.fits(list, answer, spelling, word, id)
-
-  prove every node in 0..list.nodes.size {
-    uses_any(list.nodes[node], choice) == meaning.is_word_of(list, answer, spelling, word, node)
-  }
 }

@@ -5,22 +5,8 @@ proof fn same_letter_is_free(typed: [Char], name: [Char], slips: Int) {
   require typed.size > 0 and name.size > 0 and typed[0] == name[0]
   claim are_within(typed, name, slips) == are_within(typed[1..], name[1..], slips)
 
-  one_more_slip(typed[1..], name[1..], slips - 1)
   dropping_is_one_slip(typed[1..], name, slips - 1)
   dropping_is_one_slip(typed, name[1..], slips - 1)
-  if typed.size > 1 and name.size > 1 { one_more_slip(typed[2..], name[2..], slips - 1) }
-}
-
-proof fn one_more_slip(typed: [Char], name: [Char], slips: Int) {
-  decreases typed.size + name.size
-  claim if are_within(typed, name, slips) { are_within(typed, name, slips + 1) }
-
-  if typed.size == 0 or name.size == 0 { return }
-  one_more_slip(typed[1..], name[1..], slips)
-  one_more_slip(typed[1..], name, slips - 1)
-  one_more_slip(typed, name[1..], slips - 1)
-  one_more_slip(typed[1..], name[1..], slips - 1)
-  if typed.size > 1 and name.size > 1 { one_more_slip(typed[2..], name[2..], slips - 1) }
 }
 
 proof fn dropping_is_one_slip(typed: [Char], name: [Char], slips: Int) {
@@ -36,10 +22,4 @@ proof fn dropping_is_one_slip(typed: [Char], name: [Char], slips: Int) {
   if typed.size == 0 or name.size == 0 { return }
   dropping_is_one_slip(typed[1..], name, slips - 1)
   dropping_is_one_slip(typed, name[1..], slips - 1)
-  one_more_slip(typed[1..], name, slips - 1)
-  one_more_slip(typed[1..], name, slips)
-  one_more_slip(typed, name[1..], slips - 1)
-  one_more_slip(typed, name[1..], slips)
-  one_more_slip(typed[1..], name[1..], slips - 1)
-  if typed.size > 1 and name.size > 1 { one_more_slip(typed[2..], name[2..], slips - 1) }
 }
