@@ -12,6 +12,9 @@
   its title has all the words of an entry's name or synonym, it also waits for that entry.
 - **What if an entry's title has another's name in it,** as Inferior nasal concha has Nasal? It's
   shown in full once it's recalled, since a chart with holes in its names would teach less.
+- **Does a number belong to the word beside it?** No, since word order is ignored, and a number may be
+  said twice. So "level 3 item 2" earns Level 2 item 3, and "section 2.2" earns Section 2, if the list
+  has nothing else that fits.
 
 ## Rules that must always hold
 1. An exact name always wins: if I type a name that only one entry has, I get that entry.
@@ -27,6 +30,7 @@
   Tarsus and Talus. Entries that are already named still count as rivals.
 - A word that the list itself uses is never taken for a misspelling of another. A number in digits is
   never corrected, and one that's spelled out gets one slip, as in "twelth".
+- Beside a number, a plural isn't a misspelling, so "ribs 3" is Rib 3.
 - Numbers can be words or Roman numerals up to twenty, but a word by itself, such as Xi, is a name.
 - An answer may join words from several of an entry's names, as "inferior nasal turbinate" does. It's
   refused if a word from a name that it gives only in part spells another entry too, as in "distal
