@@ -34,7 +34,7 @@ pub fn lay_out(current: Round, marks: Marks, columns: Size) -> List<Row> {
   groups = list.ids_where(id => not list.is_entry(id) and needs_row(list, id))
 
   // Hidden titles are measured too, so that nothing moves when one appears.
-  widest = groups.map(id => tui.display_width(branch(list, id) + list.title(id))).max() else 0
+  widest = groups.map(id => heading_width(list, id)).max() else 0
   title_width = min(widest, columns / 3)
   tally_width = "{current.score().total}".size * 2 + 1
 
@@ -54,6 +54,11 @@ pub fn lay_out(current: Round, marks: Marks, columns: Size) -> List<Row> {
   }
 
   rows
+}
+
+fn heading_width(list: Chart, group: NodeId) -> Size {
+  tui.display_width(branch(list, group))
+    + max(tui.display_width(list.title(group)), tui.display_width(hidden))
 }
 
 fn title_of(current: Round, marks: Marks, group: NodeId) -> Text {

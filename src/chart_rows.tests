@@ -91,3 +91,8 @@ test "a row shows its true total, and its title just when that gives no name awa
     expect rows[at].runs[1].text.trim() == if is_shown { title } else { "··" }
   }
 }
+
+test "a hidden title of one letter looks like any other" {
+  list = outline.parse("Grid\n  A\n    B\n      Cell", "")
+  expect drawn(list, [], Marks {}, 60) == ["A    0/1", "└ ·· 0/1  ··"]
+}
