@@ -285,3 +285,9 @@ test "the parts of a number such as 3.1 keep their order and their zeros" {
   expect verdict(list, each("code 1.3", "codde 1.3", "code 1.1-3", "code 4.05-06")).earned() == []
   expect said(list, "codes 3.1") == "Code 3.1" and said(list, "code 1.1-2") == "Code 1.1, Code 1.2"
 }
+
+test "a number above twenty that's spelled out is one number" {
+  list = list_of("Amendment \{1-27}")
+  expect said(list, "twenty-first amendment") == "Amendment 21"
+  expect said(list, each("amendment sixty", "amendment fifty-five")) == "unknown"
+}
