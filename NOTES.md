@@ -31,7 +31,8 @@
 - A word that the list itself uses is never taken for a misspelling of another. A number in digits is
   never corrected, and one that's spelled out gets one slip, as in "twelth".
 - Beside a number, a plural isn't a misspelling, so "ribs 3" is Rib 3.
-- Numbers can be words or Roman numerals up to twenty, but a word by itself, such as Xi, is a name.
+- Numbers can be words up to ninety-nine, or Roman numerals up to twenty, but a word by itself, such
+  as Xi, is a name. "Twenty-one" is one number and not a range.
 - An answer may join words from several of an entry's names, as "inferior nasal turbinate" does. It's
   refused if a word from a name that it gives only in part spells another entry too, as in "distal
   middle phalanx 3".

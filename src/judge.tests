@@ -290,4 +290,5 @@ test "a number above twenty that's spelled out is one number" {
   list = list_of("Amendment \{1-27}")
   expect said(list, "twenty-first amendment") == "Amendment 21"
   expect said(list, each("amendment sixty", "amendment fifty-five")) == "unknown"
+  expect said(list_of("Amendment \{1-50}"), "amendment fourty") == "unclear"
 }

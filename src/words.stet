@@ -28,6 +28,17 @@ const number_spellings: [[Str; 3]; 20] = [
   ["twenty", "twentieth", "xx"],
 ]
 
+// The same for each ten, from 30.
+const tens_spellings: [[Str; 2]; 7] = [
+  ["thirty", "thirtieth"],
+  ["forty", "fortieth"],
+  ["fifty", "fiftieth"],
+  ["sixty", "sixtieth"],
+  ["seventy", "seventieth"],
+  ["eighty", "eightieth"],
+  ["ninety", "ninetieth"],
+]
+
 // Two phrases with the same key are the same name, as "Rib 3" and "third rib" are, or "kneecap" and
 // "knee cap".
 pub data Key { letters: Text, numbers: List<Text> }
@@ -76,6 +87,13 @@ pub fn tokens(text: Str) -> List<Text> {
     follows_number = at > 0 and is_number(pieces[at - 1])
     if follows_number and piece is "st" | "nd" | "rd" | "th" { continue }
 
+    // "Twenty-first" is one number, and its hyphen makes no range.
+    if units_in(piece) is some(units) and tens_ending(pieces[..at]) is some(tens) {
+      if pieces[at - 1] == "-" { _ = found.pop() }
+      found[found.size - 1] = "{tens + units}"
+      continue
+    }
+
     // The zero of "track 05" is padding, but that of "1.05" isn't. A word by itself is a name, such
     // as the letter xi, and not a number.
     number: Int? = if is_number(piece) and not follows_number {
@@ -107,19 +125,28 @@ pub fn Phrase.words_on_show(self) -> List<Text> {
 
 fn spelled_number(word: Str) -> Int? {
   number_spellings.find_where(spellings => spellings.has(word)).map(index => index + 1)
+    else tens_spellings.find_where(spellings => spellings.has(word)).map(index => index * 10 + 30)
+}
+
+// Reads a word from "one" to "nine", or from "first" to "ninth".
+fn units_in(word: Str) -> Int? {
+  number_spellings[..9].find_where(spellings => spellings[..2].has(word)).map(index => index + 1)
+}
+
+// Reads a word from "twenty" to "ninety" that comes last, or just before a last hyphen.
+fn tens_ending(pieces: [Text]) -> Int? {
+  word = try pieces.get(pieces.size - if pieces.last() is some("-") { 2 } else { 1 })
+  if word.ends_with("ty") { spelled_number(word) } else { none }
 }
 
 // Returns the numbers that a word such as "twelth" is one slip from. With two slips, most numbers
 // would be close to another.
 pub fn misspelled_numbers(word: Str) -> List<Text> {
-  var numbers = List<Text>()
-  for index, [cardinal, ordinal, _] in number_spellings {
-    if [cardinal, ordinal].any(name => name.size > 4 and typos.is_within(word, name, 1)) {
-      numbers.push("{index + 1}")
-    }
-  }
-
-  numbers
+  names = number_spellings.flat_map(spellings => copy spellings[..2])
+    + tens_spellings.flat_map(spellings => copy spellings[..])
+  names
+    .filter(name => name.size > 4 and typos.is_within(word, name, 1))
+    .filter_map(name => spelled_number(name).map(number => "{number}"))
 }
 
 type Kind = letter | digit | dash | comma | gap | silent
