@@ -292,3 +292,14 @@ test "a number above twenty that's spelled out is one number" {
   expect said(list, each("amendment sixty", "amendment fifty-five")) == "unknown"
   expect said(list_of("Amendment \{1-50}"), "amendment fourty") == "unclear"
 }
+
+test "a number counts only for the word that it's given with" {
+  list = list_of("Level 2 item 3\nSection 2\nChapter 1\n  Verse \{1-3}")
+  expect said(list, each("level 3 item 2", "levle 3 item 2", "section 2.2", "chapter 2 verse 1"))
+    == "unknown"
+  expect said(list, each("chapter 1 verse", "verse chapter 1", "chapter 1 versse")) == "which of 3"
+  expect said(list, each("item 3 level 2", "3rd item 2nd level")) == "Level 2 item 3"
+
+  // A number may be given again with another word.
+  expect said(bones, "distal phalanx 2 second toe") == "Distal phalanx 2"
+}

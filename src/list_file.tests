@@ -14,3 +14,7 @@ test "an entry that no answer could single out is refused" {
   expect parse("Arm\n  Ulna\n  Ulna", "") fails Unanswerable { title: "Ulna", group: "Arm" }
   expect parse("Arm\n  Tip\n  Hand\n    Tip", "") fails Unanswerable { title: "Tip", group: "Arm" }
 }
+
+test "numbered groups tell apart the numbered entries in them" {
+  _ = parse("Quadrant 1\n  Tooth \{1-8}\nQuadrant 2\n  Tooth \{1-8}", "Teeth")
+}
