@@ -44,3 +44,67 @@ test "a range in words earns what it does in digits" (first: Spelled, last: Spel
   typed = in_words(first, "-", cardinals) + link + in_words(last, "-", cardinals)
   expect titles_earned(items, "items {typed}") == titles_earned(items, "items {first}{link}{last}")
 }
+
+type Small = Int where 1 <= it <= 3
+
+// The numbers of a room, a shelf and a book.
+type Place = [Small; 3]
+
+// Rooms hold shelves, which hold books. Each is numbered from 1 to 3, but some books are missing.
+fn shelves(missing: [Place]) -> Chart {
+  var text = ""
+  for room in 1..=3 {
+    text.add("Room {room}\n")
+    for shelf in 1..=3 {
+      text.add("  Shelf {shelf}\n    Lamp\n")
+      for book in 1..=3 {
+        if not missing.has([room, shelf, book]) { text.add("    Book {book}\n") }
+      }
+    }
+  }
+
+  outline.parse(text, "Library") catch e { panic("the list is invalid: {e}") }
+}
+
+// Returns each entry that an answer earns, with the two groups around it.
+fn places_earned(list: Chart, typed: Str) -> List<Text> {
+  judge.verdict(list, typed).earned().map(entry => {
+    groups = list.groups_around(entry)
+    "{list.title(groups[1])}, {list.title(groups[0])}, {list.title(entry)}"
+  })
+}
+
+fn with_number(word: Str, number: Spelled, is_ordinal: Bool) -> Text {
+  if is_ordinal { "{in_words(number, "", ordinals)} {word}" } else { "{word} {number}" }
+}
+
+type Level = Int where 0 <= it <= 2
+
+test "numbers given with their words earn just that place, in any order" (
+  place: Place,
+  missing: [Place; 3],
+  are_ordinal: [Bool; 3],
+  swaps: [Level; 2],
+) {
+  list = shelves(missing)
+  var parts = List.filled_by(3, at => {
+    with_number(["room", "shelf", "book"][at], place[at], are_ordinal[at])
+  })
+
+  // Without a book's number, the answer is broad or wrong.
+  expect places_earned(list, "{parts[0]} {parts[1]} book") == []
+  expect places_earned(list, "book room {place[0]} {parts[1]}") == []
+
+  for at, other in swaps { parts.swap(at, other) }
+  wanted = "Room {place[0]}, Shelf {place[1]}, Book {place[2]}"
+  expect places_earned(list, parts.join(" ")) == if missing.has(place) { [] } else { [wanted] }
+  expect places_earned(list, parts.join(" ").replace("shelf", "shelff")).all(got => got == wanted)
+}
+
+test "a number in parts earns just the entry that has those parts" (place: Place) {
+  list = outline.parse("Code 1\nCode 2.\{1-2}\nCode 3.1.\{1-2}", "List")
+  title = "Code " + place[..each(1..=3)].map(number => "{number}").join(".")
+  is_listed = list.nodes.any(node => node.names[0].written == title)
+  expect titles_earned(list, title.replace("Code", each("code", "codes", "codde")))
+    == if is_listed { [title] } else { [] }
+}
