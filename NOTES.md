@@ -12,9 +12,6 @@
   its title has all the words of an entry's name or synonym, it also waits for that entry.
 - **What if an entry's title has another's name in it,** as Inferior nasal concha has Nasal? It's
   shown in full once it's recalled, since a chart with holes in its names would teach less.
-- **Does a number belong to the word beside it?** No, since word order is ignored, and a number may be
-  said twice. So "level 3 item 2" earns Level 2 item 3, and "section 2.2" earns Section 2, if the list
-  has nothing else that fits.
 
 ## Rules that must always hold
 1. An exact name always wins: if I type a name that only one entry has, I get that entry.
@@ -43,6 +40,10 @@
 - What looks like a range is taken as one name only if that name, or a group's around it, has those
   numbers, as "War of 1914-1918" does.
 - Numbers that stand side by side in a name keep their order, so "code 1.3" isn't Code 3.1.
+- A number goes with the word before it, or if that has one already, with the word after. So
+  "quadrant 1 tooth 2" and "second tooth first quadrant" are the same tooth, and "quadrant 1 tooth" is
+  broad. A number may be repeated only with a word each time, so "section 2.2" isn't Section 2.
+- To a misspelling, an entry that has the same words and numbers in other places is still a rival.
 - The list's title and its top regions always show, so an entry with the same name is given away.
 - Ilium, ischium and pubis all count as the hip bone.
 - Groups that tie for last all come last, unless every group beside them ties too.

@@ -243,9 +243,11 @@ fn by_words(list: Chart, answer: Phrase) -> Verdict? {
     reading.names_as_specified(strict, list, answer, :as_typed, id)
   }
 
-  named = list.ids_where(id => list.is_entry(id) and strict.names(list, id))
+  named = list.ids_where(
+    id => list.is_entry(id) and strict.names(list, id) and strict.places_numbers(list, id)
+  )
   if named is [only] and strict.contradicts(list, only) { return :unknown }
-  choose(named) else ask_which(list, list.ids_where(id => strict.describes(list, id)))
+  choose(named) else ask_which(list, list.ids_where(id => strict.could_mean(list, id)))
 }
 
 // The nearer of two close entries doesn't win, or "fibia" would earn a bone.
@@ -255,12 +257,15 @@ fn by_spelling(list: Chart, answer: Phrase) -> Verdict? {
   forgiving = try Reading.forgiving(answer, list)
   close = list.ids_where(id => is_close(list, id, answer, forgiving))
   prove every id in 0..list.nodes.size { close.has(id) == meaning.is_close_to(list, answer, id) }
-  if close is [only] and list.is_entry(only) {
+
+  // A name whose numbers are out of place isn't what was meant, though it still counts as a rival.
+  likely = close.filter(id => not forgiving.names(list, id) or forgiving.places_numbers(list, id))
+  if close is [only] and list.is_entry(only) and not likely.is_empty() {
     return if forgiving.contradicts(list, only) { :unknown } else { :corrected(only) }
   }
 
-  if close.any(id => list.is_entry(id)) { return :unclear }
-  ask_which(list, close + list.ids_where(id => forgiving.describes(list, id)))
+  if likely.any(id => list.is_entry(id)) { return :unclear }
+  ask_which(list, likely + list.ids_where(id => forgiving.could_mean(list, id)))
 }
 
 // An answer can be close word by word, or as a whole, which forgives a misplaced space too.

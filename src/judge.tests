@@ -303,3 +303,8 @@ test "a number counts only for the word that it's given with" {
   // A number may be given again with another word.
   expect said(bones, "distal phalanx 2 second toe") == "Distal phalanx 2"
 }
+
+test "a word that an entry has without a number takes none" {
+  list = list_of("Row 4\n  Seat 3\n    Row end\n    Aisle | aisle 1")
+  expect said(list, "end row 3 seat") == "Row end" and said(list, "aisle 3rd seat") == "Aisle"
+}

@@ -4,6 +4,7 @@ part proofs/reading
 
 import ./chart { Chart, Node, NodeId }
 import ./meaning { Spelling }
+import ./numbering
 import ./typos
 import ./words { Phrase }
 
@@ -92,6 +93,30 @@ pub fn Reading.names(self, list: Chart, id: NodeId) -> Bool {
   claim never panics
 
   list.nodes[id].names.any(name => @covers(name)) and @describes(list, id)
+}
+
+// Returns whether the answer describes the node, and has no number that's wrong for it.
+pub fn Reading.could_mean(self, list: Chart, id: NodeId) -> Bool {
+  require id < list.nodes.size
+
+  @describes(list, id) and numbering.taken_by_groups(@choices, list, id) is not none
+}
+
+// Returns whether an answer that names a node does so with each number in its place. The 1 of
+// "chapter 1 verse" is the chapter's, so that isn't Verse 1.
+pub fn Reading.places_numbers(self, list: Chart, id: NodeId) -> Bool {
+  require id < list.nodes.size
+
+  taken = numbering.taken_by_groups(@choices, list, id) else return false
+  rest = @without(taken)
+  list.nodes[id].names.any(name => rest.covers(name))
+}
+
+// The words in these places stand for nothing in the result.
+fn Reading.without(self, places: [Size]) -> Reading {
+  var choices = @choices
+  for place in places { choices[place].clear() }
+  Reading { choices }
 }
 
 // Returns whether a word from a name that the answer gives only in part makes it another entry's

@@ -1,4 +1,5 @@
 import ./drawn_lists { Name, Outline }
+import ./outline
 import ./skeleton
 
 const bones = skeleton.load()
@@ -156,4 +157,12 @@ test "a range that's asked about earns just its numbers, in the group that's giv
   is_whole = numbers.all(number => 2 <= number <= 5)
   expect named.map(entry => "{bones.title(entry)}") == if is_whole { wanted } else { [] }
   expect named.all(entry => bones.title(bones.groups_around(entry)[0]) == "Toes")
+}
+
+test "a numbered group can be given as a reply, before the entries' numbers or after them" {
+  teeth = outline.parse("Quadrant 1\n  Tooth \{1-3}\nQuadrant 2\n  Tooth \{1-3}", "Teeth")
+  var current = Round(Frozen.of(teeth))
+  answers = each("tooth;1-2;quadrant 2", "tooth;quadrant 2;1-2", "quadrant 2;tooth;1-2")
+  for typed in answers.split(';') { _ = current.answer(typed) }
+  expect current.named.keys() == teeth.entries(teeth.parts(chart.root)[1])[..2]
 }

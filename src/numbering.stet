@@ -1,0 +1,95 @@
+// Which word each number in an answer goes with, so that "quadrant 1 tooth 2" isn't tooth 1 of
+// quadrant 2. An answer is given as the words that each of its own may stand for.
+import ./chart { Chart, Node, NodeId }
+import ./words { Phrase }
+
+// A number in a name, and the word that it goes with.
+data Label { word: Text, number: Text }
+
+// Returns the places in the answer of the numbers that go with the groups around a node. Returns
+// none if a number is wrong for its word, or is left over, as the second of "section 2.2" is for
+// Section 2.
+pub fn taken_by_groups(answer: [List<Text>], list: Chart, id: NodeId) -> List<Size>? {
+  require id < list.nodes.size
+
+  var taken = List<Size>()
+  if not answer.any(choice => is_number(choice)) { return taken }
+
+  groups = list.groups_around(id)
+  inside_out = [id] + groups
+  if has_spare_number(answer, list, inside_out) { return none }
+
+  own = labels_of(list.nodes[id])
+  around = groups.flat_map(group => labels_of(list.nodes[group]))
+
+  // A number goes with the word before it, unless that has one already, as in "first tooth second
+  // quadrant", and then with the word after it.
+  var numbered = List<Size>()
+  for at, number in answer {
+    if not is_number(number) { continue }
+    for place in beside(answer, at) {
+      word = answer[place]
+      if numbered.has(place) { continue }
+      is_own = own.any(label => label.is_given_by(word, number))
+      if is_own or around.any(label => label.is_given_by(word, number)) {
+        if not is_own { taken.push(at) }
+        numbered.push(place)
+        break
+      }
+
+      if needs_number(word, list, inside_out) { return none }
+    }
+  }
+
+  taken
+}
+
+fn is_number(choice: [Text]) -> Bool { choice.all(word => words.is_number(word)) }
+
+fn Label.is_given_by(self, word: [Text], number: [Text]) -> Bool {
+  word.has(@word) and number.has(@number)
+}
+
+fn labels_of(node: Node) -> List<Label> { node.names.flat_map(name => labels_in(name)) }
+
+// A number goes with the last word before it, or else with the name's first.
+fn labels_in(name: Phrase) -> List<Label> {
+  var latest = name.words.first_where(word => not words.is_number(word)) else return []
+  var labels = List<Label>()
+  for word in name.words {
+    if words.is_number(word) {
+      labels.push(Label { word: latest, number: word })
+    } else {
+      latest = word
+    }
+  }
+
+  labels
+}
+
+// Returns whether the first of these nodes that uses a word always has a number with it.
+fn needs_number(word: [Text], list: Chart, ids: [NodeId]) -> Bool {
+  nearest = ids.first_where(id => uses(list.nodes[id], word) > 0) else return false
+  list.nodes[nearest].names.all(name => {
+    not name.words.any(own => word.has(own)) or labels_in(name).any(label => word.has(label.word))
+  })
+}
+
+// A number may be given more often than the nodes have it only with a word each time, as in "distal
+// phalanx 2 second toe".
+fn has_spare_number(answer: [List<Text>], list: Chart, ids: [NodeId]) -> Bool {
+  any at, choice in answer {
+    is_number(choice)
+      and beside(answer, at).all(place => is_number(answer[place]))
+      and answer.count(other => other == choice) > ids.sum(id => uses(list.nodes[id], choice))
+  }
+}
+
+// Returns the most times that one of a node's names has a word.
+fn uses(node: Node, choice: [Text]) -> Size {
+  node.names.map(name => name.words.count(word => choice.has(word))).max() else 0
+}
+
+fn beside(answer: [List<Text>], at: Size) -> List<Size> {
+  [at - 1, at + 1].filter_map(place => if 0 <= place < answer.size { place } else { none })
+}
