@@ -308,3 +308,9 @@ test "a word that an entry has without a number takes none" {
   list = list_of("Row 4\n  Seat 3\n    Row end\n    Aisle | aisle 1")
   expect said(list, "end row 3 seat") == "Row end" and said(list, "aisle 3rd seat") == "Aisle"
 }
+
+test "a range may give both of its ends in full, as in 1.1-1.3" {
+  list = list_of("Chapter 1\n  Section 1.\{1-3}\nChapter 2\n  Section 2.\{1-3}")
+  expect said(list, "sections 1.1-1.3") == "Section 1.1, Section 1.2, Section 1.3"
+  expect verdict(list, "sections 1.2, 2.1").earned() == []
+}
