@@ -108,3 +108,17 @@ test "a number in parts earns just the entry that has those parts" (place: Place
   expect titles_earned(list, title.replace("Code", each("code", "codes", "codde")))
     == if is_listed { [title] } else { [] }
 }
+
+test "a range of numbers in parts earns all that it covers or nothing" (from: Place, to: Place) {
+  var text = ""
+  for chapter in 1..=3 { text.add("Chapter {chapter}\n  Section {chapter}.\{1-3}\n") }
+  list = outline.parse(text, "Book")
+
+  (link, takes_between) = each(("-", true), (" to section ", true), (", and ", false))
+  (low, high) = (min(from[1], to[1]), max(from[1], to[1]))
+  covered = [1, 2, 3].filter(at => at == low or at == high or (takes_between and low < at < high))
+
+  // No one can say what lies between the sections of two chapters.
+  wanted = if from[0] == to[0] { covered.map(at => "Section {from[0]}.{at}") } else { [] }
+  expect titles_earned(list, "section {from[0]}.{from[1]}{link}{to[0]}.{to[1]}") == wanted
+}
