@@ -37,6 +37,7 @@
 - A question stays open until its entries are all named, another subject is typed, or Esc is pressed.
   An answer that stands by itself is never taken as a reply.
 - A range may run backward. It's all or nothing, and entries in it that are already named are skipped.
+- Only the last part of a number can vary in a range, as in 1.1-1.4 or 1.1-4.
 - What looks like a range is taken as one name only if that name, or a group's around it, has those
   numbers, as "War of 1914-1918" does.
 - Numbers that stand side by side in a name keep their order, so "code 1.3" isn't Code 3.1.

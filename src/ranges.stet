@@ -59,11 +59,24 @@ fn parse_from(tokens: [Text], start: Size) -> NumberRange? {
 fn next_number(tokens: [Text], before: [Text]) -> (Link, Int, Size)? {
   link = try link_of(try tokens.first())
   for at in 1..tokens.size {
-    if number_in(tokens[at]) is some(number) { return (link, number, at + 1) }
+    if words.is_number(tokens[at]) {
+      last = at + try repeated_parts(tokens[at..], before)
+      return (link, try number_in(tokens[last]), last + 1)
+    }
+
     if tokens[at] != "and" and not before.has(tokens[at]) { break }
   }
 
   none
+}
+
+// Returns how many of a number's parts repeat those of the range's first, as the second 1 of
+// "1.1-1.4" does. Returns none if they differ, since only the last part can be counted up.
+fn repeated_parts(tokens: [Text], before: [Text]) -> Size? {
+  stem = before[(before.find_last_where(token => not words.is_number(token)) else -1) + 1..]
+  parts = tokens[..tokens.find_where(token => not words.is_number(token)) else tokens.size]
+  if stem.is_empty() or parts.size == 1 { return 0 }
+  if parts[..parts.size - 1] == stem { stem.size } else { none }
 }
 
 // A zero that's still there isn't padding, and counting up from the 05 of "1.05" would lose it.
