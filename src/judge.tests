@@ -1,3 +1,4 @@
+import unicode
 import ./drawn_lists { Outline }
 import ./outline
 import ./skeleton
@@ -313,4 +314,10 @@ test "a range may give both of its ends in full, as in 1.1-1.3" {
   list = list_of("Chapter 1\n  Section 1.\{1-3}\nChapter 2\n  Section 2.\{1-3}")
   expect said(list, "sections 1.1-1.3") == "Section 1.1, Section 1.2, Section 1.3"
   expect verdict(list, "sections 1.2, 2.1").earned() == []
+}
+
+test "an exact name wins in any case over one with the same letters and numbers" {
+  list = list_of("Chromosome 10\nX chromosome\nNO2\nN2O\nA\nA-\nCôte\nCôté")
+  name = list.title(each(1..=8))
+  expect said(list, each(unicode.lower(name), unicode.upper(name), unicode.nfd(name))) == name
 }
