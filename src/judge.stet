@@ -1,4 +1,5 @@
 // Decides what an answer means. That never depends on what has been named so far.
+import unicode
 import ./chart { Chart, NodeId }
 import ./meaning
 import ./ranges { NumberRange }
@@ -30,6 +31,15 @@ spec fn is_entry_called(list: Chart, id: NodeId, typed: Str) -> Bool {
 
 pub spec fn is_only_entry_called(list: Chart, entry: NodeId, typed: Str) -> Bool {
   every id in 0..list.nodes.size { is_entry_called(list, id, typed) == (id == entry) }
+}
+
+// Says that just this entry has the name, once case is ignored but nothing else is.
+pub spec fn is_only_entry_in_any_case(list: Chart, entry: NodeId, answer: Phrase) -> Bool {
+  every id in 0..list.nodes.size {
+    (list.is_entry(id) and any name in list.nodes[id].names {
+      name.key == answer.key and unicode.name_key(name.written) == unicode.name_key(answer.written)
+    }) == (id == entry)
+  }
 }
 
 // Says that just this entry has the name, however it's capitalized, spaced or punctuated.
@@ -85,6 +95,11 @@ pub fn verdict(list: Chart, typed: Str) -> Verdict {
   // An exact name always wins, in any case and spacing.
   claim every entry in 0..list.nodes.size {
     if is_only_entry_with_key(list, entry, Phrase(typed).key) { result == :named(entry) }
+  }
+
+  // So does one that shares its letters and numbers with another, as N2O does with NO2.
+  claim every entry in 0..list.nodes.size {
+    if is_only_entry_in_any_case(list, entry, Phrase(typed)) { result == :named(entry) }
   }
 
   // So does one that only its case sets apart, if it's typed just as it's written.

@@ -37,6 +37,7 @@ pub fn Round.answer(edit self, typed: Str) -> Outcome {
   spec list = (old @list).value
   claim every entry in 0..list.nodes.size {
     if judge.is_only_entry_with_key(list, entry, Phrase(typed).key)
+        or judge.is_only_entry_in_any_case(list, entry, Phrase(typed))
         or judge.is_only_entry_called(list, entry, typed) {
       result.verdict == :named(entry) and @named.has(entry)
     }
