@@ -67,6 +67,10 @@ pub fn Chart.has_name(self, id: NodeId, text: Str) -> Bool {
   @nodes[id].names.any(name => name.written == text)
 }
 
+pub fn Chart.has_name_in_any_case(self, id: NodeId, answer: Phrase) -> Bool {
+  @nodes[id].names.any(name => name.key == answer.key and name.caseless == answer.caseless)
+}
+
 pub fn Chart.has_key(self, id: NodeId, key: words.Key) -> Bool {
   @nodes[id].names.any(name => name.key == key)
 }

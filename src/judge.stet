@@ -1,5 +1,4 @@
 // Decides what an answer means. That never depends on what has been named so far.
-import unicode
 import ./chart { Chart, NodeId }
 import ./meaning
 import ./ranges { NumberRange }
@@ -33,13 +32,15 @@ pub spec fn is_only_entry_called(list: Chart, entry: NodeId, typed: Str) -> Bool
   every id in 0..list.nodes.size { is_entry_called(list, id, typed) == (id == entry) }
 }
 
+spec fn is_entry_in_any_case(list: Chart, id: NodeId, answer: Phrase) -> Bool {
+  list.is_entry(id) and any name in list.nodes[id].names {
+    name.key == answer.key and name.caseless == answer.caseless
+  }
+}
+
 // Says that just this entry has the name, once case is ignored but nothing else is.
 pub spec fn is_only_entry_in_any_case(list: Chart, entry: NodeId, answer: Phrase) -> Bool {
-  every id in 0..list.nodes.size {
-    (list.is_entry(id) and any name in list.nodes[id].names {
-      name.key == answer.key and unicode.name_key(name.written) == unicode.name_key(answer.written)
-    }) == (id == entry)
-  }
+  every id in 0..list.nodes.size { is_entry_in_any_case(list, id, answer) == (id == entry) }
 }
 
 // Says that just this entry has the name, however it's capitalized, spaced or punctuated.
@@ -214,18 +215,33 @@ fn by_name(list: Chart, answer: Phrase) -> Verdict? {
     if is_only_entry_called(list, entry, answer.written) { result == some(:named(entry)) }
   }
 
+  claim every entry in 0..list.nodes.size {
+    if is_only_entry_in_any_case(list, entry, answer) { result == some(:named(entry)) }
+  }
+
   prove every id in 0..list.nodes.size {
     if list.has_name(id, answer.written) { list.has_key(id, answer.key) }
   }
 
-  by_exact_name(list, answer.written)
-    else choose(list.ids_where(id => list.is_entry(id) and list.has_key(id, answer.key)))
+  prove every id in 0..list.nodes.size {
+    if is_entry_called(list, id, answer.written) { is_entry_in_any_case(list, id, answer) }
+  }
+
+  alike = list.ids_where(id => list.is_entry(id) and list.has_key(id, answer.key))
+  if alike.size < 2 { return choose(alike) }
+
+  // Of the names with these letters and numbers, the one that's written most like the answer wins.
+  by_exact_name(list, answer.written) else in_any_case(list, answer) else choose(alike)
 }
 
-// This comes before the names' keys, to tell apart names such as "Co" and "CO".
+// This tells apart names such as "Co" and "CO".
 fn by_exact_name(list: Chart, typed: Str) -> Verdict? {
   claim result is none | some(:named(_)) | some(:too_broad(_))
   claim if result is some(:named(entry)) { is_entry_called(list, entry, typed) }
+  claim if result is some(:too_broad(ids)) {
+    ids.size > 1 and ids[0] != ids[1] and every id in ids { is_entry_called(list, id, typed) }
+  }
+
   claim every entry in 0..list.nodes.size {
     if is_only_entry_called(list, entry, typed) { result == some(:named(entry)) }
   }
@@ -235,6 +251,25 @@ fn by_exact_name(list: Chart, typed: Str) -> Verdict? {
   }
 
   choose(list.ids_where(id => list.is_entry(id) and list.has_name(id, typed)))
+}
+
+// This tells apart names such as "X chromosome" and "Chromosome 10".
+fn in_any_case(list: Chart, answer: Phrase) -> Verdict? {
+  claim result is none | some(:named(_)) | some(:too_broad(_))
+  claim if result is some(:named(entry)) {
+    list.is_entry(entry) and list.has_key(entry, answer.key)
+  }
+
+  claim every entry in 0..list.nodes.size {
+    if is_only_entry_in_any_case(list, entry, answer) { result == some(:named(entry)) }
+  }
+
+  prove every id in 0..list.nodes.size {
+    (list.is_entry(id) and list.has_name_in_any_case(id, answer))
+      == is_entry_in_any_case(list, id, answer)
+  }
+
+  choose(list.ids_where(id => list.is_entry(id) and list.has_name_in_any_case(id, answer)))
 }
 
 // Judges an answer that isn't the name of an entry.

@@ -61,6 +61,15 @@ pub fn Reading.forgiving(answer: Phrase, list: Chart) -> Reading? {
     if words.is_number(word) or choices[at].any(meant => known.has(meant)) { continue }
     close = known.keys().filter(meant => typos.is_close(word, meant))
     choices[at] = with_singulars(answer, close + words.misspelled_numbers(word))
+    prove meaning.is_misspelled(list, answer, word)
+    prove every meant: Text {
+      choices[at].has(meant) == meaning.is_slip_for(list, answer, word, meant)
+    }
+
+    prove every meant: Text {
+      choices[at].has(meant) == meaning.may_mean(list, answer, :with_slips, word, meant)
+    }
+
     has_misspelling = true
   }
 

@@ -45,9 +45,11 @@ pub data Key { letters: Text, numbers: List<Text> }
 
 pub type Phrase {
   pub readonly written: Text,
+  pub readonly caseless: Text,
   pub readonly words: List<Text>,
   pub readonly key: Key,
 }
+  claim @caseless == unicode.name_key(@written)
   claim @words == words_of(@written)
   claim @key == key_of(@words)
 
@@ -56,7 +58,7 @@ pub fn Phrase.new(written: Str) -> Phrase {
 
   words = words_of(written)
   key = key_of(words)
-  Phrase { written, words, key }
+  Phrase { written, caseless: unicode.name_key(written), words, key }
 }
 
 fn words_of(text: Str) -> List<Text> { tokens(text).filter(token => not is_mark(token)) }
