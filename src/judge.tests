@@ -321,3 +321,13 @@ test "an exact name wins in any case over one with the same letters and numbers"
   name = list.title(each(1..=8))
   expect said(list, each(unicode.lower(name), unicode.upper(name), unicode.nfd(name))) == name
 }
+
+test "the middle of middle finger isn't that of a middle phalanx" {
+  typed = each(
+    "second phalanx of the middle finger",
+    "third phalanx of the middle finger",
+    "middle phalanx 5 of the middle finger",
+  )
+  expect said(bones, typed) == "unknown"
+  expect said(bones, "middle phalanges 3 middle finger") == "Middle phalanx 3"
+}
