@@ -331,3 +331,25 @@ test "the middle of middle finger isn't that of a middle phalanx" {
   expect said(bones, typed) == "unknown"
   expect said(bones, "middle phalanges 3 middle finger") == "Middle phalanx 3"
 }
+
+table Finger | text: Str       | number: Int {
+  thumb      | "thumb"         | 1
+  index      | "index finger"  | 2
+  middle     | "middle finger" | 3
+  ring       | "ring finger"   | 4
+  little     | "little finger" | 5
+}
+
+test "an answer that gives a finger earns a phalanx only of that finger and level" {
+  (finger, level) = (each(Finger.all), each("", "Proximal", "Middle", "Distal"))
+  for number in ["", "1", "2", "3", "4", "5"] {
+    bone = "{level} phalanx {number}"
+    is_right = level != ""
+      and (number == "" or number == "{finger.number}")
+      and (finger, level) != (:thumb, "Middle")
+    for typed in ["{bone} of the {finger.text}", "{finger.text} {bone}"] {
+      earned = verdict(bones, typed).earned().map(entry => "{bones.title(entry)}")
+      expect earned == if is_right { ["{level} phalanx {finger.number}"] } else { [] }
+    }
+  }
+}
