@@ -33,6 +33,8 @@
 - An answer may join words from several of an entry's names, as "inferior nasal turbinate" does. It's
   refused if a word from a name that it gives only in part spells another entry too, as in "distal
   middle phalanx 3".
+- An answer is refused if it starts a longer name that has the same words, so "phalanx 2 of the middle
+  finger" isn't Middle phalanx 2.
 - Part of a name is a broad answer, even if only one entry has it, as with "concha".
 - A question stays open until its entries are all named, another subject is typed, or Esc is pressed.
   An answer that stands by itself is never taken as a reply.

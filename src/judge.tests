@@ -353,3 +353,9 @@ test "an answer that gives a finger earns a phalanx only of that finger and leve
     }
   }
 }
+
+test "a name and its group may happen to start another name" {
+  list = list_of("North coast\n  Bora Bora\nBora North\nArtery\n  Femoral\n  Femoral artery fork")
+  expect said(list, "bora bora north coast") == "Bora Bora"
+  expect said(list, "femoral artery") == "Femoral"
+}

@@ -128,9 +128,49 @@ fn Reading.without(self, places: [Size]) -> Reading {
   Reading { choices }
 }
 
+// Returns whether an answer that names this entry points to another one too.
+pub fn Reading.contradicts(self, list: Chart, entry: NodeId) -> Bool {
+  @spells_another(list, entry)
+    or any at in 1..@choices.size { @starts_another(list, entry, at - 1) }
+}
+
+// Returns whether a word and the next start another entry's name, which has all the words of the
+// one that was given. "Phalanx 2 of the middle finger" starts "middle finger middle phalanx", and
+// so isn't Middle phalanx 2.
+fn Reading.starts_another(self, list: Chart, entry: NodeId, at: Size) -> Bool {
+  own_names = list.nodes[entry].names
+  given = own_names.filter(name => @covers(name))
+  if given.any(name => has_any(name, @choices[at + 1])) { return false }
+
+  // The two may be added from a synonym, as they are in "middle phalanges 3 middle finger".
+  if own_names.any(name => @has_start(name, at))
+      and given.any(name => @without([at]).covers(name)) {
+    return false
+  }
+
+  given.any(name => {
+    lettered = name.words.filter(word => not words.is_number(word))
+    if lettered.size < 2 or not @choices[at].has(lettered[0]) { return false }
+    list.entries(chart.root).any(other => {
+      other != entry
+        and list.nodes[other].names.any(rival => @has_start(rival, at) and has_all(rival, lettered))
+    })
+  })
+}
+
+// A word that's wanted twice is needed twice.
+fn has_all(name: Phrase, wanted: [Text]) -> Bool {
+  wanted.all(word => name.words.count(own => own == word) >= wanted.count(same => same == word))
+}
+
+// Returns whether the answer has a name's first two words at this place.
+fn Reading.has_start(self, name: Phrase, at: Size) -> Bool {
+  name.words.size > 1 and @choices[at].has(name.words[0]) and @choices[at + 1].has(name.words[1])
+}
+
 // Returns whether a word from a name that the answer gives only in part makes it another entry's
 // name too. In "distal middle phalanx 3", "middle" comes from "middle finger distal phalanx".
-pub fn Reading.contradicts(self, list: Chart, entry: NodeId) -> Bool {
+fn Reading.spells_another(self, list: Chart, entry: NodeId) -> Bool {
   own_names = list.nodes[entry].names
   borrowed = @choices.filter(choice => {
     not is_context(list, entry, choice)
