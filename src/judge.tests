@@ -359,3 +359,8 @@ test "a name and its group may happen to start another name" {
   expect said(list, "bora bora north coast") == "Bora Bora"
   expect said(list, "femoral artery") == "Femoral"
 }
+
+test "left and right is no misspelling of hand" {
+  expect said(bones, "left and right distal phalanges 1-5") == "which of 10"
+  expect said(bones, "left and right femur") == "Femur"
+}
