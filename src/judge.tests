@@ -364,3 +364,13 @@ test "left and right is no misspelling of hand" {
   expect said(bones, "left and right distal phalanges 1-5") == "which of 10"
   expect said(bones, "left and right femur") == "Femur"
 }
+
+test "giving one side or both never changes what a bone's name earns" {
+  sides = each("left", "the right", "left and right", "right and left")
+  for node in bones.nodes {
+    for name in node.names {
+      expect verdict(bones, "{sides} {name.written}").earned()
+        == verdict(bones, name.written).earned()
+    }
+  }
+}
