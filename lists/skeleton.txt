@@ -1,5 +1,5 @@
 # The adult human skeleton. A left and a right bone share an entry, so 206 bones make 120 entries.
-@extra bone bones left right of the
+@extra bone bones left right and of the
 
 Skeleton | bone | bones
   Head | skull
