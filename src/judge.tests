@@ -374,3 +374,7 @@ test "giving one side or both never changes what a bone's name earns" {
     }
   }
 }
+
+test "a pair of bones can be named in the plural" {
+  expect said(bones, "collar bones") == "Clavicle"
+}
