@@ -12,7 +12,7 @@ Skeleton | bone | bones
       Ethmoid | ethmoidal | os ethmoidale
     Face | facial | viscerocranium
       Maxilla | maxillae | maxillary | upper jaw
-      Zygomatic | zygoma | malar | cheekbone | cheek bone
+      Zygomatic | zygoma | malar | cheekbone | cheek bone | cheek bones
       Nasal | nasals | os nasale
       Lacrimal | lacrimals | lachrymal
       Palatine | palatines | os palatinum
@@ -48,7 +48,7 @@ Skeleton | bone | bones
 
   Upper limb | upper extremity
     Shoulder | shoulder girdle | pectoral girdle
-      Clavicle | clavicles | collarbone | collar bone
+      Clavicle | clavicles | collarbone | collar bone | collar bones
       Scapula | scapulae | shoulder blade
     Arm | forearm
       Humerus | humeri
@@ -85,16 +85,16 @@ Skeleton | bone | bones
 
   Lower limb | lower extremity
     Pelvis | pelvic girdle
-      Hip bone | hip | pelvis | os coxae | coxal | innominate | pelvic bone | ilium | ischium | pubis
+      Hip bone | hip | pelvis | os coxae | coxal | innominate | pelvic bone | pelvic bones | ilium | ischium | pubis
     Leg
-      Femur | femora | thighbone | thigh bone
+      Femur | femora | thighbone | thigh bone | thigh bones
       Patella | patellae | kneecap | knee cap
-      Tibia | tibiae | shinbone | shin bone
-      Fibula | fibulae | calf bone
+      Tibia | tibiae | shinbone | shin bone | shin bones
+      Fibula | fibulae | calf bone | calf bones
     Foot | feet
       Tarsals | tarsal | tarsus | ankle
         Talus | astragalus | ankle bone
-        Calcaneus | calcaneum | heel bone
+        Calcaneus | calcaneum | heel bone | heel bones
         Navicular
         Cuboid
         Medial cuneiform | cuneiform 1
