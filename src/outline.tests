@@ -56,3 +56,9 @@ test "every node's parent lists it as a part" (indents: List<u8>) {
 test "no text causes a panic" (text: Text) {
   _ = parse(text, "List") catch _ { return }
 }
+
+test "any kind of space indents, and may follow @extra" {
+  space = each("\t", "\u{a0}", "\u{3000}")
+  text = "@extra{space}left\nArm\n{space}Ulna\n{space}\n{space}# later\n{space}Radius"
+  expect shape(text) == "Arm[Ulna, Radius]" and parse(text, "List").extra_words == ["left"]
+}
