@@ -58,14 +58,15 @@ pub fn parse(text: Str, fallback_title: Str) -> Chart {
 fn read_lines(text: Str) -> (List<Line>, List<Text>) {
   var lines = List<Line>(), extra_words = List<Text>(), indents = List<Text>()
   for index, line in text.trim_prefix("\u{feff}").lines() {
-    content = line.trim_start()
-    if content.is_blank() or content.starts_with("#") { continue }
-    if content.strip_prefix("@extra ") is some(rest) {
+    (indent, content) = unicode.split_prefix_where(line, char => char.is_space())
+    if content.is_empty() or content.starts_with("#") { continue }
+    (first_word, rest) = unicode.split_prefix_where(content, char => not char.is_space())
+    if first_word == "@extra" {
       extra_words += Phrase(rest).words
       continue
     }
 
-    depth = enter_indent(edit indents, line[..line.size - content.size])
+    depth = enter_indent(edit indents, indent)
       else fail Invalid { line_number: index + 1, problem: :bad_indent }
     lines.push(Line { number: index + 1, depth, text: content })
   }
