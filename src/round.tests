@@ -162,7 +162,8 @@ test "a range that's asked about earns just its numbers, in the group that's giv
 test "a numbered group can be given as a reply, before the entries' numbers or after them" {
   teeth = outline.parse("Quadrant 1\n  Tooth \{1-3}\nQuadrant 2\n  Tooth \{1-3}", "Teeth")
   var current = Round(Frozen.of(teeth))
-  answers = each("tooth;1-2;quadrant 2", "tooth;quadrant 2;1-2", "quadrant 2;tooth;1-2")
+  group = each("quadrant 2", "second quadrant", "2nd quadrant")
+  answers = each("tooth;1-2;{group}", "tooth;{group};1-2", "{group};tooth;1-2", "tooth;{group};1;2")
   for typed in answers.split(';') { _ = current.answer(typed) }
   expect current.named.keys() == teeth.entries(teeth.parts(chart.root)[1])[..2]
 }
