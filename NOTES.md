@@ -37,7 +37,8 @@
   finger" isn't Middle phalanx 2.
 - Part of a name is a broad answer, even if only one entry has it, as with "concha".
 - A question stays open until its entries are all named, another subject is typed, or Esc is pressed.
-  An answer that stands by itself is never taken as a reply.
+  An answer that stands by itself is never taken as a reply. A reply such as "second quadrant" is put
+  before the question's words, and any other after them.
 - A range may run backward. It's all or nothing, and entries in it that are already named are skipped.
 - Only the last part of a number can vary in a range, as in 1.1-1.4 or 1.1-4.
 - What looks like a range is taken as one name only if that name, or a group's around it, has those

@@ -43,11 +43,13 @@ pub fn Round.answer(edit self, typed: Str) -> Outcome {
     }
   }
 
-  // What's judged is what was typed, either alone or after the open question, so all of the claims
+  // What's judged is what was typed, either alone or with the open question, so all of the claims
   // on `judge.verdict` hold of it.
   claim result.verdict == judge.verdict(list, result.understood)
   claim result.understood == typed
-    or (old @question is some(open) and result.understood == "{open.asked} {typed}")
+    or (old @question is some(open)
+      and (result.understood == "{open.asked} {typed}"
+        or result.understood == "{typed} {open.asked}"))
 
   // A question changes nothing about an answer that earns something by itself, and doesn't settle a
   // misspelling that's close to two names.
@@ -96,10 +98,16 @@ fn Round.interpret(self, typed: Str) -> (Text, Verdict) {
   if alone is :named(_) | :corrected(_) | :range(_) | :unclear { return (typed, alone) }
   if Phrase(typed).key == Phrase(open.asked).key { return (typed, alone) }
 
-  reply = "{open.asked} {typed}"
+  reply = if goes_first(typed) { "{typed} {open.asked}" } else { "{open.asked} {typed}" }
   narrowed = judge.verdict(@list.value, reply)
   is_new_subject = narrowed is :unknown | :broken_range(_) and not ranges.is_only_numbers(typed)
   if is_new_subject { (typed, alone) } else { (reply, narrowed) }
+}
+
+// After "tooth", the number of a reply such as "second quadrant" would be taken for the tooth's.
+fn goes_first(reply: Str) -> Bool {
+  phrase = Phrase(reply)
+  phrase.key.numbers.size == 1 and phrase.words.size > 1 and words.is_number(phrase.words[0])
 }
 
 // Returns the entries that hadn't been named before.
