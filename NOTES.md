@@ -12,6 +12,17 @@
   its title has all the words of an entry's name or synonym, it also waits for that entry.
 - **What if an entry's title has another's name in it,** as Inferior nasal concha has Nasal? It's
   shown in full once it's recalled, since a chart with holes in its names would teach less.
+- **Is a number before a plural a count?** No, so "12 ribs" earns Rib 12, and "seven cervical
+  vertebrae" earns C7. The quiz could ask which is meant, but then it would for "12th ribs" too, unless
+  it kept ordinals apart.
+- **Are I, V and X letters or numerals?** Numerals, except by themselves. So "xray" isn't X-ray,
+  "chromosomes 1-22" stalls on a list that also has X chromosome, and groups called just "I" and "II",
+  or "First" and "Second", can't tell entries apart. A list could be given a way to say which it means.
+- **Do a name's dashes and the places of its digits matter?** Only between names that differ in
+  nothing else. So "A" earns the blood type A-, and "N2O" earns NO2 if the list has no N2O. If they
+  always mattered, "ab" would miss the prefix Ab-, and "3 rib" would be no exact name.
+- **Is a group's name a reply or a new subject?** A reply, if it can be. So while "ribs" is open,
+  "thoracic" and then "1-12" earn the ribs and not the vertebrae. The prompt shows "ribs thoracic".
 
 ## Rules that must always hold
 1. An exact name always wins: if I type a name that only one entry has, I get that entry.

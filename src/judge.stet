@@ -93,17 +93,17 @@ pub spec fn is_fair(list: Chart, answer: Phrase, given: Verdict) -> Bool {
 }
 
 pub fn verdict(list: Chart, typed: Str) -> Verdict {
-  // An exact name always wins, in any case and spacing.
+  // An exact name always wins, in any case and spacing, if no other has its letters and numbers.
   claim every entry in 0..list.nodes.size {
     if is_only_entry_with_key(list, entry, Phrase(typed).key) { result == :named(entry) }
   }
 
-  // So does one that shares its letters and numbers with another, as N2O does with NO2.
+  // If another does, as NO2 has those of N2O, it still wins in any case.
   claim every entry in 0..list.nodes.size {
     if is_only_entry_in_any_case(list, entry, Phrase(typed)) { result == :named(entry) }
   }
 
-  // So does one that only its case sets apart, if it's typed just as it's written.
+  // A name that only its case sets apart wins if it's typed just as it's written.
   claim every entry in 0..list.nodes.size {
     if is_only_entry_called(list, entry, typed) { result == :named(entry) }
   }
