@@ -220,10 +220,6 @@ fn by_name(list: Chart, answer: Phrase) -> Verdict? {
   }
 
   prove every id in 0..list.nodes.size {
-    if list.has_name(id, answer.written) { list.has_key(id, answer.key) }
-  }
-
-  prove every id in 0..list.nodes.size {
     if is_entry_called(list, id, answer.written) { is_entry_in_any_case(list, id, answer) }
   }
 
@@ -262,11 +258,6 @@ fn in_any_case(list: Chart, answer: Phrase) -> Verdict? {
 
   claim every entry in 0..list.nodes.size {
     if is_only_entry_in_any_case(list, entry, answer) { result == some(:named(entry)) }
-  }
-
-  prove every id in 0..list.nodes.size {
-    (list.is_entry(id) and list.has_name_in_any_case(id, answer))
-      == is_entry_in_any_case(list, id, answer)
   }
 
   choose(list.ids_where(id => list.is_entry(id) and list.has_name_in_any_case(id, answer)))

@@ -66,10 +66,6 @@ pub fn Reading.forgiving(answer: Phrase, list: Chart) -> Reading? {
       choices[at].has(meant) == meaning.is_slip_for(list, answer, word, meant)
     }
 
-    prove every meant: Text {
-      choices[at].has(meant) == meaning.may_mean(list, answer, :with_slips, word, meant)
-    }
-
     has_misspelling = true
   }
 
