@@ -1,17 +1,6 @@
 # Notes
 
 ## Open questions
-- **Is a left and a right bone one entry or two?** One, since the name is what's being recalled. So
-  the skeleton's 206 bones are 120 entries.
-- **What if two entries have exactly the same name,** as the phalanges of the hand and the foot do?
-  Neither wins, and the quiz asks which is meant.
-- **How long is "always"?** The last five rounds on that list, and at least two. Over all rounds, one
-  odd round would hide a weak group for good.
-- **Do the groups' names count as prompts?** Yes, since "Metacarpals" gives its members away. Only
-  the top regions show from the start, and a group inside one shows once it has a member named. If
-  its title has all the words of an entry's name or synonym, it also waits for that entry.
-- **What if an entry's title has another's name in it,** as Inferior nasal concha has Nasal? It's
-  shown in full once it's recalled, since a chart with holes in its names would teach less.
 - **Is a number before a plural a count?** No, so "12 ribs" earns Rib 12, and "seven cervical
   vertebrae" earns C7. The quiz could ask which is meant, but then it would for "12th ribs" too, unless
   it kept ordinals apart.
@@ -21,11 +10,9 @@
 - **Do a name's dashes and the places of its digits matter?** Only between names that differ in
   nothing else. So "A" earns the blood type A-, and "N2O" earns NO2 if the list has no N2O. If they
   always mattered, "ab" would miss the prefix Ab-, and "3 rib" would be no exact name.
-- **Is a group's name a reply or a new subject?** A reply, if it can be. So while "ribs" is open,
-  "thoracic" and then "1-12" earn the ribs and not the vertebrae. The prompt shows "ribs thoracic".
 
 ## Rules that must always hold
-1. An exact name always wins: if I type a name that only one entry has, I get that entry.
+1. A name that only one entry has always wins, when I type it as the list writes it, in any case.
 2. A misspelling is accepted only when it's close to exactly one entry.
 3. Each entry counts once, however many of its synonyms I type, and I never lose one.
 4. Every group's total equals the sum of its parts.
@@ -34,6 +21,8 @@
 7. A round that was saved is never lost or overwritten.
 
 ## Other rules
+- If two entries have exactly the same name, as the phalanges of the hand and the foot do, neither
+  wins, and the quiz asks which is meant.
 - A misspelling is refused if it's close to a group's name as well as an entry's, as "tarus" is to
   Tarsus and Talus. Entries that are already named still count as rivals.
 - A word that the list itself uses is never taken for a misspelling of another. A number in digits is
@@ -50,6 +39,8 @@
 - A question stays open until its entries are all named, another subject is typed, or Esc is pressed.
   An answer that stands by itself is never taken as a reply. A reply such as "second quadrant" is put
   before the question's words, and any other after them.
+- A group's name is a reply if it can be. So while "ribs" is open, "thoracic" and then "1-12" earn the
+  ribs and not the vertebrae. The prompt shows "ribs thoracic".
 - A range may run backward. It's all or nothing, and entries in it that are already named are skipped.
 - Only the last part of a number can vary in a range, as in 1.1-1.4 or 1.1-4.
 - What looks like a range is taken as one name only if that name, or a group's around it, has those
@@ -59,8 +50,14 @@
   "quadrant 1 tooth 2" and "second tooth first quadrant" are the same tooth, and "quadrant 1 tooth" is
   broad. A number may be repeated only with a word each time, so "section 2.2" isn't Section 2.
 - To a misspelling, an entry that has the same words and numbers in other places is still a rival.
-- The list's title and its top regions always show, so an entry with the same name is given away.
+- The list's title and its top regions always show, so an entry with the same name is given away. A
+  group inside a region shows its title once it has a member named. If that title has all the words of
+  an entry's name or synonym, it also waits for that entry.
+- A recalled entry is shown in full, even if another's name is in it, as Nasal is in Inferior nasal
+  concha.
+- A left and a right bone are one entry.
 - Ilium, ischium and pubis all count as the hip bone.
+- "Always" means in each of the last five rounds on that list, and there must be at least two.
 - Groups that tie for last all come last, unless every group beside them ties too.
 - A round isn't saved if nothing was named, or if Ctrl-C or a signal ends it.
 - A history belongs to a list's entries and groups, in their order. Changing those starts a new one,
