@@ -1,5 +1,6 @@
 import ./drawn_lists { Name, Outline }
 import ./outline
+import ./playing
 import ./skeleton
 
 const bones = skeleton.load()
@@ -166,4 +167,30 @@ test "a numbered group can be given as a reply, before the entries' numbers or a
   answers = each("tooth;1-2;{group}", "tooth;{group};1-2", "{group};tooth;1-2", "tooth;{group};1;2")
   for typed in answers.split(';') { _ = current.answer(typed) }
   expect current.named.keys() == teeth.entries(teeth.parts(chart.root)[1])[..2]
+}
+
+const quadrants = playing.list_of("Quadrant 1\n  Tooth \{1-8}\nQuadrant 2\n  Tooth \{1-8}")
+
+test "a number by itself goes after the question, and one with its word goes before" {
+  expect playing.places(quadrants, "quadrant 1 tooth;2") == ["Quadrant 1: Tooth 2"]
+  expect playing.places(quadrants, "tooth;second quadrant;1") == ["Quadrant 2: Tooth 1"]
+}
+
+test "a reply earns the entry that it and the question name together" {
+  (quadrant, tooth) = (each(1..=2), each(1..=3))
+  ordinals = ["", "first", "second", "third"]
+  group = each("quadrant {quadrant}", "{ordinals[quadrant]} quadrant")
+  for answers in [
+    "{group} tooth;{tooth}",
+    "{group} tooth;{ordinals[tooth]}",
+    "{group};tooth {tooth}",
+    "{group};{ordinals[tooth]} tooth",
+    "{group};tooth;{tooth}",
+    "tooth;{group};{tooth}",
+    "tooth;{tooth};{group}",
+    "tooth {tooth};{group}",
+    "{ordinals[tooth]} tooth;{group}",
+  ] {
+    expect playing.places(quadrants, answers) == ["Quadrant {quadrant}: Tooth {tooth}"]
+  }
 }
