@@ -32,6 +32,18 @@ pub fn Round.new(take list: Frozen<Chart>) -> Round {
   Round { list, given_away }
 }
 
+// What a question and its reply say. A reply goes after the question, unless its only number starts
+// it and has a word of its own to go with. Only claims use this, so keep it apart from
+// `goes_first`.
+fn together(asked: Str, reply: Str) -> Text {
+  said = Phrase(reply)
+  if said.words is [first, _, ..] and words.is_number(first) and said.key.numbers.size == 1 {
+    "{reply} {asked}"
+  } else {
+    "{asked} {reply}"
+  }
+}
+
 pub fn Round.answer(edit self, typed: Str) -> Outcome {
   // An exact name always wins, whatever question is open.
   spec list = (old @list).value
@@ -47,9 +59,14 @@ pub fn Round.answer(edit self, typed: Str) -> Outcome {
   // on `judge.verdict` hold of it.
   claim result.verdict == judge.verdict(list, result.understood)
   claim result.understood == typed
-    or (old @question is some(open)
-      and (result.understood == "{open.asked} {typed}"
-        or result.understood == "{typed} {open.asked}"))
+    or (old @question is some(open) and result.understood == together(open.asked, typed))
+
+  // A reply earns whatever it and the question name together.
+  claim if old @question is some(open)
+      and judge.verdict(list, typed) is :too_broad(_) | :broken_range(_) | :unknown
+      and Phrase(typed).key != Phrase(open.asked).key {
+    every entry in judge.verdict(list, together(open.asked, typed)).earned() { @named.has(entry) }
+  }
 
   // A question changes nothing about an answer that earns something by itself, and doesn't settle a
   // misspelling that's close to two names.
