@@ -12,9 +12,9 @@ pub spec fn stands_for(answer: Phrase, word: Str, meant: Str) -> Bool {
   word == meant or (answer.key.numbers.size > 0 and word == meant + "s")
 }
 
-// Says that a word isn't a number, and isn't one that the list uses.
+// Says that a word isn't a number or "and", and isn't one that the list uses.
 pub spec fn is_misspelled(list: Chart, answer: Phrase, word: Str) -> Bool {
-  not words.is_number(word) and not any known in list.vocabulary { stands_for(answer, word, known) }
+  not words.is_number(word) and word != "and" and not any known in list.vocabulary { stands_for(answer, word, known) }
 }
 
 pub spec fn is_slip_for(list: Chart, answer: Phrase, word: Str, meant: Str) -> Bool {
@@ -84,7 +84,8 @@ pub spec fn reads_as(list: Chart, answer: Phrase, spelling: Spelling, id: NodeId
     and every word in answer.words { fits(list, answer, spelling, word, id) }
 }
 
-// Says that an answer is close to one of a node's names, word by word or as a whole.
+// Says that an answer is close to one of a node's names, word by word or as a whole. Either way, each
+// "and" in it stands for itself.
 pub spec fn is_close_to(list: Chart, answer: Phrase, id: NodeId) -> Bool {
   opaque
 
@@ -92,6 +93,7 @@ pub spec fn is_close_to(list: Chart, answer: Phrase, id: NodeId) -> Bool {
     and (reads_as(list, answer, :with_slips, id) or any name in list.nodes[id].names {
       name.key.numbers == answer.key.numbers
         and typos.are_close(answer.key.letters, name.key.letters)
+        and answer.words.count(word => word == "and") <= name.words.count(word => word == "and")
     })
 }
 
