@@ -25,8 +25,8 @@
   wins, and the quiz asks which is meant.
 - A misspelling is refused if it's close to a group's name as well as an entry's, as "tarus" is to
   Tarsus and Talus. Entries that are already named still count as rivals.
-- A word that the list itself uses is never taken for a misspelling of another. A number in digits is
-  never corrected, and one that's spelled out gets one slip, as in "twelth".
+- A word that the list itself uses is never taken for a misspelling of another, and nor is "and". A
+  number in digits is never corrected, and one that's spelled out gets one slip, as in "twelth".
 - Beside a number, a plural isn't a misspelling, so "ribs 3" is Rib 3.
 - Numbers can be words up to ninety-nine, or Roman numerals up to twenty, but a word by itself, such
   as Xi, is a name. "Twenty-one" is one number and not a range.

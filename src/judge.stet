@@ -318,9 +318,14 @@ fn is_close(list: Chart, id: NodeId, answer: Phrase, forgiving: Reading) -> Bool
   }
 
   proof reading.names_as_specified(forgiving, list, answer, :with_slips, id)
-  forgiving.names(list, id) or list.nodes[id].names.any(name => {
-    name.key.numbers == answer.key.numbers and typos.is_close(answer.key.letters, name.key.letters)
-  })
+  forgiving.names(list, id) or list.nodes[id].names.any(name => is_close_as_whole(answer, name))
+}
+
+// An "and" that the name lacks would be a slip for something else, as in "and bonez".
+fn is_close_as_whole(answer: Phrase, name: Phrase) -> Bool {
+  name.key.numbers == answer.key.numbers
+    and typos.is_close(answer.key.letters, name.key.letters)
+    and answer.words.count(word => word == "and") <= name.words.count(word => word == "and")
 }
 
 // Accepts an entry that was named in full, unless others were too.

@@ -14,7 +14,9 @@ pub spec fn stands_for(answer: Phrase, word: Str, meant: Str) -> Bool {
 
 // Says that a word isn't a number or "and", and isn't one that the list uses.
 pub spec fn is_misspelled(list: Chart, answer: Phrase, word: Str) -> Bool {
-  not words.is_number(word) and word != "and" and not any known in list.vocabulary { stands_for(answer, word, known) }
+  not words.is_number(word)
+    and word != "and"
+    and not any known in list.vocabulary { stands_for(answer, word, known) }
 }
 
 pub spec fn is_slip_for(list: Chart, answer: Phrase, word: Str, meant: Str) -> Bool {
@@ -84,8 +86,8 @@ pub spec fn reads_as(list: Chart, answer: Phrase, spelling: Spelling, id: NodeId
     and every word in answer.words { fits(list, answer, spelling, word, id) }
 }
 
-// Says that an answer is close to one of a node's names, word by word or as a whole. Either way, each
-// "and" in it stands for itself.
+// Says that an answer is close to one of a node's names, word by word or as a whole. Either way,
+// each "and" in it stands for itself.
 pub spec fn is_close_to(list: Chart, answer: Phrase, id: NodeId) -> Bool {
   opaque
 

@@ -32,8 +32,9 @@ pub fn Reading.strict(answer: Phrase) -> Reading {
   Reading { choices: answer.words.map(word => with_singulars(answer, [word])) }
 }
 
-// Lets each word that the list doesn't use stand for those that it's close to. Returns none if
-// there is no such word, since "metacarpal 1 of the foot" is a wrong answer and not a misspelling.
+// Lets each word that the list doesn't use, apart from "and", stand for those that it's close to.
+// Returns none if there is no such word, since "metacarpal 1 of the foot" is a wrong answer and not
+// a misspelling.
 pub fn Reading.forgiving(answer: Phrase, list: Chart) -> Reading? {
   claim (result is not none)
     == any word in answer.words { meaning.is_misspelled(list, answer, word) }
@@ -58,7 +59,8 @@ pub fn Reading.forgiving(answer: Phrase, list: Chart) -> Reading? {
       }
     }
 
-    if words.is_number(word) or choices[at].any(meant => known.has(meant)) { continue }
+    if words.is_number(word) or word == "and" { continue }
+    if choices[at].any(meant => known.has(meant)) { continue }
     close = known.keys().filter(meant => typos.is_close(word, meant))
     choices[at] = with_singulars(answer, close + words.misspelled_numbers(word))
     prove meaning.is_misspelled(list, answer, word)
