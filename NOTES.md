@@ -4,9 +4,6 @@
 - **Is a number before a plural a count?** No, so "12 ribs" earns Rib 12, and "seven cervical
   vertebrae" earns C7. The quiz could ask which is meant, but then it would for "12th ribs" too, unless
   it kept ordinals apart.
-- **Are I, V and X letters or numerals?** Numerals, except by themselves. So "xray" isn't X-ray,
-  "chromosomes 1-22" stalls on a list that also has X chromosome, and groups called just "I" and "II",
-  or "First" and "Second", can't tell entries apart. A list could be given a way to say which it means.
 - **Do a name's dashes and the places of its digits matter?** Only between names that differ in
   nothing else. So "A" earns the blood type A-, and "N2O" earns NO2 if the list has no N2O. If they
   always mattered, "ab" would miss the prefix Ab-, and "3 rib" would be no exact name.
@@ -29,7 +26,11 @@
   number in digits is never corrected, and one that's spelled out gets one slip, as in "twelth".
 - Beside a number, a plural isn't a misspelling, so "ribs 3" is Rib 3.
 - Numbers can be words up to ninety-nine, or Roman numerals up to twenty, but a word by itself, such
-  as Xi, is a name. "Twenty-one" is one number and not a range.
+  as Xi, is a name. "Twenty-one" is one number and not a range. So groups called just "I" and "II",
+  or "First" and "Second", can't tell entries apart.
+- In an answer, a lone I, V or X is a letter if the rest is like a name that starts with it, so
+  "chromosome x" is X chromosome. Otherwise it's a numeral, as in "v metacarpal". It's also a numeral
+  after a word that has it as one in a name, so "factor x" is Factor X even beside X factor.
 - An answer may join words from several of an entry's names, as "inferior nasal turbinate" does. It's
   refused if a word from a name that it gives only in part spells another entry too, as in "distal
   middle phalanx 3".

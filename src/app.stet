@@ -3,9 +3,9 @@ import unicode
 import ./chart { Chart, NodeId }
 import ./history { History, Played }
 import ./judge
+import ./letters
 import ./round { Outcome, Round }
 import ./standing
-import ./words { Phrase }
 
 pub type Phase = playing | giving_up | finished
 
@@ -28,7 +28,7 @@ pub fn App.submit(edit self) {
   spec list = (old @current).list.value
   spec input = unicode.trim(old @typed)
   claim every entry in 0..list.nodes.size {
-    if not input.is_empty() and judge.is_only_entry_with_key(list, entry, Phrase(input).key) {
+    if not input.is_empty() and judge.is_only_entry_like(list, entry, letters.read(list, input)) {
       @current.named.has(entry)
     }
   }

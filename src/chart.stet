@@ -68,11 +68,11 @@ pub fn Chart.has_name(self, id: NodeId, text: Str) -> Bool {
 }
 
 pub fn Chart.has_name_in_any_case(self, id: NodeId, answer: Phrase) -> Bool {
-  @nodes[id].names.any(name => name.key == answer.key and name.caseless == answer.caseless)
+  @nodes[id].names.any(name => name.caseless == answer.caseless)
 }
 
-pub fn Chart.has_key(self, id: NodeId, key: words.Key) -> Bool {
-  @nodes[id].names.any(name => name.key == key)
+pub fn Chart.has_name_like(self, id: NodeId, answer: Phrase) -> Bool {
+  @nodes[id].names.any(name => answer.is_like(name))
 }
 
 pub fn Chart.ids_where(self, is_wanted: fn(NodeId) -> Bool) -> List<NodeId> {

@@ -1,8 +1,8 @@
 // What the quiz says to an answer. It only ever names entries that the answer earned.
 import extra/tui { Run, Style }
 import ./chart { Chart, NodeId }
+import ./letters
 import ./round { Outcome, Round }
-import ./words { Phrase }
 
 const good = Style { color: :green }
 const asking = Style { color: :yellow }
@@ -43,7 +43,7 @@ fn question(typed: Str, candidates: [NodeId], list: Chart) -> Text {
   keys = candidates.map(entry => list.nodes[entry].names[0].key)
   if keys.size == 1 or keys.any(key => key.letters != keys[0].letters) {
     "Which kind of “{typed}”?"
-  } else if Phrase(typed).key.numbers.size < keys[0].numbers.size {
+  } else if letters.read(list, typed).key.numbers.size < keys[0].numbers.size {
     "Which “{typed}”? Give a number or a range."
   } else {
     "“{typed}” in which group?"

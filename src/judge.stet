@@ -1,5 +1,6 @@
 // Decides what an answer means. That never depends on what has been named so far.
 import ./chart { Chart, NodeId }
+import ./letters
 import ./meaning
 import ./ranges { NumberRange }
 import ./reading { Reading }
@@ -33,9 +34,7 @@ pub spec fn is_only_entry_called(list: Chart, entry: NodeId, typed: Str) -> Bool
 }
 
 spec fn is_entry_in_any_case(list: Chart, id: NodeId, answer: Phrase) -> Bool {
-  list.is_entry(id) and any name in list.nodes[id].names {
-    name.key == answer.key and name.caseless == answer.caseless
-  }
+  list.is_entry(id) and any name in list.nodes[id].names { name.caseless == answer.caseless }
 }
 
 // Says that just this entry has the name, once case is ignored but nothing else is.
@@ -44,15 +43,17 @@ pub spec fn is_only_entry_in_any_case(list: Chart, entry: NodeId, answer: Phrase
 }
 
 // Says that just this entry has the name, however it's capitalized, spaced or punctuated.
-pub spec fn is_only_entry_with_key(list: Chart, entry: NodeId, key: words.Key) -> Bool {
+pub spec fn is_only_entry_like(list: Chart, entry: NodeId, answer: Phrase) -> Bool {
   every id in 0..list.nodes.size {
-    (list.is_entry(id) and list.has_key(id, key)) == (id == entry)
+    (list.is_entry(id) and list.has_name_like(id, answer)) == (id == entry)
   }
 }
 
-spec fn is_only_group_name(list: Chart, key: words.Key) -> Bool {
-  (any id in 0..list.nodes.size { list.has_key(id, key) })
-    and every id in 0..list.nodes.size { not (list.is_entry(id) and list.has_key(id, key)) }
+spec fn is_only_group_name(list: Chart, answer: Phrase) -> Bool {
+  (any id in 0..list.nodes.size { list.has_name_like(id, answer) })
+    and every id in 0..list.nodes.size {
+      not (list.is_entry(id) and list.has_name_like(id, answer))
+    }
 }
 
 // Says that these are just the entries that the range's members earn, and that each earns one.
@@ -93,14 +94,16 @@ pub spec fn is_fair(list: Chart, answer: Phrase, given: Verdict) -> Bool {
 }
 
 pub fn verdict(list: Chart, typed: Str) -> Verdict {
+  spec said = letters.read(list, typed)
+
   // An exact name always wins, in any case and spacing, if no other has its letters and numbers.
   claim every entry in 0..list.nodes.size {
-    if is_only_entry_with_key(list, entry, Phrase(typed).key) { result == :named(entry) }
+    if is_only_entry_like(list, entry, said) { result == :named(entry) }
   }
 
   // If another does, as NO2 has those of N2O, it still wins in any case.
   claim every entry in 0..list.nodes.size {
-    if is_only_entry_in_any_case(list, entry, Phrase(typed)) { result == :named(entry) }
+    if is_only_entry_in_any_case(list, entry, said) { result == :named(entry) }
   }
 
   // A name that only its case sets apart wins if it's typed just as it's written.
@@ -109,28 +112,26 @@ pub fn verdict(list: Chart, typed: Str) -> Verdict {
   }
 
   // A misspelling is accepted only when it's close to exactly one entry.
-  claim if result is :corrected(entry) { meaning.is_misspelling_of(list, Phrase(typed), entry) }
+  claim if result is :corrected(entry) { meaning.is_misspelling_of(list, said, entry) }
 
   // Neither a misspelling nor part of a name passes for a name.
-  claim if result is :named(entry) { meaning.is_name_of(list, Phrase(typed), entry) }
+  claim if result is :named(entry) { meaning.is_name_of(list, said, entry) }
 
   // A range earns an entry for each of its numbers by those same rules, and nothing else.
   claim if result is :range(entries) {
-    ranges.parse(typed) is some(range) and are_earned_by(list, range, entries)
+    ranges.parse(said) is some(range) and are_earned_by(list, range, entries)
   }
 
   claim every entry in result.earned() { list.is_entry(entry) }
 
   // A name that only groups have brings a question, unless it's a range too, as "Ribs 1-3" is.
-  claim if is_only_group_name(list, Phrase(typed).key) and ranges.parse(typed) is none {
-    result is :too_broad(_)
-  }
+  claim if is_only_group_name(list, said) and ranges.parse(said) is none { result is :too_broad(_) }
 
-  answer = Phrase(typed)
+  answer = letters.read(list, typed)
   if by_name(list, answer) is some(exact) { return exact }
 
   whole = by_likeness(list, answer)
-  range = ranges.parse(typed) else return whole
+  range = ranges.parse(answer) else return whole
   ranged = by_range(list, range)
   if ranged is :range(_) { return ranged }
 
@@ -206,9 +207,9 @@ fn by_range(list: Chart, range: NumberRange) -> Verdict {
 
 fn by_name(list: Chart, answer: Phrase) -> Verdict? {
   claim if result is some(given) { is_fair(list, answer, given) }
-  claim if is_only_group_name(list, answer.key) { result is none }
+  claim if is_only_group_name(list, answer) { result is none }
   claim every entry in 0..list.nodes.size {
-    if is_only_entry_with_key(list, entry, answer.key) { result == some(:named(entry)) }
+    if is_only_entry_like(list, entry, answer) { result == some(:named(entry)) }
   }
 
   claim every entry in 0..list.nodes.size {
@@ -223,7 +224,7 @@ fn by_name(list: Chart, answer: Phrase) -> Verdict? {
     if is_entry_called(list, id, answer.written) { is_entry_in_any_case(list, id, answer) }
   }
 
-  alike = list.ids_where(id => list.is_entry(id) and list.has_key(id, answer.key))
+  alike = list.ids_where(id => list.is_entry(id) and list.has_name_like(id, answer))
   if alike.size < 2 { return choose(alike) }
 
   // Of the names with these letters and numbers, the one that's written most like the answer wins.
@@ -249,11 +250,11 @@ fn by_exact_name(list: Chart, typed: Str) -> Verdict? {
   choose(list.ids_where(id => list.is_entry(id) and list.has_name(id, typed)))
 }
 
-// This tells apart names such as "X chromosome" and "Chromosome 10".
+// This tells apart names such as "Côte" and "Côté".
 fn in_any_case(list: Chart, answer: Phrase) -> Verdict? {
   claim result is none | some(:named(_)) | some(:too_broad(_))
   claim if result is some(:named(entry)) {
-    list.is_entry(entry) and list.has_key(entry, answer.key)
+    list.is_entry(entry) and list.has_name_like(entry, answer)
   }
 
   claim every entry in 0..list.nodes.size {
@@ -266,9 +267,9 @@ fn in_any_case(list: Chart, answer: Phrase) -> Verdict? {
 // Judges an answer that isn't the name of an entry.
 fn by_likeness(list: Chart, answer: Phrase) -> Verdict {
   claim is_fair(list, answer, result)
-  claim if is_only_group_name(list, answer.key) { result is :too_broad(_) }
+  claim if is_only_group_name(list, answer) { result is :too_broad(_) }
 
-  ask_which(list, list.ids_where(id => list.has_key(id, answer.key)))
+  ask_which(list, list.ids_where(id => list.has_name_like(id, answer)))
     else by_words(list, answer)
     else by_spelling(list, answer)
     else :unknown

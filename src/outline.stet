@@ -62,7 +62,7 @@ fn read_lines(text: Str) -> (List<Line>, List<Text>) {
     if content.is_empty() or content.starts_with("#") { continue }
     (first_word, rest) = unicode.split_prefix_where(content, char => not char.is_space())
     if first_word == "@extra" {
-      extra_words += Phrase(rest).words
+      extra_words += Phrase.with_letters(rest, []).words
       continue
     }
 

@@ -1,18 +1,20 @@
 // Finds the numbers in an answer such as "ribs 1-7", "T1 to T4" or "metacarpals 2, 4 and 5".
-import ./words
+import ./words { Phrase }
 
 pub data Span { first: Int, last: Int } where first <= last
 
 // `before` and `after` are the words on each side of the numbers.
 pub data NumberRange { before: List<Text>, spans: List<Span>, after: List<Text> }
 
-// Returns the answer that names just one of the numbers.
-pub fn NumberRange.member(self, number: Int) -> words.Phrase {
-  words.Phrase((@before + ["{number}"] + @after).join(" "))
+// Returns the answer that names just one of the numbers. The numerals are digits by now, so any I,
+// V or X is a letter.
+pub fn NumberRange.member(self, number: Int) -> Phrase {
+  tokens = @before + ["{number}"] + @after
+  Phrase.with_letters(tokens.join(" "), List.filled_by(tokens.size, at => at))
 }
 
 // Returns whether a name has these numbers in it, as "War of 1914-1918" does.
-pub fn NumberRange.is_part_of(self, name: words.Phrase) -> Bool {
+pub fn NumberRange.is_part_of(self, name: Phrase) -> Bool {
   name.key.numbers.size > 1
     and @spans.all(span => name.words.has("{span.first}") and name.words.has("{span.last}"))
 }
@@ -30,8 +32,8 @@ pub fn is_only_numbers(typed: Str) -> Bool {
 }
 
 // Returns none unless the answer links at least two numbers.
-pub fn parse(typed: Str) -> NumberRange? {
-  tokens = words.tokens(typed)
+pub fn parse(answer: Phrase) -> NumberRange? {
+  tokens = words.tokens(answer.written, answer.letter_places)
   for start in 0..tokens.size {
     if parse_from(tokens, start) is some(range) { return range }
   }

@@ -1,5 +1,5 @@
 fn spans_in(typed: Str) -> List<(Int, Int)>? {
-  parse(typed).map(range => range.spans.map(span => (span.first, span.last)))
+  parse(Phrase(typed)).map(range => range.spans.map(span => (span.first, span.last)))
 }
 
 test "a range can be written in many ways" {
@@ -13,9 +13,10 @@ test "a list leaves out the numbers between" {
 }
 
 test "the other words and numbers stay around each member" {
-  expect parse("level 2 items 1-3 of mine")?.member(3).written == "level 2 items 3 of mine"
+  expect parse(Phrase("level 2 items 1-3 of mine"))?.member(3).written == "level 2 items 3 of mine"
 }
 
 test "numbers that aren't linked are no range" {
-  expect parse(each("rib 3", "rib 1 7", "C1-L5", "ribs 1-", "ribs 1-99999999999999999999")) is none
+  typed = each("rib 3", "rib 1 7", "C1-L5", "ribs 1-", "ribs 1-99999999999999999999")
+  expect parse(Phrase(typed)) is none
 }

@@ -1,6 +1,7 @@
 // One attempt at a list: what has been named, and the question that's waiting for a reply.
 import ./chart { Chart, NodeId }
 import ./judge { Verdict }
+import ./letters
 import ./ranges
 import ./spoilers
 import ./tallies { Tally }
@@ -35,8 +36,8 @@ pub fn Round.new(take list: Frozen<Chart>) -> Round {
 // What a question and its reply say. A reply goes after the question, unless its only number starts
 // it and has a word of its own to go with. Only claims use this, so keep it apart from
 // `goes_first`.
-fn together(asked: Str, reply: Str) -> Text {
-  said = Phrase(reply)
+fn together(list: Chart, asked: Str, reply: Str) -> Text {
+  said = letters.read(list, reply)
   if said.words is [first, _, ..] and words.is_number(first) and said.key.numbers.size == 1 {
     "{reply} {asked}"
   } else {
@@ -45,11 +46,13 @@ fn together(asked: Str, reply: Str) -> Text {
 }
 
 pub fn Round.answer(edit self, typed: Str) -> Outcome {
-  // An exact name always wins, whatever question is open.
   spec list = (old @list).value
+  spec said = letters.read(list, typed)
+
+  // An exact name always wins, whatever question is open.
   claim every entry in 0..list.nodes.size {
-    if judge.is_only_entry_with_key(list, entry, Phrase(typed).key)
-        or judge.is_only_entry_in_any_case(list, entry, Phrase(typed))
+    if judge.is_only_entry_like(list, entry, said)
+        or judge.is_only_entry_in_any_case(list, entry, said)
         or judge.is_only_entry_called(list, entry, typed) {
       result.verdict == :named(entry) and @named.has(entry)
     }
@@ -59,13 +62,15 @@ pub fn Round.answer(edit self, typed: Str) -> Outcome {
   // on `judge.verdict` hold of it.
   claim result.verdict == judge.verdict(list, result.understood)
   claim result.understood == typed
-    or (old @question is some(open) and result.understood == together(open.asked, typed))
+    or (old @question is some(open) and result.understood == together(list, open.asked, typed))
 
   // A reply earns whatever it and the question name together.
   claim if old @question is some(open)
       and judge.verdict(list, typed) is :too_broad(_) | :broken_range(_) | :unknown
-      and Phrase(typed).key != Phrase(open.asked).key {
-    every entry in judge.verdict(list, together(open.asked, typed)).earned() { @named.has(entry) }
+      and said.key != letters.read(list, open.asked).key {
+    every entry in judge.verdict(list, together(list, open.asked, typed)).earned() {
+      @named.has(entry)
+    }
   }
 
   // A question changes nothing about an answer that earns something by itself, and doesn't settle a
@@ -113,17 +118,18 @@ fn Round.interpret(self, typed: Str) -> (Text, Verdict) {
   alone = judge.verdict(@list.value, typed)
   open = @question else return (typed, alone)
   if alone is :named(_) | :corrected(_) | :range(_) | :unclear { return (typed, alone) }
-  if Phrase(typed).key == Phrase(open.asked).key { return (typed, alone) }
 
-  reply = if goes_first(typed) { "{typed} {open.asked}" } else { "{open.asked} {typed}" }
+  phrase = letters.read(@list.value, typed)
+  if phrase.key == letters.read(@list.value, open.asked).key { return (typed, alone) }
+
+  reply = if goes_first(phrase) { "{typed} {open.asked}" } else { "{open.asked} {typed}" }
   narrowed = judge.verdict(@list.value, reply)
   is_new_subject = narrowed is :unknown | :broken_range(_) and not ranges.is_only_numbers(typed)
   if is_new_subject { (typed, alone) } else { (reply, narrowed) }
 }
 
 // After "tooth", the number of a reply such as "second quadrant" would be taken for the tooth's.
-fn goes_first(reply: Str) -> Bool {
-  phrase = Phrase(reply)
+fn goes_first(phrase: Phrase) -> Bool {
   phrase.key.numbers.size == 1 and phrase.words.size > 1 and words.is_number(phrase.words[0])
 }
 

@@ -89,7 +89,7 @@ test "after any answers, each unshared name wins and the score counts what's nam
 
     for entry in entries {
       title = list.nodes[entry].names[0]
-      if entries.count(other => list.has_key(other, title.key)) > 1 { continue }
+      if entries.count(other => list.has_name_like(other, title)) > 1 { continue }
       var next = copy current
       _ = next.answer(title.written.lower_ascii())
       expect next.named == current.named.union(Set.of([entry]))

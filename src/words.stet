@@ -39,6 +39,9 @@ const tens_spellings: [[Str; 2]; 7] = [
   ["ninety", "ninetieth"],
 ]
 
+// The numerals that may be letters too.
+pub const lone_letters: [Str; 3] = ["i", "v", "x"]
+
 // Two phrases with the same key are the same name, as "Rib 3" and "third rib" are, or "kneecap" and
 // "knee cap".
 pub data Key { letters: Text, numbers: List<Text> }
@@ -46,22 +49,33 @@ pub data Key { letters: Text, numbers: List<Text> }
 pub type Phrase {
   pub readonly written: Text,
   pub readonly caseless: Text,
+  pub readonly letter_places: List<Size>,  // the pieces at which an I, V or X isn't a numeral
   pub readonly words: List<Text>,
   pub readonly key: Key,
 }
   claim @caseless == unicode.name_key(@written)
-  claim @words == words_of(@written)
+  claim @words == words_of(@written, @letter_places)
   claim @key == key_of(@words)
 
-pub fn Phrase.new(written: Str) -> Phrase {
+// Reads a name, in which a lone I, V or X is a letter only if it comes first. `letters.read` reads
+// an answer.
+pub fn Phrase.new(written: Str) -> Phrase { Phrase.with_letters(written, [0]) }
+
+pub fn Phrase.with_letters(written: Str, take letter_places: List<Size>) -> Phrase {
   claim result.written == written
 
-  words = words_of(written)
+  words = words_of(written, letter_places)
   key = key_of(words)
-  Phrase { written, caseless: unicode.name_key(written), words, key }
+  Phrase { written, caseless: unicode.name_key(written), letter_places, words, key }
 }
 
-fn words_of(text: Str) -> List<Text> { tokens(text).filter(token => not is_mark(token)) }
+// Returns whether an answer is a name, give or take its case, spacing and punctuation, and the way
+// that its numbers are written.
+pub fn Phrase.is_like(self, name: Phrase) -> Bool { @key == name.key or @caseless == name.caseless }
+
+fn words_of(text: Str, letter_places: [Size]) -> List<Text> {
+  tokens(text, letter_places).filter(token => not is_mark(token))
+}
 
 fn key_of(words: [Text]) -> Key {
   Key {
@@ -74,6 +88,7 @@ fn key_of(words: [Text]) -> Key {
 pub proof fn case_and_accents_are_ignored(first: Phrase, second: Phrase) {
   require text_search.fold(unicode.nfkc(first.written))
     == text_search.fold(unicode.nfkc(second.written))
+  require first.letter_places == second.letter_places
   claim first.key == second.key
 }
 
@@ -81,8 +96,10 @@ pub fn is_number(token: Str) -> Bool { not token.is_empty() and token.bytes.all(
 
 pub fn is_mark(token: Str) -> Bool { token is "-" | "," }
 
+pub fn is_lone_letter(piece: Str) -> Bool { lone_letters.has(piece) }
+
 // Returns the words in lower case, the numbers as digits, and the marks that a range may need.
-pub fn tokens(text: Str) -> List<Text> {
+pub fn tokens(text: Str, letter_places: [Size] = []) -> List<Text> {
   pieces = pieces_of(text)
   var found = List<Text>()
   for at, piece in pieces {
@@ -100,7 +117,7 @@ pub fn tokens(text: Str) -> List<Text> {
     // as the letter xi, and not a number.
     number: Int? = if is_number(piece) and not follows_number {
       piece.to_int()
-    } else if pieces.size > 1 {
+    } else if pieces.size > 1 and not (is_lone_letter(piece) and letter_places.has(at)) {
       spelled_number(piece)
     } else {
       none
@@ -112,17 +129,19 @@ pub fn tokens(text: Str) -> List<Text> {
   found
 }
 
-fn pieces_of(text: Str) -> List<Text> {
+// Returns the runs of letters and of digits in lower case, and the marks.
+pub fn pieces_of(text: Str) -> List<Text> {
   split(text_search.fold(unicode.nfkc(text)).replace("..", "-"))
 }
 
-// Returns the words that someone would see in a phrase. "Ribs" shows "rib", and "Xi and Mu" shows
-// "xi", which is otherwise read as a number.
+// Returns the words that someone would see in a phrase. "Ribs" shows "rib", "Xi and Mu" shows "xi",
+// which is otherwise read as a number, and "X factor" shows the numeral of Factor X.
 pub fn Phrase.words_on_show(self) -> List<Text> {
   claim every word in @words { result.has(word) }
 
   pieces = pieces_of(@written)
-  @words + pieces + pieces.filter_map(word => word.strip_suffix("s").map(singular => "{singular}"))
+  singulars = pieces.filter_map(word => word.strip_suffix("s").map(singular => "{singular}"))
+  @words + words_of(@written, []) + pieces + singulars
 }
 
 fn spelled_number(word: Str) -> Int? {
