@@ -4,9 +4,8 @@
 - **Is a number before a plural a count?** No, so "12 ribs" earns Rib 12, and "seven cervical
   vertebrae" earns C7. The quiz could ask which is meant, but then it would for "12th ribs" too, unless
   it kept ordinals apart.
-- **Do a name's dashes and the places of its digits matter?** Only between names that differ in
-  nothing else. So "A" earns the blood type A-, and "N2O" earns NO2 if the list has no N2O. If they
-  always mattered, "ab" would miss the prefix Ab-, and "3 rib" would be no exact name.
+- **Do a name's dashes matter?** Only between names that differ in nothing else. So "A" earns the
+  blood type A-. If they always mattered, "ab" would miss the prefix Ab-.
 
 ## Rules that must always hold
 1. A name that only one entry has always wins, when I type it as the list writes it, in any case.
@@ -46,6 +45,9 @@
 - Only the last part of a number can vary in a range, as in 1.1-1.4 or 1.1-4.
 - What looks like a range is taken as one name only if that name, or a group's around it, has those
   numbers, as "War of 1914-1918" does.
+- Where a name joins digits to letters, an answer must have them in the same place among those
+  letters, even if it's misspelled. So "ho2" and "h2o2" aren't H2O, and "1 t" isn't T1, while "h 2 o"
+  and "t vertebra 1" are. Any space or punctuation in the name, as in Carbon-14, leaves its number free.
 - Numbers that stand side by side in a name keep their order, so "code 1.3" isn't Code 3.1.
 - A number goes with the word before it, or if that has one already, with the word after. So
   "quadrant 1 tooth 2" and "second tooth first quadrant" are the same tooth, and "quadrant 1 tooth" is

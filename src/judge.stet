@@ -1,5 +1,6 @@
 // Decides what an answer means. That never depends on what has been named so far.
 import ./chart { Chart, NodeId }
+import ./formulas
 import ./letters
 import ./meaning
 import ./ranges { NumberRange }
@@ -101,7 +102,7 @@ pub fn verdict(list: Chart, typed: Str) -> Verdict {
     if is_only_entry_like(list, entry, said) { result == :named(entry) }
   }
 
-  // If another does, as NO2 has those of N2O, it still wins in any case.
+  // If another does, as Côte has those of Côté, it still wins in any case.
   claim every entry in 0..list.nodes.size {
     if is_only_entry_in_any_case(list, entry, said) { result == :named(entry) }
   }
@@ -301,13 +302,21 @@ fn by_spelling(list: Chart, answer: Phrase) -> Verdict? {
   prove every id in 0..list.nodes.size { close.has(id) == meaning.is_close_to(list, answer, id) }
 
   // A name whose numbers are out of place isn't what was meant, though it still counts as a rival.
-  likely = close.filter(id => not forgiving.names(list, id) or forgiving.places_numbers(list, id))
+  likely = close.filter(id => places_numbers(list, id, answer, forgiving))
   if close is [only] and list.is_entry(only) and not likely.is_empty() {
     return if forgiving.contradicts(list, only) { :unknown } else { :corrected(only) }
   }
 
   if likely.any(id => list.is_entry(id)) { return :unclear }
   ask_which(list, likely + list.ids_where(id => forgiving.could_mean(list, id)))
+}
+
+// Returns whether an answer that's close to a node has each number in its place.
+fn places_numbers(list: Chart, id: NodeId, answer: Phrase, forgiving: Reading) -> Bool {
+  if forgiving.names(list, id) { return forgiving.places_numbers(list, id) }
+  list.nodes[id].names.any(name => {
+    is_close_as_whole(answer, name) and formulas.keeps_places(answer, name)
+  })
 }
 
 // An answer can be close word by word, or as a whole, which forgives a misplaced space too.

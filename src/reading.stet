@@ -3,13 +3,14 @@
 part proofs/reading
 
 import ./chart { Chart, Node, NodeId }
+import ./formulas
 import ./meaning { Spelling }
 import ./numbering
 import ./typos
 import ./words { Phrase }
 
-// For each word of an answer, the words that it may stand for.
-pub type Reading { choices: List<List<Text>> }
+// An answer's words, and for each of them the words that it may stand for.
+pub type Reading { typed: List<Text>, choices: List<List<Text>> }
 
 // Says that the choices are just what each of the answer's words may mean.
 pub spec fn Reading.is_of(self, list: Chart, answer: Phrase, spelling: Spelling) -> Bool {
@@ -29,7 +30,7 @@ pub fn Reading.strict(answer: Phrase) -> Reading {
     }
   }
 
-  Reading { choices: answer.words.map(word => with_singulars(answer, [word])) }
+  Reading { typed: answer.words, choices: answer.words.map(word => with_singulars(answer, [word])) }
 }
 
 // Lets each word that the list doesn't use, apart from "and", stand for those that it's close to.
@@ -71,7 +72,7 @@ pub fn Reading.forgiving(answer: Phrase, list: Chart) -> Reading? {
     has_misspelling = true
   }
 
-  if has_misspelling { Reading { choices } } else { none }
+  if has_misspelling { Reading { typed: answer.words, choices } } else { none }
 }
 
 // Beside a number, a plural stands for its singular, as in "ribs 3".
@@ -102,11 +103,15 @@ pub fn Reading.names(self, list: Chart, id: NodeId) -> Bool {
   list.nodes[id].names.any(name => @covers(name)) and @describes(list, id)
 }
 
-// Returns whether the answer describes the node, and has no number that's wrong for it.
+// Returns whether the answer describes the node, and has no number that's wrong for it. "O2H" isn't
+// part of H2O.
 pub fn Reading.could_mean(self, list: Chart, id: NodeId) -> Bool {
   require id < list.nodes.size
 
-  @describes(list, id) and numbering.taken_by_groups(@choices, list, id) is not none
+  if not @describes(list, id) { return false }
+  taken = numbering.taken_by_groups(@choices, list, id) else return false
+  rest = @without(taken)
+  not list.nodes[id].names.any(name => not rest.keeps_order(name) and rest.covers(name))
 }
 
 // Returns whether an answer that names a node does so with each number in its place. The 1 of
@@ -116,15 +121,17 @@ pub fn Reading.places_numbers(self, list: Chart, id: NodeId) -> Bool {
 
   taken = numbering.taken_by_groups(@choices, list, id) else return false
   rest = @without(taken)
-  list.nodes[id].names.any(name => rest.covers(name))
+  list.nodes[id].names.any(name => rest.covers(name) and rest.keeps_order(name))
 }
 
 // The words in these places stand for nothing in the result.
 fn Reading.without(self, places: [Size]) -> Reading {
   var choices = @choices
   for place in places { choices[place].clear() }
-  Reading { choices }
+  Reading { typed: @typed, choices }
 }
+
+fn Reading.keeps_order(self, name: Phrase) -> Bool { formulas.keeps_order(@typed, @choices, name) }
 
 // Returns whether an answer that names this entry points to another one too.
 pub fn Reading.contradicts(self, list: Chart, entry: NodeId) -> Bool {

@@ -2,6 +2,7 @@
 // number is written don't matter.
 import text_search
 import unicode
+import ./formulas
 import ./typos
 
 // The ways to spell each number, from 1.
@@ -42,7 +43,7 @@ const tens_spellings: [[Str; 2]; 7] = [
 // The numerals that may be letters too.
 pub const lone_letters: [Str; 3] = ["i", "v", "x"]
 
-// Two phrases with the same key are the same name, as "Rib 3" and "third rib" are, or "kneecap" and
+// What two ways to write a name have in common, as "Rib 3" and "third rib" do, or "kneecap" and
 // "knee cap".
 pub data Key { letters: Text, numbers: List<Text> }
 
@@ -52,6 +53,7 @@ pub type Phrase {
   pub readonly letter_places: List<Size>,  // the pieces at which an I, V or X isn't a numeral
   pub readonly words: List<Text>,
   pub readonly key: Key,
+  pub readonly joints: List<Size>,  // each word that's joined to the one before, as in H2O
 }
   claim @caseless == unicode.name_key(@written)
   claim @words == words_of(@written, @letter_places)
@@ -66,15 +68,36 @@ pub fn Phrase.with_letters(written: Str, take letter_places: List<Size>) -> Phra
 
   words = words_of(written, letter_places)
   key = key_of(words)
-  Phrase { written, caseless: unicode.name_key(written), letter_places, words, key }
+  joints = joints_of(written, letter_places)
+  Phrase { written, caseless: unicode.name_key(written), letter_places, words, key, joints }
 }
 
 // Returns whether an answer is a name, give or take its case, spacing and punctuation, and the way
 // that its numbers are written.
-pub fn Phrase.is_like(self, name: Phrase) -> Bool { @key == name.key or @caseless == name.caseless }
+pub fn Phrase.is_like(self, name: Phrase) -> Bool {
+  (@key == name.key and formulas.keeps_places(self, name)) or @caseless == name.caseless
+}
 
 fn words_of(text: Str, letter_places: [Size]) -> List<Text> {
   tokens(text, letter_places).filter(token => not is_mark(token))
+}
+
+// Finds where digits and letters touch.
+fn joints_of(text: Str, letter_places: [Size]) -> List<Size> {
+  found = read_tokens(text, letter_places)
+  var joints = List<Size>(), count = 0
+  for at, token in found {
+    if is_mark(token.text) { continue }
+    if token.is_attached {
+      pair = [found[at - 1].text, token.text]
+      has_letters = pair.any(word => word.chars.any(char => unicode.is_letter(char)))
+      if has_letters and pair.any(word => is_number(word)) { joints.push(count) }
+    }
+
+    count += 1
+  }
+
+  joints
 }
 
 fn key_of(words: [Text]) -> Key {
@@ -100,8 +123,13 @@ pub fn is_lone_letter(piece: Str) -> Bool { lone_letters.has(piece) }
 
 // Returns the words in lower case, the numbers as digits, and the marks that a range may need.
 pub fn tokens(text: Str, letter_places: [Size] = []) -> List<Text> {
-  pieces = pieces_of(text)
-  var found = List<Text>()
+  read_tokens(text, letter_places).map(token => token.text)
+}
+
+fn read_tokens(text: Str, letter_places: [Size]) -> List<Piece> {
+  parts = split(plain(text))
+  pieces = parts.map(part => part.text)
+  var found = List<Piece>()
   for at, piece in pieces {
     follows_number = at > 0 and is_number(pieces[at - 1])
     if follows_number and piece is "st" | "nd" | "rd" | "th" { continue }
@@ -109,7 +137,7 @@ pub fn tokens(text: Str, letter_places: [Size] = []) -> List<Text> {
     // "Twenty-first" is one number, and its hyphen makes no range.
     if units_in(piece) is some(units) and tens_ending(pieces[..at]) is some(tens) {
       if pieces[at - 1] == "-" { _ = found.pop() }
-      found[found.size - 1] = "{tens + units}"
+      found[found.size - 1].text = "{tens + units}"
       continue
     }
 
@@ -123,16 +151,17 @@ pub fn tokens(text: Str, letter_places: [Size] = []) -> List<Text> {
       none
     }
 
-    found.push(if number is some(value) { "{value}" } else { piece })
+    token: Text = if number is some(value) { "{value}" } else { piece }
+    found.push(Piece { text: token, is_attached: parts[at].is_attached })
   }
 
   found
 }
 
 // Returns the runs of letters and of digits in lower case, and the marks.
-pub fn pieces_of(text: Str) -> List<Text> {
-  split(text_search.fold(unicode.nfkc(text)).replace("..", "-"))
-}
+pub fn pieces_of(text: Str) -> List<Text> { split(plain(text)).map(piece => piece.text) }
+
+fn plain(text: Str) -> Text { text_search.fold(unicode.nfkc(text)).replace("..", "-") }
 
 // Returns the words that someone would see in a phrase. "Ribs" shows "rib", "Xi and Mu" shows "xi",
 // which is otherwise read as a number, and "X factor" shows the numeral of Factor X.
@@ -185,17 +214,21 @@ fn kind_of(char: Char) -> Kind {
   }
 }
 
-fn split(text: Str) -> List<Text> {
-  var pieces = List<Text>(), previous = Kind.gap
+// A piece is attached if no gap comes between it and the one before.
+data Piece { text: Text, is_attached: Bool }
+
+fn split(text: Str) -> List<Piece> {
+  var pieces = List<Piece>(), previous = Kind.gap
   for char in text.chars {
     kind = kind_of(char)
+    is_attached = previous is not :gap
     match kind {
       :silent => continue
       :gap => {}
-      :dash => pieces.push("-")
-      :comma => pieces.push(",")
-      :letter | :digit if kind == previous => pieces[pieces.size - 1].push_char(char)
-      :letter | :digit => pieces.push("{char}")
+      :dash => pieces.push(Piece { text: "-", is_attached })
+      :comma => pieces.push(Piece { text: ",", is_attached })
+      :letter | :digit if kind == previous => pieces[pieces.size - 1].text.push_char(char)
+      :letter | :digit => pieces.push(Piece { text: "{char}", is_attached })
     }
 
     previous = kind
