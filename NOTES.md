@@ -4,8 +4,6 @@
 - **Is a number before a plural a count?** No, so "12 ribs" earns Rib 12, and "seven cervical
   vertebrae" earns C7. The quiz could ask which is meant, but then it would for "12th ribs" too, unless
   it kept ordinals apart.
-- **Do a name's dashes matter?** Only between names that differ in nothing else. So "A" earns the
-  blood type A-. If they always mattered, "ab" would miss the prefix Ab-.
 
 ## Rules that must always hold
 1. A name that only one entry has always wins, when I type it as the list writes it, in any case.
@@ -48,6 +46,9 @@
 - Where a name joins digits to letters, an answer must have them in the same place among those
   letters, even if it's misspelled. So "ho2" and "h2o2" aren't H2O, and "1 t" isn't T1, while "h 2 o"
   and "t vertebra 1" are. Any space or punctuation in the name, as in Carbon-14, leaves its number free.
+- Where names differ only in a final + or -, an answer with neither is broad, unless it's a name too.
+  That goes for groups' names as well. The sign can be the reply, and a hyphen, as in "a-type", is no
+  sign. A final dash with no such twin may be left out, so "ab" earns Ab-.
 - Numbers that stand side by side in a name keep their order, so "code 1.3" isn't Code 3.1.
 - A number goes with the word before it, or if that has one already, with the word after. So
   "quadrant 1 tooth 2" and "second tooth first quadrant" are the same tooth, and "quadrant 1 tooth" is

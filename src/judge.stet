@@ -5,6 +5,7 @@ import ./letters
 import ./meaning
 import ./ranges { NumberRange }
 import ./reading { Reading }
+import ./signs
 import ./typos
 import ./words { Phrase }
 
@@ -45,9 +46,9 @@ pub spec fn is_only_entry_in_any_case(list: Chart, entry: NodeId, answer: Phrase
 
 // Says that just this entry has the name, however it's capitalized, spaced or punctuated.
 pub spec fn is_only_entry_like(list: Chart, entry: NodeId, answer: Phrase) -> Bool {
-  every id in 0..list.nodes.size {
+  (every id in 0..list.nodes.size {
     (list.is_entry(id) and list.has_name_like(id, answer)) == (id == entry)
-  }
+  }) and (answer.ends_in_minus or not signs.needs_sign(list, entry))
 }
 
 spec fn is_only_group_name(list: Chart, answer: Phrase) -> Bool {
@@ -226,10 +227,13 @@ fn by_name(list: Chart, answer: Phrase) -> Verdict? {
   }
 
   alike = list.ids_where(id => list.is_entry(id) and list.has_name_like(id, answer))
-  if alike.size < 2 { return choose(alike) }
+  twins = signs.twins(list, answer, alike, name => answer.is_like(name))
+  if alike.size < 2 and twins.is_empty() { return choose(alike) }
 
   // Of the names with these letters and numbers, the one that's written most like the answer wins.
-  by_exact_name(list, answer.written) else in_any_case(list, answer) else choose(alike)
+  by_exact_name(list, answer.written)
+    else in_any_case(list, answer)
+    else ask_which(list, alike + twins)
 }
 
 // This tells apart names such as "Co" and "CO".
@@ -270,7 +274,8 @@ fn by_likeness(list: Chart, answer: Phrase) -> Verdict {
   claim is_fair(list, answer, result)
   claim if is_only_group_name(list, answer) { result is :too_broad(_) }
 
-  ask_which(list, list.ids_where(id => list.has_name_like(id, answer)))
+  groups = list.ids_where(id => list.has_name_like(id, answer))
+  ask_which(list, groups + signs.twins(list, answer, groups, name => answer.is_like(name)))
     else by_words(list, answer)
     else by_spelling(list, answer)
     else :unknown
@@ -290,7 +295,10 @@ fn by_words(list: Chart, answer: Phrase) -> Verdict? {
     id => list.is_entry(id) and strict.names(list, id) and strict.places_numbers(list, id)
   )
   if named is [only] and strict.contradicts(list, only) { return :unknown }
-  choose(named) else ask_which(list, list.ids_where(id => strict.could_mean(list, id)))
+
+  meant = if named.is_empty() { list.ids_where(id => strict.could_mean(list, id)) } else { named }
+  twins = signs.twins_in_any_group(list, answer, meant, name => strict.covers(name))
+  if named is [only] and twins.is_empty() { :named(only) } else { ask_which(list, meant + twins) }
 }
 
 // The nearer of two close entries doesn't win, or "fibia" would earn a bone.
@@ -304,7 +312,12 @@ fn by_spelling(list: Chart, answer: Phrase) -> Verdict? {
   // A name whose numbers are out of place isn't what was meant, though it still counts as a rival.
   likely = close.filter(id => places_numbers(list, id, answer, forgiving))
   if close is [only] and list.is_entry(only) and not likely.is_empty() {
-    return if forgiving.contradicts(list, only) { :unknown } else { :corrected(only) }
+    if forgiving.contradicts(list, only) { return :unknown }
+    twins = signs.twins_in_any_group(list, answer, close, name => {
+      forgiving.covers(name) or is_close_as_whole(answer, name)
+    })
+
+    return if twins.is_empty() { :corrected(only) } else { ask_which(list, close + twins) }
   }
 
   if likely.any(id => list.is_entry(id)) { return :unclear }

@@ -1,6 +1,6 @@
 // Tells the letters I, V and X from the numerals. In a name, such a word is a letter only if it
 // comes first. An answer's words may come in any order, so there the list decides.
-import ./chart { Chart }
+import ./chart { Chart, NodeId }
 import ./typos
 import ./words { Phrase }
 
@@ -35,12 +35,24 @@ fn is_about_name_with(list: Chart, typed: Str, letter: Str) -> Bool {
   others = other_words(typed)
   rest = Phrase.with_letters(typed, []).key.letters
   whole = "{letter}{rest}"
-  list.nodes.any(node => node.names.any(name => {
-    if name.key.letters == whole { return true }
-    if name.words.first() != letter { return false }
-    other_words(name.written).any(own => others.any(word => typos.is_close(word, own)))
-      or (typos.is_close(whole, name.key.letters) and not list.vocabulary.has(rest))
-  }))
+  any id, node in list.nodes {
+    node.names.any(name => {
+      if name.key.letters == whole { return true }
+      if name.words.first() != letter { return false }
+      if name.words.size == 1 and name.ends_in_minus {
+        return others.all(word => context_of(list, id).any(own => typos.is_close(word, own)))
+      }
+
+      other_words(name.written).any(own => others.any(word => typos.is_close(word, own)))
+        or (typos.is_close(whole, name.key.letters) and not list.vocabulary.has(rest))
+    })
+  }
+}
+
+// Returns the words that may come with a name such as "X-", which has no others of its own.
+fn context_of(list: Chart, id: NodeId) -> List<Text> {
+  names = list.groups_around(id).flat_map(group => list.nodes[group].names)
+  list.extra_words + names.flat_map(name => other_words(name.written))
 }
 
 fn other_words(text: Str) -> List<Text> {

@@ -193,7 +193,7 @@ fn Reading.spells_another(self, list: Chart, entry: NodeId) -> Bool {
 }
 
 // A word that a name has twice is needed twice, as in "middle finger middle phalanx".
-fn Reading.covers(self, name: Phrase) -> Bool {
+pub fn Reading.covers(self, name: Phrase) -> Bool {
   name.words.size <= @choices.size
     and name.words.all(word => {
       @choices.count(choice => choice.has(word)) >= name.words.count(other => other == word)

@@ -9,12 +9,12 @@ test "a blood type without its sign is broad" {
 }
 
 // Each is a name without its sign.
-const stems: [Str; 6] = ["A", "Rhesus", "CD4", "Type O", "X", "CD4- CD8"]
+const stems: [Str; 6] = ["A", "Rhesus", "CD4", "Type O", "X", "Rh- Kell"]
 
 test "of two names that differ in their sign, an answer earns one only with that sign" {
   stem = each(stems)
   list = list_of("@extra left\nBlood\n  {stem}+\n  {stem}-\nOther")
-  form = each("#", "#?", "left #", "# blood", "blood - #", "blood-#", "# bloud", "blood;#")
+  form = each("#", "#?", "left #", "# blood", "blood - #", "blood-#", "left # bloud", "blood;#")
   for sign in ["+", "-"] {
     expect earned(list, form.replace("#", "{stem}{sign}")) == ["{stem}{sign}"]
   }

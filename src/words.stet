@@ -54,6 +54,7 @@ pub type Phrase {
   pub readonly words: List<Text>,
   pub readonly key: Key,
   pub readonly joints: List<Size>,  // each word that's joined to the one before, as in H2O
+  pub readonly ends_in_minus: Bool,
 }
   claim @caseless == unicode.name_key(@written)
   claim @words == words_of(@written, @letter_places)
@@ -68,8 +69,15 @@ pub fn Phrase.with_letters(written: Str, take letter_places: List<Size>) -> Phra
 
   words = words_of(written, letter_places)
   key = key_of(words)
-  joints = joints_of(written, letter_places)
-  Phrase { written, caseless: unicode.name_key(written), letter_places, words, key, joints }
+  Phrase {
+    written,
+    caseless: unicode.name_key(written),
+    letter_places,
+    words,
+    key,
+    joints: joints_of(written, letter_places),
+    ends_in_minus: split(folded(written)).last()?.text == "-",
+  }
 }
 
 // Returns whether an answer is a name, give or take its case, spacing and punctuation, and the way
@@ -161,7 +169,23 @@ fn read_tokens(text: Str, letter_places: [Size]) -> List<Piece> {
 // Returns the runs of letters and of digits in lower case, and the marks.
 pub fn pieces_of(text: Str) -> List<Text> { split(plain(text)).map(piece => piece.text) }
 
-fn plain(text: Str) -> Text { text_search.fold(unicode.nfkc(text)).replace("..", "-") }
+fn folded(text: Str) -> Text { text_search.fold(unicode.nfkc(text)) }
+
+// Two dots make a range, as a dash does.
+fn plain(text: Str) -> Text { folded(text).replace("..", "-") }
+
+// Returns what comes just before each dash that isn't a hyphen, so the a of "a- donor" but not that
+// of "a-type".
+pub fn before_minus_signs(text: Str) -> List<Text> {
+  pieces = split(folded(text))
+  var found = List<Text>()
+  for at in 1..pieces.size {
+    is_hyphen = pieces.get(at + 1) is some(next) and next.is_attached and not is_mark(next.text)
+    if pieces[at].text == "-" and not is_hyphen { found.push(pieces[at - 1].text) }
+  }
+
+  found
+}
 
 // Returns the words that someone would see in a phrase. "Ribs" shows "rib", "Xi and Mu" shows "xi",
 // which is otherwise read as a number, and "X factor" shows the numeral of Factor X.
