@@ -125,3 +125,12 @@ test "no screen shows a one-word name before it's recalled" (drawn: Outline, ans
     }
   }
 }
+
+test "the reply to a count says that it isn't enough, and fits in 80 columns" {
+  refusal = "A count isn't enough"
+  expect screen_after(["12 ribs\r"]).contains("{refusal}. Which “ribs”? Give a number or a range.")
+  expect screen_after(["seven cervical vertebrae\r"])
+    .contains("{refusal}. Which “cervical vertebrae”? Give a number or a range.")
+  expect screen_after(["8 carpals\r"]).contains("{refusal}. Which kind of “carpals”?")
+  expect screen_after(["ribs 1-12\r", "12 ribs\r"]).contains("{refusal}, but you already have all")
+}
