@@ -1,16 +1,19 @@
 # Notes
 
 ## Open questions
-- **Is a number before a plural a count?** No, so "12 ribs" earns Rib 12, and "seven cervical
-  vertebrae" earns C7. The quiz could ask which is meant, but then it would for "12th ribs" too, unless
-  it kept ordinals apart.
+- **What if a count's words would settle the open question,** as those of "5 toes" would after "distal
+  phalanx 1"? It earns nothing all the same, and that question stays open.
+- **Can a question and its reply make a count?** Yes, so "ribs" and then "7 true" earns nothing, and
+  asks which true ribs. The price is that "distal phalanges" and then "2 foot" is a count too.
+- **Does a list's title count as a name that starts with a number?** Yes, as any group's name does. So on
+  a list called "12 cranial nerves" that has Nerve {1-12}, "12 nerves" earns Nerve 12.
 
 ## Rules that must always hold
 1. A name that only one entry has always wins, when I type it as the list writes it, in any case.
 2. A misspelling is accepted only when it's close to exactly one entry.
 3. Each entry counts once, however many of its synonyms I type, and I never lose one.
 4. Every group's total equals the sum of its parts.
-5. A broad answer earns nothing, and a range earns just the numbers that I gave.
+5. A broad answer or a count earns nothing, and a range earns just the numbers that I gave.
 6. No entry's name is shown to me before I've recalled it or ended the round.
 7. A round that was saved is never lost or overwritten.
 
@@ -22,6 +25,10 @@
 - A word that the list itself uses is never taken for a misspelling of another, and nor is "and". A
   number in digits is never corrected, and one that's spelled out gets one slip, as in "twelth".
 - Beside a number, a plural isn't a misspelling, so "ribs 3" is Rib 3.
+- An answer is a count if its only number comes first and isn't an ordinal or a Roman numeral, a later
+  word ends in "s" or "ae", its other words are a broad answer, and no name starts with that number.
+  The quiz says that a count isn't enough, and goes on as if just those words had been typed.
+- A count's number may be misspelled, as in "twelv costae", unless it's as near to an ordinal.
 - Numbers can be words up to ninety-nine, or Roman numerals up to twenty, but a word by itself, such
   as Xi, is a name. "Twenty-one" is one number and not a range. So groups called just "I" and "II",
   or "First" and "Second", can't tell entries apart.

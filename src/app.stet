@@ -3,7 +3,6 @@ import unicode
 import ./chart { Chart, NodeId }
 import ./history { History, Played }
 import ./judge
-import ./letters
 import ./round { Outcome, Round }
 import ./standing
 
@@ -28,7 +27,7 @@ pub fn App.submit(edit self) {
   spec list = (old @current).list.value
   spec input = unicode.trim(old @typed)
   claim every entry in 0..list.nodes.size {
-    if not input.is_empty() and judge.is_only_entry_like(list, entry, letters.read(list, input)) {
+    if not input.is_empty() and judge.is_exact_name(list, entry, input) {
       @current.named.has(entry)
     }
   }

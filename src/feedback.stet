@@ -21,6 +21,7 @@ pub fn on(outcome: Outcome, current: Round) -> Run {
     :broken_range(member) => ("There's no “{member}”, so none of that range counts.", refused)
     :unclear => ("“{typed}” is close to more than one name. Check the spelling.", asking)
     :too_broad(candidates) => ask_which(typed, candidates, current)
+    :count(_, _) => refuse_count(current)
     :unknown if typed.has(',') or typed.contains(" and ") =>
       ("“{typed}” isn't on the list. Try one name at a time.", refused)
     :unknown => ("“{typed}” isn't on the list.", refused)
@@ -36,6 +37,14 @@ fn ask_which(typed: Str, candidates: [NodeId], current: Round) -> (Text, Style) 
   }
 
   ("{question(typed, candidates, current.list.value)} {left} still to name.", asking)
+}
+
+// This leaves out how many are still to name, so that it fits on one line.
+fn refuse_count(current: Round) -> (Text, Style) {
+  open = current.question
+    else return ("A count isn't enough, but you already have all of those.", Style {})
+
+  ("A count isn't enough. {question(open.asked, open.candidates, current.list.value)}", asking)
 }
 
 // Asks for whatever sets the candidates apart.

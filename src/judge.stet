@@ -13,9 +13,10 @@ pub type Verdict =
   | named(NodeId)
   | corrected(NodeId)  // a misspelling of just this entry
   | range(List<NodeId>)
-  | broken_range(Text)       // its first member that isn't on the list
-  | unclear                  // a misspelling that is close to more than one name
-  | too_broad(List<NodeId>)  // the entries that it could mean
+  | broken_range(Text)         // its first member that isn't on the list
+  | unclear                    // a misspelling that is close to more than one name
+  | too_broad(List<NodeId>)    // the entries that it could mean
+  | count(Text, List<NodeId>)  // the broad answer after its number, and what that could mean
   | unknown
 
 // Returns the entries that the answer earns.
@@ -23,7 +24,7 @@ pub fn Verdict.earned(self) -> List<NodeId> {
   match self {
     :named(entry) | :corrected(entry) => [entry]
     :range(entries) => entries
-    :broken_range(_) | :unclear | :too_broad(_) | :unknown => []
+    :broken_range(_) | :unclear | :too_broad(_) | :count(_, _) | :unknown => []
   }
 }
 
@@ -49,6 +50,27 @@ pub spec fn is_only_entry_like(list: Chart, entry: NodeId, answer: Phrase) -> Bo
   (every id in 0..list.nodes.size {
     (list.is_entry(id) and list.has_name_like(id, answer)) == (id == entry)
   }) and (answer.ends_in_minus or not signs.needs_sign(list, entry))
+}
+
+// Says that an answer is a count, such as "12 ribs". An entry's name would start with its number,
+// but a proof can't see that case leaves a first word alone, so the last line rules those out
+// again.
+pub spec fn is_count(list: Chart, answer: Phrase) -> Bool {
+  answer.leading_cardinal() is some(number)
+    and (any word in answer.words[1..] { word.ends_with("s") or word.ends_with("ae") })
+    and without_number(list, answer) is :too_broad(_)
+    and (every node in list.nodes {
+      every name in node.names { name.words.first() != number }
+    })
+    and every id in 0..list.nodes.size { not is_entry_in_any_case(list, id, answer) }
+}
+
+// Says that what's typed is a name that just this entry has, in one of the ways that always win.
+pub spec fn is_exact_name(list: Chart, entry: NodeId, typed: Str) -> Bool {
+  answer = letters.read(list, typed)
+  is_only_entry_called(list, entry, typed)
+    or is_only_entry_in_any_case(list, entry, answer)
+    or (is_only_entry_like(list, entry, answer) and not is_count(list, answer))
 }
 
 spec fn is_only_group_name(list: Chart, answer: Phrase) -> Bool {
@@ -91,7 +113,7 @@ pub spec fn is_fair(list: Chart, answer: Phrase, given: Verdict) -> Bool {
     :named(entry) => list.is_entry(entry) and meaning.is_name_of(list, answer, entry)
     :corrected(entry) => list.is_entry(entry) and meaning.is_misspelling_of(list, answer, entry)
     :range(_) => false
-    :broken_range(_) | :unclear | :too_broad(_) | :unknown => true
+    :broken_range(_) | :unclear | :too_broad(_) | :count(_, _) | :unknown => true
   }
 }
 
@@ -100,7 +122,9 @@ pub fn verdict(list: Chart, typed: Str) -> Verdict {
 
   // An exact name always wins, in any case and spacing, if no other has its letters and numbers.
   claim every entry in 0..list.nodes.size {
-    if is_only_entry_like(list, entry, said) { result == :named(entry) }
+    if is_only_entry_like(list, entry, said) and not is_count(list, said) {
+      result == :named(entry)
+    }
   }
 
   // If another does, as Côte has those of Côté, it still wins in any case.
@@ -112,6 +136,9 @@ pub fn verdict(list: Chart, typed: Str) -> Verdict {
   claim every entry in 0..list.nodes.size {
     if is_only_entry_called(list, entry, typed) { result == :named(entry) }
   }
+
+  // A count is judged to be one, and so earns nothing.
+  claim if is_count(list, said) { result is :count(_, _) }
 
   // A misspelling is accepted only when it's close to exactly one entry.
   claim if result is :corrected(entry) { meaning.is_misspelling_of(list, said, entry) }
@@ -127,12 +154,22 @@ pub fn verdict(list: Chart, typed: Str) -> Verdict {
   claim every entry in result.earned() { list.is_entry(entry) }
 
   // A name that only groups have brings a question, unless it's a range too, as "Ribs 1-3" is.
-  claim if is_only_group_name(list, said) and ranges.parse(said) is none { result is :too_broad(_) }
+  claim if is_only_group_name(list, said) and ranges.parse(said) is none {
+    result is :too_broad(_) | :count(_, _)
+  }
 
   answer = letters.read(list, typed)
+  if answer.leading_cardinal() is some(number) and by_count(list, answer, number) is some(count) {
+    return count
+  }
+
   if by_name(list, answer) is some(exact) { return exact }
 
   whole = by_likeness(list, answer)
+  if whole is :corrected(entry) and by_misspelled_count(list, answer, entry) is some(count) {
+    return count
+  }
+
   range = ranges.parse(answer) else return whole
   ranged = by_range(list, range)
   if ranged is :range(_) { return ranged }
@@ -143,6 +180,35 @@ pub fn verdict(list: Chart, typed: Str) -> Verdict {
   }
 
   ranged
+}
+
+// Judges an answer that starts with its only number, which isn't an ordinal.
+fn by_count(list: Chart, answer: Phrase, number: Str) -> Verdict? {
+  claim result is none | some(:count(_, _))
+  claim if answer.leading_cardinal() == number { (result is not none) == is_count(list, answer) }
+
+  has_plural = answer.words[1..].any(word => word.ends_with("s") or word.ends_with("ae"))
+  if not has_plural { return none }
+
+  starts_name = list.nodes.any(node => node.names.any(name => name.words.first() == number))
+  if starts_name or in_any_case(list, answer) is not none { return none }
+  :too_broad(candidates) = without_number(list, answer) else return none
+  :count(answer.after_first_word(), candidates)
+}
+
+// "Twelv costae" is a count too. Many words are a slip from a number, as "light" is from eight, so
+// one is taken for a count only where it would earn an entry that has that number.
+fn by_misspelled_count(list: Chart, answer: Phrase, entry: NodeId) -> Verdict? {
+  claim result is none | some(:count(_, _))
+
+  number = try answer.misspelled_cardinal()
+  is_numbered = list.nodes[entry].names.any(name => name.key.numbers.has(number))
+  if is_numbered { by_count(list, answer, number) } else { none }
+}
+
+fn without_number(list: Chart, answer: Phrase) -> Verdict {
+  subject = letters.read(list, answer.after_first_word())
+  by_name(list, subject) else by_likeness(list, subject)
 }
 
 fn is_named_with(list: Chart, entry: NodeId, range: NumberRange) -> Bool {

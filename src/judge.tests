@@ -14,6 +14,7 @@ fn said(list: Chart, typed: Str) -> Text {
     :broken_range(member) => "no {member}"
     :unclear => "unclear"
     :too_broad(entries) => "which of {entries.size}"
+    :count(subject, _) => "count of {subject}"
     :unknown => "unknown"
   }
 }
@@ -169,6 +170,16 @@ fn could_be(word: Str, meant: Str, wrong: Str) -> Bool {
   if word == wrong { typos.is_close(word, meant) } else { word == meant }
 }
 
+// The rule for a count, for words whose numbers are in digits.
+fn is_recited(list: Chart, typed: [Text]) -> Bool {
+  rest = typed[1..]
+  words.is_number(typed[0])
+    and not rest.any(word => words.is_number(word))
+    and rest.any(word => word.ends_with("s") or word.ends_with("ae"))
+    and verdict(list, rest.join(" ")) is :too_broad(_)
+    and not list.nodes.any(node => node.names.any(name => name.words[0] == typed[0]))
+}
+
 type Addition = nothing | extra_word | its_group
 
 test "a slip in any name or synonym earns its entry just if no other name is close" (
@@ -194,8 +205,12 @@ test "a slip in any name or synonym earns its entry just if no other name is clo
 
       near = list.ids_where(id => is_near(list, id, typed, wrong))
       expect near.has(entry)
-      expect verdict(list, typed.join(" "))
-        == if near.size == 1 { :corrected(entry) } else { :unclear }
+      given = verdict(list, typed.join(" "))
+      if is_recited(list, typed) {
+        expect given is :count(_, _)
+      } else {
+        expect given == if near.size == 1 { :corrected(entry) } else { :unclear }
+      }
     }
   }
 }

@@ -51,9 +51,7 @@ pub fn Round.answer(edit self, typed: Str) -> Outcome {
 
   // An exact name always wins, whatever question is open.
   claim every entry in 0..list.nodes.size {
-    if judge.is_only_entry_like(list, entry, said)
-        or judge.is_only_entry_in_any_case(list, entry, said)
-        or judge.is_only_entry_called(list, entry, typed) {
+    if judge.is_exact_name(list, entry, typed) {
       result.verdict == :named(entry) and @named.has(entry)
     }
   }
@@ -79,9 +77,17 @@ pub fn Round.answer(edit self, typed: Str) -> Outcome {
     result.understood == typed
   }
 
+  // A count earns nothing, whatever question is open.
+  claim if judge.is_count(list, said) { result.verdict is :count(_, _) and @named == old @named }
+
   // A question only ever holds the player's own words.
   claim if @question is some(open) {
-    @question == old @question or open.asked == result.understood
+    @question == old @question
+      or open.asked == result.understood
+      or (result.verdict is :count(subject, _)
+        and (open.asked == subject
+          or (old @question is some(earlier)
+            and open.asked == together(list, earlier.asked, subject))))
   }
 
   // An answer adds just what it earned, and nothing is lost.
@@ -94,7 +100,7 @@ pub fn Round.answer(edit self, typed: Str) -> Outcome {
   claim @named.size == (old @named).size + result.added.size
 
   // A vague or doubtful answer earns nothing.
-  claim if result.verdict is :too_broad(_) | :unclear | :broken_range(_) | :unknown {
+  claim if result.verdict is :too_broad(_) | :count(_, _) | :unclear | :broken_range(_) | :unknown {
     @named == old @named
   }
 
@@ -102,6 +108,10 @@ pub fn Round.answer(edit self, typed: Str) -> Outcome {
   added = @credit(verdict.earned())
   match verdict {
     :too_broad(candidates) => @question = Question { asked: understood, candidates }
+    :count(subject, candidates) => {
+      fresh = Question { asked: subject, candidates }
+      @question = if understood == typed { @question_after_count(fresh) } else { fresh }
+    }
     // A question stays open after a reply, so that "lateral" can follow "medial".
     :named(_) | :corrected(_) | :range(_) => if understood == typed { @question = none }
     :broken_range(_) | :unclear | :unknown => {}
@@ -117,7 +127,9 @@ pub fn Round.drop_question(edit self) { @question = none }
 fn Round.interpret(self, typed: Str) -> (Text, Verdict) {
   alone = judge.verdict(@list.value, typed)
   open = @question else return (typed, alone)
-  if alone is :named(_) | :corrected(_) | :range(_) | :unclear { return (typed, alone) }
+  if alone is :named(_) | :corrected(_) | :range(_) | :unclear | :count(_, _) {
+    return (typed, alone)
+  }
 
   phrase = letters.read(@list.value, typed)
   if phrase.key == letters.read(@list.value, open.asked).key { return (typed, alone) }
@@ -126,6 +138,17 @@ fn Round.interpret(self, typed: Str) -> (Text, Verdict) {
   narrowed = judge.verdict(@list.value, reply)
   is_new_subject = narrowed is :unknown | :broken_range(_) and not ranges.is_only_numbers(typed)
   if is_new_subject { (typed, alone) } else { (reply, narrowed) }
+}
+
+// The quiz goes on as if just a count's words had been typed, except that they earn nothing. So
+// where they would settle the open question, it stays open.
+fn Round.question_after_count(self, take fresh: Question) -> Question? {
+  (asked, verdict) = @interpret(fresh.asked)
+  match verdict {
+    :too_broad(candidates) => Question { asked, candidates }
+    :count(_, _) => fresh
+    :named(_) | :corrected(_) | :range(_) | :broken_range(_) | :unclear | :unknown => @question
+  }
 }
 
 // After "tooth", the number of a reply such as "second quadrant" would be taken for the tooth's.

@@ -53,7 +53,7 @@ pub type Phrase {
   pub readonly letter_places: List<Size>,  // the pieces at which an I, V or X isn't a numeral
   pub readonly words: List<Text>,
   pub readonly key: Key,
-  pub readonly joints: List<Size>,  // each word that's joined to the one before, as in H2O
+  pub readonly joints: List<Int>,  // each word that's joined to the one before, as in H2O
   pub readonly ends_in_minus: Bool,
 }
   claim @caseless == unicode.name_key(@written)
@@ -91,9 +91,9 @@ fn words_of(text: Str, letter_places: [Size]) -> List<Text> {
 }
 
 // Finds where digits and letters touch.
-fn joints_of(text: Str, letter_places: [Size]) -> List<Size> {
+fn joints_of(text: Str, letter_places: [Size]) -> List<Int> {
   found = read_tokens(text, letter_places)
-  var joints = List<Size>(), count = 0
+  var joints = List<Int>(), count = 0
   for at, token in found {
     if is_mark(token.text) { continue }
     if token.is_attached {
@@ -197,6 +197,41 @@ pub fn Phrase.words_on_show(self) -> List<Text> {
   @words + words_of(@written, []) + pieces + singulars
 }
 
+// Returns a phrase's only number, if that comes first and could say how many. An ordinal can't, and
+// nor can a Roman numeral.
+pub fn Phrase.leading_cardinal(self) -> Text? {
+  claim if result is some(number) { @words.first() == number }
+
+  if @key.numbers.size != 1 or not is_number(@words[0]) { return none }
+  spelling = unmarked(@written)[..@first_word_pieces()]
+  if spelling.all(piece => is_number(piece) or is_cardinal(piece)) { @words[0] } else { none }
+}
+
+// The same for a number such as "twelv", which has a slip and is near no ordinal.
+pub fn Phrase.misspelled_cardinal(self) -> Text? {
+  near = spellings_near(try @words.first())
+  if not @key.numbers.is_empty() or not near.all(name => is_cardinal(name)) { return none }
+  "{try spelled_number(try near.first())}"
+}
+
+// Returns what's written after the first word, in a phrase that has more words but no later number.
+pub fn Phrase.after_first_word(self) -> Text {
+  skipped = @first_word_pieces()
+  starts = unicode.char_indices(@written).map(((at, _)) => at)
+  past = starts.partition_point(at => unmarked(@written[..at]).size <= skipped)
+  @written[starts[past - 1]..]
+}
+
+// "12th" and "twenty-four" each have two pieces. Only a number has more than one.
+fn Phrase.first_word_pieces(self) -> Int { unmarked(@written).size - (@words.size - 1) }
+
+fn unmarked(text: Str) -> List<Text> { pieces_of(text).filter(piece => not is_mark(piece)) }
+
+fn is_cardinal(word: Str) -> Bool {
+  number_spellings.any(spellings => spellings[0] == word)
+    or tens_spellings.any(spellings => spellings[0] == word)
+}
+
 fn spelled_number(word: Str) -> Int? {
   number_spellings.find_where(spellings => spellings.has(word)).map(index => index + 1)
     else tens_spellings.find_where(spellings => spellings.has(word)).map(index => index * 10 + 30)
@@ -216,11 +251,13 @@ fn tens_ending(pieces: [Text]) -> Int? {
 // Returns the numbers that a word such as "twelth" is one slip from. With two slips, most numbers
 // would be close to another.
 pub fn misspelled_numbers(word: Str) -> List<Text> {
+  spellings_near(word).filter_map(name => spelled_number(name).map(number => "{number}"))
+}
+
+fn spellings_near(word: Str) -> List<Str> {
   names = number_spellings.flat_map(spellings => copy spellings[..2])
     + tens_spellings.flat_map(spellings => copy spellings[..])
-  names
-    .filter(name => name.size > 4 and typos.is_within(word, name, 1))
-    .filter_map(name => spelled_number(name).map(number => "{number}"))
+  names.filter(name => name.size > 4 and typos.is_within(word, name, 1))
 }
 
 type Kind = letter | digit | dash | comma | gap | silent
