@@ -45,11 +45,17 @@ pub spec fn is_only_entry_in_any_case(list: Chart, entry: NodeId, answer: Phrase
   every id in 0..list.nodes.size { is_entry_in_any_case(list, id, answer) == (id == entry) }
 }
 
+spec fn is_no_entry_in_any_case(list: Chart, answer: Phrase) -> Bool {
+  every id in 0..list.nodes.size { not is_entry_in_any_case(list, id, answer) }
+}
+
 // Says that just this entry has the name, however it's capitalized, spaced or punctuated.
 pub spec fn is_only_entry_like(list: Chart, entry: NodeId, answer: Phrase) -> Bool {
   (every id in 0..list.nodes.size {
     (list.is_entry(id) and list.has_name_like(id, answer)) == (id == entry)
-  }) and (answer.ends_in_minus or not signs.needs_sign(list, entry))
+  })
+    and (is_only_entry_in_any_case(list, entry, answer) or is_no_entry_in_any_case(list, answer))
+    and (answer.ends_in_minus or not signs.needs_sign(list, entry))
 }
 
 // Says that an answer is a count, such as "12 ribs". An entry's name would start with its number,
@@ -62,7 +68,7 @@ pub spec fn is_count(list: Chart, answer: Phrase) -> Bool {
     and (every node in list.nodes {
       every name in node.names { name.words.first() != number }
     })
-    and every id in 0..list.nodes.size { not is_entry_in_any_case(list, id, answer) }
+    and is_no_entry_in_any_case(list, answer)
 }
 
 // Says that what's typed is a name that just this entry has, in one of the ways that always win.
@@ -74,7 +80,8 @@ pub spec fn is_exact_name(list: Chart, entry: NodeId, typed: Str) -> Bool {
 }
 
 spec fn is_only_group_name(list: Chart, answer: Phrase) -> Bool {
-  (any id in 0..list.nodes.size { list.has_name_like(id, answer) })
+  is_no_entry_in_any_case(list, answer)
+    and (any id in 0..list.nodes.size { list.has_name_like(id, answer) })
     and every id in 0..list.nodes.size {
       not (list.is_entry(id) and list.has_name_like(id, answer))
     }
@@ -159,6 +166,7 @@ pub fn verdict(list: Chart, typed: Str) -> Verdict {
   }
 
   answer = letters.read(list, typed)
+  if by_written_name(list, answer) is some(exact) { return exact }
   if answer.leading_cardinal() is some(number) and by_count(list, answer, number) is some(count) {
     return count
   }
@@ -185,13 +193,15 @@ pub fn verdict(list: Chart, typed: Str) -> Verdict {
 // Judges an answer that starts with its only number, which isn't an ordinal.
 fn by_count(list: Chart, answer: Phrase, number: Str) -> Verdict? {
   claim result is none | some(:count(_, _))
-  claim if answer.leading_cardinal() == number { (result is not none) == is_count(list, answer) }
+  claim if answer.leading_cardinal() == number and is_no_entry_in_any_case(list, answer) {
+    (result is not none) == is_count(list, answer)
+  }
 
   has_plural = answer.words[1..].any(word => word.ends_with("s") or word.ends_with("ae"))
   if not has_plural { return none }
 
   starts_name = list.nodes.any(node => node.names.any(name => name.words.first() == number))
-  if starts_name or in_any_case(list, answer) is not none { return none }
+  if starts_name { return none }
   :too_broad(candidates) = without_number(list, answer) else return none
   :count(answer.after_first_word(), candidates)
 }
@@ -273,13 +283,10 @@ fn by_range(list: Chart, range: NumberRange) -> Verdict {
   if is_broad { :too_broad(Set.of(entries).keys()) } else { :range(entries) }
 }
 
-fn by_name(list: Chart, answer: Phrase) -> Verdict? {
+// Judges an answer that's typed as the list writes a name, in any case.
+fn by_written_name(list: Chart, answer: Phrase) -> Verdict? {
   claim if result is some(given) { is_fair(list, answer, given) }
-  claim if is_only_group_name(list, answer) { result is none }
-  claim every entry in 0..list.nodes.size {
-    if is_only_entry_like(list, entry, answer) { result == some(:named(entry)) }
-  }
-
+  claim (result is none) == is_no_entry_in_any_case(list, answer)
   claim every entry in 0..list.nodes.size {
     if is_only_entry_called(list, entry, answer.written) { result == some(:named(entry)) }
   }
@@ -292,14 +299,22 @@ fn by_name(list: Chart, answer: Phrase) -> Verdict? {
     if is_entry_called(list, id, answer.written) { is_entry_in_any_case(list, id, answer) }
   }
 
+  by_exact_name(list, answer.written) else in_any_case(list, answer)
+}
+
+fn by_name(list: Chart, answer: Phrase) -> Verdict? {
+  claim if result is some(given) { is_fair(list, answer, given) }
+  claim if is_only_group_name(list, answer) { result is none }
+  claim every entry in 0..list.nodes.size {
+    if is_only_entry_like(list, entry, answer) { result == some(:named(entry)) }
+  }
+
   alike = list.ids_where(id => list.is_entry(id) and list.has_name_like(id, answer))
   twins = signs.twins(list, answer, alike, name => answer.is_like(name))
   if alike.size < 2 and twins.is_empty() { return choose(alike) }
 
   // Of the names with these letters and numbers, the one that's written most like the answer wins.
-  by_exact_name(list, answer.written)
-    else in_any_case(list, answer)
-    else ask_which(list, alike + twins)
+  by_written_name(list, answer) else ask_which(list, alike + twins)
 }
 
 // This tells apart names such as "Co" and "CO".
@@ -324,9 +339,8 @@ fn by_exact_name(list: Chart, typed: Str) -> Verdict? {
 // This tells apart names such as "Côte" and "Côté".
 fn in_any_case(list: Chart, answer: Phrase) -> Verdict? {
   claim result is none | some(:named(_)) | some(:too_broad(_))
-  claim if result is some(:named(entry)) {
-    list.is_entry(entry) and list.has_name_like(entry, answer)
-  }
+  claim if result is some(:named(entry)) { is_entry_in_any_case(list, entry, answer) }
+  claim (result is none) == is_no_entry_in_any_case(list, answer)
 
   claim every entry in 0..list.nodes.size {
     if is_only_entry_in_any_case(list, entry, answer) { result == some(:named(entry)) }

@@ -114,7 +114,9 @@ pub spec fn is_name_of(list: Chart, answer: Phrase, entry: NodeId) -> Bool {
   opaque
 
   list.is_entry(entry)
-    and (list.has_name_like(entry, answer) or reads_as(list, answer, :as_typed, entry))
+    and (list.has_name_in_any_case(entry, answer)
+      or list.has_name_like(entry, answer)
+      or reads_as(list, answer, :as_typed, entry))
 }
 
 // These are the only two ways to earn an entry.

@@ -23,6 +23,8 @@ pub fn twins(
   ids: [NodeId],
   is_given: fn(Phrase) -> Bool,
 ) -> List<NodeId> {
+  claim if answer.ends_in_minus or ids.all(id => not needs_sign(list, id)) { result.is_empty() }
+
   var found = List<NodeId>()
   for id in ids {
     by_name = list.nodes[id].names
@@ -58,6 +60,8 @@ pub fn twins_in_any_group(
 }
 
 fn twins_of_name(list: Chart, answer: Phrase, name: Phrase) -> List<NodeId> {
+  claim if not result.is_empty() { has_twin(list, name) and not answer.ends_in_minus }
+
   if not name.ends_in_minus or gives_minus(answer, name) { return [] }
   plus = Key { letters: name.key.letters + "+", numbers: name.key.numbers }
   list.ids_where(id => list.nodes[id].names.any(other => other.key == plus))

@@ -67,7 +67,8 @@ pub fn Phrase.new(written: Str) -> Phrase { Phrase.with_letters(written, [0]) }
 pub fn Phrase.with_letters(written: Str, take letter_places: List<Size>) -> Phrase {
   claim result.written == written
 
-  words = words_of(written, letter_places)
+  found = read_tokens(written, letter_places)
+  words = words_in(found)
   key = key_of(words)
   Phrase {
     written,
@@ -75,24 +76,27 @@ pub fn Phrase.with_letters(written: Str, take letter_places: List<Size>) -> Phra
     letter_places,
     words,
     key,
-    joints: joints_of(written, letter_places),
-    ends_in_minus: split(folded(written)).last()?.text == "-",
+    joints: joints_in(found),
+    ends_in_minus: found.last()?.text == "-" and split(folded(written)).last()?.text == "-",
   }
 }
 
 // Returns whether an answer is a name, give or take its case, spacing and punctuation, and the way
 // that its numbers are written.
 pub fn Phrase.is_like(self, name: Phrase) -> Bool {
-  (@key == name.key and formulas.keeps_places(self, name)) or @caseless == name.caseless
+  @key == name.key and formulas.keeps_places(self, name)
 }
 
 fn words_of(text: Str, letter_places: [Size]) -> List<Text> {
-  tokens(text, letter_places).filter(token => not is_mark(token))
+  words_in(read_tokens(text, letter_places))
+}
+
+fn words_in(found: [Piece]) -> List<Text> {
+  found.map(token => token.text).filter(token => not is_mark(token))
 }
 
 // Finds where digits and letters touch.
-fn joints_of(text: Str, letter_places: [Size]) -> List<Int> {
-  found = read_tokens(text, letter_places)
+fn joints_in(found: [Piece]) -> List<Int> {
   var joints = List<Int>(), count = 0
   for at, token in found {
     if is_mark(token.text) { continue }
