@@ -50,7 +50,7 @@ fn letters_in(parts: [Text]) -> Text {
 pub fn keeps_order(typed: [Text], choices: [List<Text>], name: Phrase) -> Bool {
   formulas_in(name).all(parts => {
     given = typed_for(parts, typed, choices) else return false
-    not adds_joint(choices, parts, name) and every at in 2..parts.size {
+    not adds_number(choices, parts, name) and every at in 2..parts.size {
       not words.is_number(parts[at - 1])
         or is_in_place(
           Sides { before: given[at - 2], after: given[at] },
@@ -81,19 +81,19 @@ fn typed_for(parts: [Text], typed: [Text], choices: [List<Text>]) -> List<Text>?
   if given.size == parts.size { given } else { none }
 }
 
-// Returns whether one of a formula's numbers is beside its letters in a way that the name doesn't
-// have, as the last 2 of "h2o2" is for H2O.
-fn adds_joint(choices: [List<Text>], parts: [Text], name: Phrase) -> Bool {
-  any at in 1..choices.size {
-    parts.any(first => parts.any(second => {
-      words.is_number(first) != words.is_number(second)
-        and choices[at - 1].has(first)
-        and choices[at].has(second)
-        and not has_pair(name, first, second)
-    }))
-  }
-}
+// Returns whether a number is beside a formula's letters more often than the name has it, as the 2
+// of "h2o2" is for H2O.
+fn adds_number(choices: [List<Text>], parts: [Text], name: Phrase) -> Bool {
+  letters = parts.filter(part => not words.is_number(part))
+  parts.filter(part => words.is_number(part)).any(number => {
+    var given = 0
+    for at, choice in choices {
+      around = choices[max(at - 1, 0)..min(at + 2, choices.size)]
+      if choice.has(number) and around.any(near => letters.any(part => near.has(part))) {
+        given += 1
+      }
+    }
 
-fn has_pair(name: Phrase, first: Str, second: Str) -> Bool {
-  any at in 1..name.words.size { name.words[at - 1] == first and name.words[at] == second }
+    given > name.words.count(word => word == number)
+  })
 }

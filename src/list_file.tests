@@ -18,3 +18,7 @@ test "an entry that no answer could single out is refused" {
 test "numbered groups tell apart the numbered entries in them" {
   _ = parse("Quadrant 1\n  Tooth \{1-8}\nQuadrant 2\n  Tooth \{1-8}", "Teeth")
 }
+
+test "a group may start with the letter of a formula that it tells apart" {
+  _ = parse("A Minor\n  A1\nB Major\n  A1", "Chords")
+}
