@@ -1,3 +1,4 @@
+import ./judge
 import ./playing { after, earned, list_of }
 import ./skeleton
 
@@ -73,4 +74,18 @@ test "a number that starts a name makes no count" {
 
   list = list_of("Monkeys\n  12 Monkeys\n  Seven monkeys | 3 apes\n  Monkey 5")
   expect earned(list, "twelve monkeys;7 monkeys;5 monkeys") == ["12 Monkeys", "Seven monkeys"]
+}
+
+test "any text may follow a number, and a count keeps it as it was typed" (
+  before: Text,
+  text: Text,
+) {
+  for typed in [
+    "12{text}s",
+    "{before}twenty-two {text}",
+    "twelv {text} costae",
+    "3{before}ribs{text}",
+  ] {
+    if judge.verdict(bones, typed) is :count(subject, _) { expect typed.ends_with(subject) }
+  }
 }
