@@ -69,3 +69,14 @@ test "a title gives away a name that has its letter in another place" {
   list = list_of("Region\n  {title}\n    Inner\n  {name}\nOther")
   expect not after(list, "inner").shows_title(2) and after(list, "inner;{name}").shows_title(2)
 }
+
+test "a name's first letter isn't forgiven as a slip" {
+  letter = each("I", "V", "X", "Y")
+  list = list_of("Chromosome \{1-22}\n{letter} chromosome")
+  for typed in ["chromosomes", "chromosme", "22 chromosomes"] {
+    expect earned(list, typed) == [] and after(list, typed).question?.candidates.size == 23
+  }
+
+  expect earned(list, "z chromosome") == []
+  expect earned(list, "{letter}chromosme") == ["{letter} chromosome"]
+}
