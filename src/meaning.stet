@@ -86,6 +86,15 @@ pub spec fn reads_as(list: Chart, answer: Phrase, spelling: Spelling, id: NodeId
     and every word in answer.words { fits(list, answer, spelling, word, id) }
 }
 
+// Says that if a name's first word is a single letter, the answer starts with that letter.
+spec fn keeps_initial(answer: Phrase, name: Phrase) -> Bool {
+  if name.words.first() is some(first) and first.char_count() == 1 and not words.is_number(first) {
+    answer.key.letters.starts_with(first)
+  } else {
+    true
+  }
+}
+
 // Says that an answer is close to one of a node's names, word by word or as a whole. Either way,
 // each "and" in it stands for itself.
 pub spec fn is_close_to(list: Chart, answer: Phrase, id: NodeId) -> Bool {
@@ -96,6 +105,7 @@ pub spec fn is_close_to(list: Chart, answer: Phrase, id: NodeId) -> Bool {
       name.key.numbers == answer.key.numbers
         and typos.are_close(answer.key.letters, name.key.letters)
         and answer.words.count(word => word == "and") <= name.words.count(word => word == "and")
+        and keeps_initial(answer, name)
     })
 }
 
