@@ -24,6 +24,8 @@
   Tarsus and Talus. Entries that are already named still count as rivals.
 - A word that the list itself uses is never taken for a misspelling of another, and nor is "and". A
   number in digits is never corrected, and one that's spelled out gets one slip, as in "twelth".
+- If a name's first word is a single letter, a misspelling has to keep it, so "chromosomes" and "z
+  chromosome" aren't X chromosome.
 - Beside a number, a plural isn't a misspelling, so "ribs 3" is Rib 3.
 - An answer is a count if its only number comes first and isn't an ordinal or a Roman numeral, a later
   word ends in "s" or "ae", its other words are a broad answer, and no name starts with that number.

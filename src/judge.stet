@@ -429,6 +429,15 @@ fn is_close_as_whole(answer: Phrase, name: Phrase) -> Bool {
   name.key.numbers == answer.key.numbers
     and typos.is_close(answer.key.letters, name.key.letters)
     and answer.words.count(word => word == "and") <= name.words.count(word => word == "and")
+    and not drops_initial(answer, name)
+}
+
+// A name's first letter may be all that sets it apart, so "chromosomes" isn't X chromosome.
+fn drops_initial(answer: Phrase, name: Phrase) -> Bool {
+  first = name.words.first() else return false
+  first.char_count() == 1
+    and not words.is_number(first)
+    and not answer.key.letters.starts_with(first)
 }
 
 // Accepts an entry that was named in full, unless others were too.
