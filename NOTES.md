@@ -5,8 +5,8 @@
   phalanx 1"? It earns nothing all the same, and that question stays open.
 - **Can a question and its reply make a count?** Yes, so "ribs" and then "7 true" earns nothing, and
   asks which true ribs. The price is that "distal phalanges" and then "2 foot" is a count too.
-- **Does a list's title count as a name that starts with a number?** Yes, as any group's name does. So on
-  a list called "12 cranial nerves" that has Nerve {1-12}, "12 nerves" earns Nerve 12.
+- **Does a list's title count as a name that starts with a number?** Yes, as any group's name does. So
+  on a list called "12 cranial nerves" that has Nerve {1-12}, "12 nerves" earns Nerve 12.
 
 ## Rules that must always hold
 1. A name that only one entry has always wins, when I type it as the list writes it, in any case.

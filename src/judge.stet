@@ -127,7 +127,7 @@ pub spec fn is_fair(list: Chart, answer: Phrase, given: Verdict) -> Bool {
 pub fn verdict(list: Chart, typed: Str) -> Verdict {
   spec said = letters.read(list, typed)
 
-  // An exact name always wins, in any case and spacing, if no other has its letters and numbers.
+  // A name wins in any case and spacing, if no other has its letters and numbers.
   claim every entry in 0..list.nodes.size {
     if is_only_entry_like(list, entry, said) and not is_count(list, said) {
       result == :named(entry)

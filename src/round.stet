@@ -71,9 +71,13 @@ pub fn Round.answer(edit self, typed: Str) -> Outcome {
     }
   }
 
-  // A question changes nothing about an answer that earns something by itself, and doesn't settle a
-  // misspelling that's close to two names.
-  claim if judge.verdict(list, typed) is :named(_) | :corrected(_) | :range(_) | :unclear {
+  // A question changes nothing about a count or an answer that earns something by itself, and
+  // doesn't settle a misspelling that's close to two names.
+  claim if judge.verdict(list, typed) is :named(_)
+      | :corrected(_)
+      | :range(_)
+      | :unclear
+      | :count(_, _) {
     result.understood == typed
   }
 

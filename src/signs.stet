@@ -29,7 +29,7 @@ pub fn twins(
   for id in ids {
     by_name = list.nodes[id].names
       .filter(name => is_given(name))
-      .map(name => { twins_of_name(list, answer, name).filter(twin => twin != id) })
+      .map(name => twins_of_name(list, answer, name).filter(twin => twin != id))
 
     // One name that leaves no doubt is enough, as "A negative" is for A-.
     if by_name.all(others => not others.is_empty()) { found += by_name.flat_map(others => others) }

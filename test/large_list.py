@@ -30,6 +30,7 @@ def press(keys, expected):
 try:
     press("", "0/11000")
     press("bok ccccc shelf 42\r", "though you typed")
+    press("500 books\r", "count isn't enough")
     press("item\r", "10000 still to name")
     press("0-4999\r", "5000 more")
     press("itemm 0-9999\r", "10001/11000")
