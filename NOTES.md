@@ -1,12 +1,10 @@
 # Notes
 
 ## Open questions
-- **What if a count's words would settle the open question,** as those of "5 toes" would after "distal
-  phalanx 1"? It earns nothing all the same, and that question stays open.
-- **Can a question and its reply make a count?** Yes, so "ribs" and then "7 true" earns nothing, and
-  asks which true ribs. The price is that "distal phalanges" and then "2 foot" is a count too.
-- **Does a list's title count as a name that starts with a number?** Yes, as any group's name does. So
-  on a list called "12 cranial nerves" that has Nerve {1-12}, "12 nerves" earns Nerve 12.
+- **Does an answer that isn't in the drill close the open question?** Only if it's another subject. So
+  in a drill of the hand, "phalanges" stays open after the reply "foot", and closes after "vertebra".
+- **Have I "typed" an entry outside the drill if I misspelled it, or a range skipped it?** Yes, if a
+  whole round would have accepted it. So a title that waits for it then shows.
 
 ## Rules that must always hold
 1. A name that only one entry has always wins, when I type it as the list writes it, in any case.
@@ -16,6 +14,11 @@
 5. A broad answer or a count earns nothing, and a range earns just the numbers that I gave.
 6. No entry's name is shown to me before I've recalled it or ended the round.
 7. A round that was saved is never lost or overwritten.
+8. A drill never makes an answer easier. It earns just the targets that it would earn in a whole round
+   with the same question open.
+9. A drill never changes which groups always come last, or whether an entry outside it is weak.
+
+A drill is a round, so rules 1 to 7 hold in it too, though only its targets are earned and counted.
 
 ## Other rules
 - If two entries have exactly the same name, as the phalanges of the hand and the foot do, neither
@@ -30,6 +33,12 @@
 - An answer is a count if its only number comes first and isn't an ordinal or a Roman numeral, a later
   word ends in "s" or "ae", its other words are a broad answer, and no name starts with that number.
   The quiz says that a count isn't enough, and goes on as if just those words had been typed.
+- A count earns nothing even if its words would settle the open question, as those of "5 toes" would
+  after "distal phalanx 1". That question stays open.
+- A question and its reply can make a count. So "ribs" and then "7 true" earns nothing, and asks which
+  true ribs, and "distal phalanges" and then "2 foot" is a count too.
+- A list's title counts as a name that starts with a number, as any group's does. So on a list called
+  "12 cranial nerves" that has Nerve {1-12}, "12 nerves" earns Nerve 12.
 - A count's number may be misspelled, as in "twelv costae", unless it's as near to an ordinal.
 - Numbers can be words up to ninety-nine, or Roman numerals up to twenty, but a word by itself, such
   as Xi, is a name. "Twenty-one" is one number and not a range. So groups called just "I" and "II",
@@ -43,7 +52,7 @@
 - An answer is refused if it starts a longer name that has the same words, so "phalanx 2 of the middle
   finger" isn't Middle phalanx 2.
 - Part of a name is a broad answer, even if only one entry has it, as with "concha".
-- A question stays open until its entries are all named, another subject is typed, or Esc is pressed.
+- A question stays open until its targets are all named, another subject is typed, or Esc is pressed.
   An answer that stands by itself is never taken as a reply. A reply such as "second quadrant" is put
   before the question's words, and any other after them.
 - A group's name is a reply if it can be. So while "ribs" is open, "thoracic" and then "1-12" earn the
@@ -64,16 +73,26 @@
   broad. A number may be repeated only with a word each time, so "section 2.2" isn't Section 2.
 - To a misspelling, an entry that has the same words and numbers in other places is still a rival.
 - The list's title and its top regions always show, so an entry with the same name is given away. A
-  group inside a region shows its title once it has a member named. If that title has all the words of
-  an entry's name or synonym, it also waits for that entry.
+  group inside a region shows its title once it has a member named, or in a drill from the start. If
+  that title has all the words of an entry's name or synonym, it also waits until I've typed that entry,
+  target or not.
 - A recalled entry is shown in full, even if another's name is in it, as Nasal is in Inferior nasal
   concha.
 - A left and a right bone are one entry.
 - Ilium, ischium and pubis all count as the hip bone.
-- "Always" means in each of the last five rounds on that list, and there must be at least two.
+- "Always" means in each of the last five whole rounds on that list, and there must be at least two.
 - Groups that tie for last all come last, unless every group beside them ties too.
-- A round isn't saved if nothing was named, or if Ctrl-C or a signal ends it.
+- A round isn't saved if no target was named, or if Ctrl-C or a signal ends it.
 - A history belongs to a list's entries and groups, in their order. Changing those starts a new one,
   while changing synonyms or the file's name doesn't.
 - If a round can't be saved, the final chart says so, and quitting from there exits with 1. A damaged
   history is left as it is. A list that can't be used exits with 2, and Ctrl-C with 130.
+- A drill on every entry is a whole round, however it was started.
+- A drill's answers are judged against the whole list. A right or broad answer with no target "isn't in
+  this drill", and opens no question. Nor does a count whose words have none. A range skips the entries
+  that aren't targets, and a question counts and marks only targets.
+- `--only` takes a group's name or synonym, or the list's title, in any case but otherwise as it's
+  written. Anything else exits with 2, before the history is read.
+- Rounds that were saved before there were drills have no bearing on what's weak.
+- With nothing weak or no history yet, `--weak` prints "Nothing to drill." and exits with 0. If the
+  history can't be read, it exits with 2.
