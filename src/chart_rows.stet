@@ -129,12 +129,13 @@ fn with_entries(
   var rows = List<Row>(), row = Row { runs: heading }, previous = ""
   for entry in list.parts(group).filter(inner => list.is_entry(inner)) {
     place = place_of(current, marks, entry)
-    (gap, text) = if next_in_series(previous, place.text) is some(number) {
+    (gap, label) = if next_in_series(previous, place.text) is some(number) {
       (" ", "{number}")
     } else {
       (if place.text == previous { " " } else { "  " }, place.text)
     }
 
+    text: Text = if marks.reveals_all and not current.named.has(entry) { "✗{label}" } else { label }
     fits = tui.row_width(row.runs) + gap.size + tui.display_width(text) <= columns
     if not fits and not row.entries.is_empty() {
       rows.push(replace(edit row, Row { runs: [margin] }))

@@ -34,12 +34,12 @@ test "a name lights its place and shows its group" {
 
 test "the final chart shows everything, and long rows wrap" {
   expect drawn(outline.parse(body, ""), [], Marks { reveals_all: true }, 31) == [
-    "Chest     0/5  Sternum  Rib 1 2",
-    "               3 4",
+    "Chest     0/5  ✗Sternum  ✗Rib 1",
+    "               ✗2 ✗3 ✗4",
     "Arm       0/2",
     "├ Hand    0/1",
-    "│ └ Wrist 0/1  Lunate",
-    "└ Forearm 0/1  Ulna",
+    "│ └ Wrist 0/1  ✗Lunate",
+    "└ Forearm 0/1  ✗Ulna",
   ]
 }
 
@@ -95,4 +95,9 @@ test "a row shows its true total, and its title just when that gives no name awa
 test "a hidden title of one letter looks like any other" {
   list = outline.parse("Grid\n  A\n    B\n      Cell", "")
   expect drawn(list, [], Marks {}, 60) == ["A    0/1", "└ ·· 0/1  ··"]
+}
+
+test "the final chart puts ✗ before just the forgotten names and numbers" {
+  rows = drawn(outline.parse(body, ""), ["ribs 2, 4", "ulna"], Marks { reveals_all: true }, 60)
+  expect rows[0] == "Chest     2/5  ✗Sternum  ✗Rib 1 2 ✗3 4" and rows[4] == "└ Forearm 1/1  Ulna"
 }
