@@ -1,6 +1,6 @@
 // Small lists for tests to draw. They use few words, so that names often overlap or are a slip or
 // two apart.
-import ./chart { Chart }
+import ./chart { Chart, NodeId }
 import ./outline
 
 pub table Word | text: Str {
@@ -47,4 +47,10 @@ pub fn Outline.list(self) -> Chart {
   }
 
   outline.parse(text, "") catch e { panic("a drawn list is invalid: {e}") }
+}
+
+// Returns an entry for each pick, as a drill's targets.
+pub fn targets_from(list: Chart, picks: [u8]) -> Set<NodeId> {
+  entries = list.entries(chart.root)
+  Set.of(picks.map(pick => entries[Int(pick) % entries.size]))
 }

@@ -28,6 +28,11 @@ pub fn Verdict.earned(self) -> List<NodeId> {
   }
 }
 
+// Returns the entries that the answer earns or could mean.
+pub fn Verdict.meant(self) -> List<NodeId> {
+  if self is :too_broad(candidates) | :count(_, candidates) { candidates } else { @earned() }
+}
+
 spec fn is_entry_called(list: Chart, id: NodeId, typed: Str) -> Bool {
   list.is_entry(id) and list.has_name(id, typed)
 }

@@ -1,5 +1,5 @@
 // Plays a round for a test. Its answers are written in one text, with a semicolon between each two.
-import ./chart { Chart }
+import ./chart { Chart, NodeId }
 import ./outline
 import ./round { Round }
 
@@ -7,8 +7,19 @@ pub fn list_of(text: Str) -> Chart {
   outline.parse(text, "List") catch e { panic("the list is invalid: {e}") }
 }
 
-pub fn after(list: Chart, answers: Str) -> Round {
-  var current = Round(Frozen.of(list))
+// Returns the entries that have one of these titles, or are in a group that does.
+pub fn entries_of(list: Chart, titles: [Str]) -> Set<NodeId> {
+  Set.of(list.ids_where(id => titles.has(list.title(id))).flat_map(id => list.entries(id)))
+}
+
+pub fn after(list: Chart, answers: Str) -> Round { played(Round(Frozen.of(list)), answers) }
+
+pub fn drilled(list: Chart, titles: [Str], answers: Str) -> Round {
+  played(Round.on(Frozen.of(list), entries_of(list, titles)), answers)
+}
+
+fn played(take start: Round, answers: Str) -> Round {
+  var current = start
   for typed in answers.split(';') { _ = current.answer(typed) }
   current
 }

@@ -1,4 +1,5 @@
-// One attempt at a list: what has been named, and the question that's waiting for a reply.
+// One attempt at a list: what has been named, and the question that's waiting for a reply. A drill
+// is a round whose targets are only some of the entries.
 import ./chart { Chart, NodeId }
 import ./judge { Verdict }
 import ./letters
@@ -7,30 +8,47 @@ import ./spoilers
 import ./tallies { Tally }
 import ./words { Phrase }
 
-// `asked` is a broad answer, and `candidates` are the entries that it could mean.
+// `asked` is a broad answer, and `candidates` are the entries that it could mean, targets or not.
 pub data Question { asked: Text, candidates: List<NodeId> }
 
 pub type Round {
   pub readonly list: Frozen<Chart>,
-  pub readonly named: Set<NodeId> = Set(),  // in the order that they were recalled
+  pub readonly targets: Set<NodeId>,
+  pub readonly recalled: Set<NodeId> = Set(),  // every entry that has been typed, target or not
+  pub readonly named: Set<NodeId> = Set(),  // the targets among those, in the order that they came
   pub readonly question: Question? = none,
   given_away: List<List<NodeId>>,  // by each group's title, found once since it's slow
 }
   claim spoilers.are_all_found(@list.value, @given_away)
 
-  // Only entries count, and nothing that's done in a round loses one.
+  // Just the targets that were recalled count, and nothing that's done in a round loses one.
   claim every id in @named { @list.value.is_entry(id) }
+  claim every id: NodeId { @named.has(id) == (@targets.has(id) and @recalled.has(id)) }
   claim every method {
-    identical(@list, old @list) and every id in old @named { @named.has(id) }
+    identical(@list, old @list)
+      and identical(@targets, old @targets)
+      and every id in old @named { @named.has(id) }
   }
 
 // `understood` is the answer with any question that it replied to, and `added` is what it earned
-// for the first time.
-pub data Outcome { understood: Text, verdict: Verdict, added: List<NodeId> }
+// for the first time. An answer is outside a drill if it's about entries, but about no target.
+pub data Outcome { understood: Text, verdict: Verdict, added: List<NodeId>, is_outside: Bool }
 
+// Starts a whole round.
 pub fn Round.new(take list: Frozen<Chart>) -> Round {
+  targets = Set.of(list.value.entries(chart.root))
+  Round.on(list, targets)
+}
+
+pub fn Round.on(take list: Frozen<Chart>, take targets: Set<NodeId>) -> Round {
+  require not targets.is_empty() and targets.all(id => list.value.is_entry(id))
+
   given_away = spoilers.of(list.value)
-  Round { list, given_away }
+  Round { list, targets, given_away }
+}
+
+pub fn Round.is_drill(self) -> Bool {
+  any id in 0..@list.value.nodes.size { @list.value.is_entry(id) and not @targets.has(id) }
 }
 
 // What a question and its reply say. A reply goes after the question, unless its only number starts
@@ -52,7 +70,7 @@ pub fn Round.answer(edit self, typed: Str) -> Outcome {
   // An exact name always wins, whatever question is open.
   claim every entry in 0..list.nodes.size {
     if judge.is_exact_name(list, entry, typed) {
-      result.verdict == :named(entry) and @named.has(entry)
+      result.verdict == :named(entry) and @named.has(entry) == @targets.has(entry)
     }
   }
 
@@ -62,12 +80,12 @@ pub fn Round.answer(edit self, typed: Str) -> Outcome {
   claim result.understood == typed
     or (old @question is some(open) and result.understood == together(list, open.asked, typed))
 
-  // A reply earns whatever it and the question name together.
+  // A reply earns whatever targets it and the question name together.
   claim if old @question is some(open)
       and judge.verdict(list, typed) is :too_broad(_) | :broken_range(_) | :unknown
       and said.key != letters.read(list, open.asked).key {
     every entry in judge.verdict(list, together(list, open.asked, typed)).earned() {
-      @named.has(entry)
+      @named.has(entry) == @targets.has(entry)
     }
   }
 
@@ -94,9 +112,14 @@ pub fn Round.answer(edit self, typed: Str) -> Outcome {
             and open.asked == together(list, earlier.asked, subject))))
   }
 
-  // An answer adds just what it earned, and nothing is lost.
+  // An answer adds just the targets that it earned, and nothing is lost.
   claim every id: NodeId {
-    @named.has(id) == ((old @named).has(id) or result.verdict.earned().has(id))
+    @named.has(id)
+      == ((old @named).has(id) or (@targets.has(id) and result.verdict.earned().has(id)))
+  }
+
+  claim every id: NodeId {
+    @recalled.has(id) == ((old @recalled).has(id) or result.verdict.earned().has(id))
   }
 
   // Each entry counts once.
@@ -110,20 +133,32 @@ pub fn Round.answer(edit self, typed: Str) -> Outcome {
 
   (understood, verdict) = @interpret(typed)
   added = @credit(verdict.earned())
+  is_reply = understood != typed
+  var meant = verdict.meant()
   match verdict {
-    :too_broad(candidates) => @question = Question { asked: understood, candidates }
-    :count(subject, candidates) => {
-      fresh = Question { asked: subject, candidates }
-      @question = if understood == typed { @question_after_count(fresh) } else { fresh }
-    }
+    :too_broad(candidates) => @ask(Question { asked: understood, candidates }, is_reply)
+    :count(subject, candidates) =>
+      meant = @go_on_from_count(Question { asked: subject, candidates }, is_reply)
     // A question stays open after a reply, so that "lateral" can follow "medial".
-    :named(_) | :corrected(_) | :range(_) => if understood == typed { @question = none }
+    :named(_) | :corrected(_) | :range(_) => if not is_reply { @question = none }
     :broken_range(_) | :unclear | :unknown => {}
   }
 
   if @question is some(open) and @unnamed_count(open.candidates) == 0 { @question = none }
-  Outcome { understood, verdict, added }
+  Outcome {
+    understood,
+    verdict,
+    added,
+    is_outside: not meant.is_empty() and not @has_target(meant),
+  }
 }
+
+// A question with no target isn't opened. It's still another subject, unless it came as a reply.
+fn Round.ask(edit self, take next: Question, is_reply: Bool) {
+  if @has_target(next.candidates) { @question = next } else if not is_reply { @question = none }
+}
+
+fn Round.has_target(self, entries: [NodeId]) -> Bool { entries.any(entry => @targets.has(entry)) }
 
 pub fn Round.drop_question(edit self) { @question = none }
 
@@ -145,14 +180,19 @@ fn Round.interpret(self, typed: Str) -> (Text, Verdict) {
 }
 
 // The quiz goes on as if just a count's words had been typed, except that they earn nothing. So
-// where they would settle the open question, it stays open.
-fn Round.question_after_count(self, take fresh: Question) -> Question? {
-  (asked, verdict) = @interpret(fresh.asked)
-  match verdict {
-    :too_broad(candidates) => Question { asked, candidates }
-    :count(_, _) => fresh
-    :named(_) | :corrected(_) | :range(_) | :broken_range(_) | :unclear | :unknown => @question
+// where they would settle the open question, it stays open. Returns what the words could mean.
+fn Round.go_on_from_count(edit self, fresh: Question, is_reply: Bool) -> List<NodeId> {
+  if not is_reply {
+    (asked, verdict) = @interpret(fresh.asked)
+    if verdict is :too_broad(candidates) {
+      @ask(Question { asked, candidates }, is_reply: asked != fresh.asked)
+    }
+
+    if verdict is not :count(_, _) { return verdict.meant() }
   }
+
+  @ask(fresh, is_reply)
+  fresh.candidates
 }
 
 // After "tooth", the number of a reply such as "second quadrant" would be taken for the tooth's.
@@ -160,17 +200,21 @@ fn goes_first(phrase: Phrase) -> Bool {
   phrase.key.numbers.size == 1 and phrase.words.size > 1 and words.is_number(phrase.words[0])
 }
 
-// Returns the entries that hadn't been named before.
+// Returns the targets that hadn't been named before.
 fn Round.credit(edit self, entries: [NodeId]) -> List<NodeId> {
   proved require every entry in entries { @list.value.is_entry(entry) }
 
-  claim every id: NodeId { @named.has(id) == ((old @named).has(id) or entries.has(id)) }
+  claim every id: NodeId {
+    @recalled.has(id) == ((old @recalled).has(id) or entries.has(id))
+  }
+
   claim every entry in result { not (old @named).has(entry) }
   claim @named.size == (old @named).size + result.size
 
   var added = List<NodeId>()
   for entry in entries {
-    if @named.has(entry) { continue }
+    @recalled.add(entry)
+    if not @targets.has(entry) or @named.has(entry) { continue }
     @named.add(entry)
     added.push(entry)
   }
@@ -178,8 +222,12 @@ fn Round.credit(edit self, entries: [NodeId]) -> List<NodeId> {
   added
 }
 
+pub fn Round.is_still_to_name(self, entry: NodeId) -> Bool {
+  @targets.has(entry) and not @named.has(entry)
+}
+
 pub fn Round.unnamed_count(self, entries: [NodeId]) -> Size {
-  entries.count(entry => not @named.has(entry))
+  entries.count(entry => @is_still_to_name(entry))
 }
 
 // A group inside a region shows its title once it has a member named, unless that would give away
@@ -189,6 +237,6 @@ pub fn Round.shows_title(self, group: NodeId) -> Bool {
     or (@tally(group).named > 0 and @given_away[group].all(entry => @named.has(entry)))
 }
 
-pub fn Round.tally(self, id: NodeId) -> Tally { tallies.of(@list.value, @named, id) }
+pub fn Round.tally(self, id: NodeId) -> Tally { tallies.of(@list.value, @targets, @named, id) }
 
 pub fn Round.score(self) -> Tally { @tally(chart.root) }

@@ -194,3 +194,74 @@ test "a reply earns the entry that it and the question name together" {
     expect playing.places(quadrants, answers) == ["Quadrant {quadrant}: Tooth {tooth}"]
   }
 }
+
+fn drill_score(group: Str, answers: Str) -> Text {
+  score = playing.drilled(bones, [group], answers).score()
+  "{score.named}/{score.total}"
+}
+
+fn drill_question(group: Str, answers: Str) -> Text? {
+  playing.drilled(bones, [group], answers).question?.asked
+}
+
+test "a drill earns and counts only its targets" {
+  expect drill_score("Carpals", "femur;femer;ribs 1-12") == "0/8"
+  expect drill_score("Carpals", "lunate;semilunar") == "1/8"
+  expect drill_score("Rib 3", "ribs 1-12") == "1/1" and drill_score("Rib 3", "ribs 1-13") == "0/1"
+}
+
+test "entries outside a drill are still rivals, and still share their names" {
+  expect drill_score("Tibia", "fibia") == "0/1"
+  expect drill_score("Hand", "distal phalanges 1-5") == "0/27"
+  expect drill_score("Hand", "distal phalanges 1-5;hand") == "5/27"
+}
+
+test "a drill on every entry is a whole round" {
+  expect not playing.drilled(bones, ["Skeleton"], "").is_drill()
+  expect playing.drilled(bones, ["Hand"], "").is_drill()
+}
+
+test "a question needs a target that's still to name" {
+  expect drill_question("Carpals", each("vertebra", "12 ribs")) is none
+  expect drill_question("Rib 3", "ribs;2") == "ribs" and drill_question("Rib 3", "ribs;3") is none
+}
+
+test "an answer outside a drill closes the question only if it's another subject" {
+  expect drill_question("Hand", "phalanges;" + each("foot", "5 toes")) == "phalanges"
+  expect drill_question("Hand", "phalanges;" + each("vertebra", "femur", "12 ribs")) is none
+}
+
+// Plays a drill, and gives each answer to a whole round that has the same question open.
+fn check_against_whole_round(list: Chart, targets: Set<NodeId>, answers: [Text]) {
+  start = Round(Frozen.of(list))
+  var drill = Round.on(start.list, targets)
+  for typed in answers {
+    var whole = Round { ..start, question: drill.question }
+    before = copy drill.named
+    outcome = drill.answer(typed)
+    expect whole.answer(typed).verdict == outcome.verdict
+    expect drill.named == before.union(whole.named.intersection(targets))
+    expect drill.score() == Tally { named: before.size + outcome.added.size, total: targets.size }
+    if drill.question is some(open) {
+      expect Set.of(open.candidates).has_any(targets.difference(drill.named))
+    }
+  }
+}
+
+test "a drill earns just the targets that a whole round would, on any list" (
+  drawn: Outline,
+  picks: [u8; 2],
+  answers: [Name; 5],
+) {
+  list = drawn.list()
+  targets = drawn_lists.targets_from(list, picks)
+  check_against_whole_round(list, targets, answers.map(answer => answer.text()))
+}
+
+test "a drill earns just the targets that a whole round would, by ranges and replies" (
+  picks: [u8; 40],
+  answers: [Answer; 6],
+) {
+  targets = drawn_lists.targets_from(bones, picks)
+  check_against_whole_round(bones, targets, answers.map(answer => "{answer.text}"))
+}
