@@ -23,12 +23,12 @@ pub data App {
 pub fn App.new(take list: Chart) -> App { App { current: Round(Frozen.of(list)) } }
 
 pub fn App.submit(edit self) {
-  // Enter credits an exact name that's in the input, and loses no entry.
+  // Enter credits a target's exact name that's in the input, and loses no entry.
   spec list = (old @current).list.value
   spec input = unicode.trim(old @typed)
   claim every entry in 0..list.nodes.size {
     if not input.is_empty() and judge.is_exact_name(list, entry, input) {
-      @current.named.has(entry)
+      @current.named.has(entry) == @current.targets.has(entry)
     }
   }
 
@@ -71,14 +71,15 @@ pub fn App.always_last(self) -> List<NodeId> {
 
 pub fn App.play_again(edit self) { self = App { current: Round(@current.list) } }
 
-// Returns the entries that the last answer named.
+// Returns the targets that the last answer named.
 pub fn App.lit(self) -> List<NodeId> {
-  if @latest is some(outcome) { outcome.verdict.earned() } else { [] }
+  outcome = @latest else return []
+  outcome.verdict.earned().filter(entry => @current.targets.has(entry))
 }
 
 // Returns the place on the chart that the last answer was about.
 pub fn App.place_to_show(self) -> NodeId? {
   if @lit().first() is some(entry) { return entry }
   open = try @current.question
-  open.candidates.first_where(entry => not @current.named.has(entry))
+  open.candidates.first_where(entry => @current.is_still_to_name(entry))
 }

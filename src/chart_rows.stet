@@ -1,8 +1,8 @@
 // Lays the chart out as rows of styled text. Each group has a row with its name and its total, and
-// its own entries follow on the right.
+// its own entries follow on the right. A drill has just its targets and the groups around them.
 import unicode
 import extra/tui { Run, Style }
-import ./chart { Chart, NodeId }
+import ./chart { NodeId }
 import ./round { Round }
 import ./spoilers
 import ./tallies { Tally }
@@ -31,10 +31,10 @@ pub data Row { runs: List<Run>, entries: List<NodeId> = [] }
 
 pub fn lay_out(current: Round, marks: Marks, columns: Size) -> List<Row> {
   list = current.list.value
-  groups = list.ids_where(id => not list.is_entry(id) and needs_row(list, id))
+  groups = list.ids_where(id => not list.is_entry(id) and needs_row(current, id))
 
   // Hidden titles are measured too, so that nothing moves when one appears.
-  widest = groups.map(id => heading_width(list, id)).max() else 0
+  widest = groups.map(id => heading_width(current, id)).max() else 0
   title_width = min(widest, columns / 3)
   tally_width = "{current.score().total}".size * 2 + 1
 
@@ -42,7 +42,7 @@ pub fn lay_out(current: Round, marks: Marks, columns: Size) -> List<Row> {
   for group in groups {
     tally = current.tally(group)
     is_region = list.nodes[group].depth <= 1
-    lines = unicode.truncate(branch(list, group), title_width)
+    lines = unicode.truncate(branch(current, group), title_width)
     title = title_of(current, marks, group)
     style = Style { ..tally_style(tally), bold: is_region }
     heading: List<Run> = [
@@ -56,19 +56,20 @@ pub fn lay_out(current: Round, marks: Marks, columns: Size) -> List<Row> {
   rows
 }
 
-fn heading_width(list: Chart, group: NodeId) -> Size {
-  tui.display_width(branch(list, group))
-    + max(tui.display_width(list.title(group)), tui.display_width(hidden))
+fn heading_width(current: Round, group: NodeId) -> Size {
+  tui.display_width(branch(current, group))
+    + max(tui.display_width(current.list.value.title(group)), tui.display_width(hidden))
 }
 
 fn title_of(current: Round, marks: Marks, group: NodeId) -> Text {
   require group < current.list.value.nodes.size
 
-  // Until the round ends, a title inside a region gives away no entry that's still to be named.
+  // Until the round ends, a title inside a region gives away no entry that hasn't been recalled,
+  // target or not.
   spec list = current.list.value
   claim if not marks.reveals_all and spoilers.is_inner_group(list, group) and result != hidden {
     every entry in 0..list.nodes.size {
-      if spoilers.gives_away(list, group, entry) { current.named.has(entry) }
+      if spoilers.gives_away(list, group, entry) { current.recalled.has(entry) }
     }
   }
 
@@ -77,8 +78,13 @@ fn title_of(current: Round, marks: Marks, group: NodeId) -> Text {
 }
 
 // The screen's top line already has the whole list's name and total.
-fn needs_row(list: Chart, group: NodeId) -> Bool {
-  group != chart.root or list.parts(group).any(inner => list.is_entry(inner))
+fn needs_row(current: Round, group: NodeId) -> Bool {
+  if group == chart.root { return not own_targets(current, group).is_empty() }
+  any inner in group..current.list.value.end_of(group) { current.targets.has(inner) }
+}
+
+fn own_targets(current: Round, group: NodeId) -> List<NodeId> {
+  current.list.value.parts(group).filter(inner => current.targets.has(inner))
 }
 
 fn last_mark(marks: Marks, group: NodeId) -> Run {
@@ -91,26 +97,28 @@ fn tally_style(tally: Tally) -> Style {
 }
 
 // Returns the lines that join a group to the region that it's in.
-fn branch(list: Chart, group: NodeId) -> Text {
+fn branch(current: Round, group: NodeId) -> Text {
+  list = current.list.value
   if list.nodes[group].depth <= 1 { return "" }
 
   var lines = ""
   for outer in list.groups_around(group).reversed()[2..] {
-    lines.add(if has_group_after(list, outer) { "│ " } else { "  " })
+    lines.add(if has_row_after(current, outer) { "│ " } else { "  " })
   }
 
-  lines + if has_group_after(list, group) { "├ " } else { "└ " }
+  lines + if has_row_after(current, group) { "├ " } else { "└ " }
 }
 
 // Returns the lines that pass the further rows of a group whose entries wrap.
-fn lines_below(list: Chart, group: NodeId) -> Text {
-  branch(list, group).replace("├", "│").replace("└", " ")
+fn lines_below(current: Round, group: NodeId) -> Text {
+  branch(current, group).replace("├", "│").replace("└", " ")
 }
 
-fn has_group_after(list: Chart, group: NodeId) -> Bool {
+fn has_row_after(current: Round, group: NodeId) -> Bool {
+  list = current.list.value
   for later in list.end_of(group)..list.nodes.size {
     if list.nodes[later].depth < list.nodes[group].depth { return false }
-    if not list.is_entry(later) { return true }
+    if not list.is_entry(later) and needs_row(current, later) { return true }
   }
 
   false
@@ -124,10 +132,13 @@ fn with_entries(
   take heading: List<Run>,
   columns: Size,
 ) -> List<Row> {
-  list = current.list.value
-  margin = Run { text: unicode.fit(lines_below(list, group), tui.row_width(heading)), style: muted }
+  margin = Run {
+    text: unicode.fit(lines_below(current, group), tui.row_width(heading)),
+    style: muted,
+  }
+
   var rows = List<Row>(), row = Row { runs: heading }, previous = ""
-  for entry in list.parts(group).filter(inner => list.is_entry(inner)) {
+  for entry in own_targets(current, group) {
     place = place_of(current, marks, entry)
     (gap, label) = if next_in_series(previous, place.text) is some(number) {
       (" ", "{number}")

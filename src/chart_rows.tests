@@ -1,5 +1,7 @@
+import ./chart { Chart }
 import ./drawn_lists { Outline }
 import ./outline
+import ./playing
 import ./skeleton
 
 const body = """
@@ -18,6 +20,10 @@ const body = """
 fn drawn(list: Chart, answers: [Str], marks: Marks, columns: Size) -> List<Text> {
   var current = Round(Frozen.of(list))
   for typed in answers { _ = current.answer(typed) }
+  lines_of(current, marks, columns)
+}
+
+fn lines_of(current: Round, marks: Marks, columns: Size) -> List<Text> {
   lay_out(current, marks, columns)
     .map(row => row.runs.map(run => run.text).join("").trim_end() + "")
 }
@@ -64,30 +70,40 @@ fn has_words(title: Str, name: Str) -> Bool { name.words().all(word => title.wor
 test "a row shows its true total, and its title just when that gives no name away" (
   outline_drawn: Outline,
   picks: [u8; 4],
+  target_picks: [u8; 2],
 ) {
   list = outline_drawn.list()
   entries = list.entries(chart.root)
-  var current = Round(Frozen.of(list))
+  targets = each(Set.of(entries), drawn_lists.targets_from(list, target_picks))
+  var current = Round.on(Frozen.of(list), targets), typed = Set<NodeId>()
   for pick in picks {
     names = list.nodes[entries[Int(pick) % entries.size]].names
-    _ = current.answer(names[names.size - 1].written)
+    typed.extend(current.answer(names[names.size - 1].written).verdict.earned())
   }
 
   rows = lay_out(current, Marks {}, 500)
-  groups = list.ids_where(id => not list.is_entry(id) and needs_row(list, id))
+  groups = list.ids_where(id => targets.any(entry => {
+    if id == chart.root {
+      list.nodes[entry].parent == id
+    } else {
+      list.groups_around(entry).has(id)
+    }
+  }))
+
   expect rows.size == groups.size
+  expect rows.flat_map(row => row.entries).sorted() == targets.keys().sorted()
   for at, group in groups {
-    members = entries.filter(entry => list.groups_around(entry).has(group))
+    members = targets.filter(entry => list.groups_around(entry).has(group))
     named = members.count(entry => current.named.has(entry))
     expect rows[at].runs[2].text.trim() == "{named}/{members.size}"
 
     title = list.title(group)
     is_secret = entries.any(entry => {
-      not current.named.has(entry)
-        and list.nodes[entry].names.any(name => has_words(title, name.written))
+      not typed.has(entry) and list.nodes[entry].names.any(name => has_words(title, name.written))
     })
 
-    is_shown = list.nodes[group].depth <= 1 or (named > 0 and not is_secret)
+    is_due = named > 0 or targets.size < entries.size
+    is_shown = list.nodes[group].depth <= 1 or (is_due and not is_secret)
     expect rows[at].runs[1].text.trim() == if is_shown { title } else { "··" }
   }
 }
@@ -100,4 +116,9 @@ test "a hidden title of one letter looks like any other" {
 test "the final chart puts ✗ before just the forgotten names and numbers" {
   rows = drawn(outline.parse(body, ""), ["ribs 2, 4", "ulna"], Marks { reveals_all: true }, 60)
   expect rows[0] == "Chest     2/5  ✗Sternum  ✗Rib 1 2 ✗3 4" and rows[4] == "└ Forearm 1/1  Ulna"
+}
+
+test "a drill has just its targets' groups, with their titles and no lines to other groups" {
+  expect lines_of(playing.drilled(skeleton.load(), ["Carpals"], "lunate"), Marks {}, 77)
+    == ["Upper limb  1/8", "└ Hand      1/8", "  └ Carpals 1/8  ··  Lunate  ·· ·· ·· ·· ·· ··"]
 }

@@ -12,6 +12,9 @@ pub fn on(outcome: Outcome, current: Round) -> Run {
   list = current.list.value
   typed = outcome.understood
   (text, style): (Text, Style) = match outcome.verdict {
+    :count(_, _) if outcome.is_outside =>
+      ("A count isn't enough, and that isn't in this drill.", Style {})
+    _ if outcome.is_outside => ("“{typed}” isn't in this drill.", Style {})
     :named(entry) | :corrected(entry) if outcome.added.is_empty() =>
       ("You already have {list.title(entry)}.", Style {})
     :named(entry) => ("✓ {list.title(entry)}", good)

@@ -14,12 +14,18 @@ pub data Question { asked: Text, candidates: List<NodeId> }
 pub type Round {
   pub readonly list: Frozen<Chart>,
   pub readonly targets: Set<NodeId>,
+  pub readonly is_drill: Bool,
   pub readonly recalled: Set<NodeId> = Set(),  // every entry that has been typed, target or not
   pub readonly named: Set<NodeId> = Set(),  // the targets among those, in the order that they came
   pub readonly question: Question? = none,
   given_away: List<List<NodeId>>,  // by each group's title, found once since it's slow
 }
   claim spoilers.are_all_found(@list.value, @given_away)
+
+  // A drill on every entry is just a whole round.
+  claim @is_drill != every id in 0..@list.nodes.size {
+    if @list.value.is_entry(id) { @targets.has(id) }
+  }
 
   // Just the targets that were recalled count, and nothing that's done in a round loses one.
   claim every id in @named { @list.value.is_entry(id) }
@@ -44,11 +50,8 @@ pub fn Round.on(take list: Frozen<Chart>, take targets: Set<NodeId>) -> Round {
   require not targets.is_empty() and targets.all(id => list.value.is_entry(id))
 
   given_away = spoilers.of(list.value)
-  Round { list, targets, given_away }
-}
-
-pub fn Round.is_drill(self) -> Bool {
-  any id in 0..@list.value.nodes.size { @list.value.is_entry(id) and not @targets.has(id) }
+  is_drill = any id in 0..list.nodes.size { list.value.is_entry(id) and not targets.has(id) }
+  Round { list, targets, is_drill, given_away }
 }
 
 // What a question and its reply say. A reply goes after the question, unless its only number starts
@@ -230,11 +233,12 @@ pub fn Round.unnamed_count(self, entries: [NodeId]) -> Size {
   entries.count(entry => @is_still_to_name(entry))
 }
 
-// A group inside a region shows its title once it has a member named, unless that would give away
-// an entry that's still to be named.
+// A group inside a region shows its title once it has a member named, or in a drill from the start,
+// unless that would give away an entry that hasn't been recalled.
 pub fn Round.shows_title(self, group: NodeId) -> Bool {
   not spoilers.is_inner_group(@list.value, group)
-    or (@tally(group).named > 0 and @given_away[group].all(entry => @named.has(entry)))
+    or ((@is_drill or @tally(group).named > 0)
+      and @given_away[group].all(entry => @recalled.has(entry)))
 }
 
 pub fn Round.tally(self, id: NodeId) -> Tally { tallies.of(@list.value, @targets, @named, id) }

@@ -217,8 +217,8 @@ test "entries outside a drill are still rivals, and still share their names" {
 }
 
 test "a drill on every entry is a whole round" {
-  expect not playing.drilled(bones, ["Skeleton"], "").is_drill()
-  expect playing.drilled(bones, ["Hand"], "").is_drill()
+  expect not playing.drilled(bones, ["Skeleton"], "").is_drill
+  expect playing.drilled(bones, ["Hand"], "").is_drill
 }
 
 test "a question needs a target that's still to name" {

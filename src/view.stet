@@ -25,6 +25,7 @@ fn score_line(current: Round) {
   score = current.score()
   ui.row(gap: 2, () => {
     ui.label(current.list.value.title(chart.root), style: Style { bold: true })
+    if current.is_drill { ui.label("drill", style: Style { color: :cyan, bold: true }) }
     ui.progress_bar(score.named, score.total, style: chart_rows.recalled)
     ui.label("{score.named}/{score.total}", style: Style { bold: true })
   })
@@ -51,7 +52,7 @@ fn chart_area(state: App, columns: Size) {
 }
 
 fn bring_into_view(rows: [Row], entry: chart.NodeId) {
-  index = rows.find_where(row => row.entries.has(entry)) else panic("every entry has a row")
+  index = rows.find_where(row => row.entries.has(entry)) else panic("every target has a row")
   (first, end) = ui.visible_items("chart")
   if not (first <= index < end) { ui.scroll_to("chart", max(index - (end - first) / 2, 0)) }
 }

@@ -1,6 +1,7 @@
 // A Session runs the view with no terminal.
 import ./drawn_lists { Name, Outline }
 import ./outline
+import ./playing
 import ./skeleton
 
 const bones = skeleton.load()
@@ -11,8 +12,10 @@ fn render(edit session: ui.Session, edit state: App) -> tui.Frame {
   session.render((edit provider) => with ui.View = edit provider { show(edit state) })
 }
 
-fn frame_after(list: chart.Chart, groups: [Str]) -> tui.Frame {
-  var state = App(list), session = ui.Session.new((80, 24))
+fn frame_after(list: chart.Chart, groups: [Str]) -> tui.Frame { play(App(list), groups) }
+
+fn play(take start: App, groups: [Str]) -> tui.Frame {
+  var state = start, session = ui.Session.new((80, 24))
   for keys in groups {
     _ = render(edit session, edit state)
     session.send_keys(keys)
@@ -96,27 +99,33 @@ test "a title gives away a name that could be read as a number" {
 }
 
 // Returns the words that the player has a right to see: those of their own answers, of the titles
-// that always show, and of the entries that they have named.
+// that always show, and of the entries that they have recalled.
 fn words_owed(state: App) -> Text {
   list = state.current.list.value
   owed = list.ids_where(id => {
     is_region = list.nodes[id].depth <= 1 and not list.is_entry(id)
-    is_region or state.current.named.has(id)
+    is_region or state.current.recalled.has(id)
   })
 
   (owed.map(id => "{list.title(id)}") + state.answers).join(" ")
 }
 
-test "no screen shows a one-word name before it's recalled" (drawn: Outline, answers: [Name; 5]) {
+test "no screen shows a one-word name before it's recalled" (
+  drawn: Outline,
+  picks: [u8; 3],
+  answers: [Name; 5],
+) {
   list = drawn.list()
-  var state = App(list), session = ui.Session.new((120, 16))
+  targets = each(Set.of(list.entries(chart.root)), drawn_lists.targets_from(list, picks))
+  var state = App { current: Round.on(Frozen.of(list), targets) }
+  var session = ui.Session.new((120, 16))
   _ = render(edit session, edit state)
   for answer in answers {
     session.send_keys("{answer.text()}\r")
     screen = render(edit session, edit state).text()
     if state.phase is :finished { return }
 
-    for entry in list.entries(chart.root).filter(id => not state.current.named.has(id)) {
+    for entry in list.entries(chart.root).filter(id => not state.current.recalled.has(id)) {
       for name in list.nodes[entry].names {
         // A number by itself could be part of a tally.
         if name.words.size > 1 or name.key.letters.is_empty() { continue }
@@ -133,4 +142,45 @@ test "the reply to a count says that it isn't enough, and fits in 80 columns" {
     .contains("{refusal}. Which “cervical vertebrae”? Give a number or a range.")
   expect screen_after(["8 carpals\r"]).contains("{refusal}. Which kind of “carpals”?")
   expect screen_after(["ribs 1-12\r", "12 ribs\r"]).contains("{refusal}, but you already have all")
+}
+
+fn drill_after(title: Str, groups: [Str]) -> Text {
+  current = Round.on(Frozen.of(bones), playing.entries_of(bones, [title]))
+  play(App { current }, groups).text()
+}
+
+test "a drill's top line says so, and its scores count only targets" {
+  screen = drill_after("Carpals", ["lunate\r"])
+  expect screen.lines()[0].contains("drill") and screen.count("1/8") == 4
+  expect not screen_after([]).contains("drill")
+}
+
+test "an answer with no target is told so in the player's own words, and opens no question" {
+  typed = each("femur", "femer", "thighbone", "ribs 1-3", "vertebra")
+  screen = drill_after("Carpals", ["{typed}\r"])
+  expect screen.contains("“{typed}” isn't in this drill.") and not screen.contains("Femur")
+  expect screen.count("0/8") == 4 and screen.contains("Esc give up")
+}
+
+test "a count is outside a drill if its words are" {
+  refusal = "A count isn't enough, and that isn't in this drill."
+  expect drill_after("Hand", ["12 ribs\r"]).contains(refusal)
+  expect drill_after("Hand", ["distal phalanx 1\r", "5 toes\r"]).contains(refusal)
+  expect drill_after("Hand", ["8 carpals\r"]).contains("Which kind of “carpals”?")
+}
+
+test "a drill's question is about the whole list, but counts and marks only targets" {
+  screen = drill_after("Hand", ["distal phalanges 1-5\r"])
+  expect screen.contains("in which group? 5 still to name.") and screen.count("??") == 5
+  expect drill_after("Foot", ["distal phalanx 2\r"]).contains("in which group? 1 still to name.")
+}
+
+test "a range in a drill earns its targets, and skips the rest" {
+  current = playing.drilled(bones, ["Rib 3", "Rib 5", "Rib 9"], "")
+  expect play(App { current }, ["ribs 1-7\r"]).text().contains("✓ 2 more from “ribs 1-7”.")
+}
+
+test "a drill's title stays hidden while it would give a target away" {
+  expect not drill_after("Pelvis", []).lower_ascii().contains("pelvis")
+  expect drill_after("Pelvis", ["ilium\r"]).contains("└ Pelvis")
 }
