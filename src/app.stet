@@ -16,7 +16,7 @@ pub data App {
   typed: Text = "",
   answers: List<Text> = [],
   latest: Outcome? = none,
-  last_groups: List<NodeId> = [],  // empty until the round is finished
+  last_groups: List<NodeId> = [],  // empty until a whole round is finished
   record: Record = :unsaved,
 }
 
@@ -55,13 +55,14 @@ pub fn App.escape(edit self) {
 
 pub fn App.finish(edit self) {
   @phase = :finished
-  @last_groups = standing.last_groups(@current)
+  if not @current.is_drill { @last_groups = standing.last_groups(@current) }
   @latest = none
 }
 
 // A round in which nothing was named was only a look at the answers, and isn't kept.
 pub fn App.round_to_save(self) -> Played? {
   if @phase is not :finished or @record is not :unsaved or @current.named.is_empty() { return none }
+  if @current.is_drill { return none }
   Played { named: @current.score().named, last_groups: @last_groups }
 }
 
@@ -69,7 +70,15 @@ pub fn App.always_last(self) -> List<NodeId> {
   if @record is :saved(past) { past.always_last() } else { [] }
 }
 
-pub fn App.play_again(edit self) { self = App { current: Round(@current.list) } }
+pub fn App.play_again(edit self) {
+  self = App { current: Round.on(@current.list, @current.targets) }
+}
+
+pub fn App.drill_forgotten(edit self) {
+  self = App { current: Round.on(@current.list, @current.unnamed()) }
+}
+
+pub fn App.play_whole_round(edit self) { self = App { current: Round(@current.list) } }
 
 // Returns the targets that the last answer named.
 pub fn App.lit(self) -> List<NodeId> {

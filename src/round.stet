@@ -229,6 +229,8 @@ pub fn Round.is_still_to_name(self, entry: NodeId) -> Bool {
   @targets.has(entry) and not @named.has(entry)
 }
 
+pub fn Round.unnamed(self) -> Set<NodeId> { @targets.difference(@named) }
+
 pub fn Round.unnamed_count(self, entries: [NodeId]) -> Size {
   entries.count(entry => @is_still_to_name(entry))
 }

@@ -100,10 +100,20 @@ fn results(edit state: App) {
 
   group_line("▽ Came last", state.last_groups, state.current.list.value, chart_rows.late)
   history_lines(state)
+  final_keys(edit state)
+}
 
+fn final_keys(edit state: App) {
+  has_forgotten = not state.current.score().is_complete()
+  is_drill = state.current.is_drill
+  if has_forgotten and ui.is_pressed(:char('d')) { state.drill_forgotten() }
   if ui.is_pressed(:char('r')) { state.play_again() }
+  if is_drill and ui.is_pressed(:char('a')) { state.play_whole_round() }
   if ui.is_pressed(:char('q')) { ui.quit() }
-  key_hints("↑ ↓ PgUp PgDn scroll · r play again · q quit")
+
+  drill = if has_forgotten { "d drill forgotten · " } else { "" }
+  again = if is_drill { "r repeat · a whole round" } else { "r play again" }
+  key_hints("↑ ↓ PgUp PgDn scroll · {drill}{again} · q quit")
 }
 
 fn history_lines(state: App) {

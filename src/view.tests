@@ -184,3 +184,59 @@ test "a drill's title stays hidden while it would give a target away" {
   expect not drill_after("Pelvis", []).lower_ascii().contains("pelvis")
   expect drill_after("Pelvis", ["ilium\r"]).contains("└ Pelvis")
 }
+
+fn hints_on(screen: Str) -> Text {
+  screen.lines()[23].trim().trim_prefix("↑ ↓ PgUp PgDn scroll · ")
+}
+
+test "a final chart's hints show the keys that apply, within 80 columns" {
+  expect hints_on(screen_after([escape, "y"])) == "d drill forgotten · r play again · q quit"
+  expect hints_on(frame_after(playing.list_of("Red"), ["red\r"]).text()) == "r play again · q quit"
+  expect hints_on(drill_after("Leg", [escape, "y"]))
+    == "d drill forgotten · r repeat · a whole round · q quit"
+  expect hints_on(drill_after("Femur", ["femur\r"])) == "r repeat · a whole round · q quit"
+}
+
+test "a key that doesn't apply does nothing" {
+  expect screen_after([escape, "y", "a"]) == screen_after([escape, "y"])
+  expect drill_after("Femur", ["femur\r", "d"]) == drill_after("Femur", ["femur\r"])
+}
+
+test "after a drill, d takes what was forgotten, r the same targets, and a every entry" {
+  expect drill_after("Leg", ["femur\r", escape, "y", "d"]).lines()[0].contains("0/3")
+  expect drill_after("Leg", ["femur\r", escape, "y", "r"]) == drill_after("Leg", [])
+  expect drill_after("Leg", ["femur\r", escape, "y", "a"]) == screen_after([])
+}
+
+test "d starts a whole round if everything was forgotten" {
+  expect screen_after([escape, "y", "d"]) == screen_after([])
+}
+
+test "no group comes last in a drill" {
+  final = drill_after("Hand", ["lunate\r", escape, "y"])
+  expect final.contains("1 named, 26 forgotten") and not final.contains("▽")
+}
+
+test "a drill's title waits for an entry that it would give away, even one that isn't a target" {
+  list = playing.list_of("""
+    Bones
+      Limb
+        Radius and ulna
+          Radius
+          Ulna
+        Shoulder
+          Clavicle
+          Scapula
+    """)
+  keys: List<Str> = ["radius\r", "clavicle\r", escape, "y", "d"]
+  start = frame_after(list, keys).text()
+  expect start.contains("Shoulder")
+    and not start.contains("Radius")
+    and not start.contains("Clavicle")
+
+  hidden = frame_after(list, keys + ["ulna\r"]).text()
+  expect hidden.lines()[0].contains("1/2") and not hidden.contains("Radius")
+
+  shown = frame_after(list, keys + ["ulna\r", "radius\r"]).text()
+  expect shown.lines()[0].contains("1/2") and shown.contains("Radius and ulna")
+}
