@@ -20,7 +20,9 @@ pub data App {
   record: Record = :unsaved,
 }
 
-pub fn App.new(take list: Chart) -> App { App { current: Round(Frozen.of(list)) } }
+pub fn App.new(take list: Chart, take targets: Set<NodeId>) -> App {
+  App { current: Round.on(Frozen.of(list), targets) }
+}
 
 pub fn App.submit(edit self) {
   // Enter credits a target's exact name that's in the input, and loses no entry.

@@ -1,7 +1,7 @@
-import extra/tui
-import server/scenarios { HostProcess, becomes_true, read_file, start_command, write_file }
+import server/scenarios { HostProcess, read_file, start_command, write_file }
 import ./main
 import ./outline
+import ./terminals { press, screen }
 
 fn name_for(text: Str, title: Str) -> Text { file_name(outline.parse(text, title)) }
 
@@ -21,18 +21,6 @@ fn on_machine(scene: fn()) {
     files: [("limbs.txt", "Arm\n  Ulna\nLeg\n  Femur")],
     scene,
   )
-}
-
-fn screen(program: HostProcess) -> Text {
-  var pane = tui.Pane.new(80, 24, 0)
-  _ = pane.push(program.terminal_output().bytes)
-  pane.frame(0).text()
-}
-
-// Types the keys, and waits for the screen to show the text.
-fn press(program: HostProcess, keys: Str, expected: Str) {
-  program.type_text(keys)
-  expect becomes_true(5s, () => screen(program).contains(expected))
 }
 
 fn start_limbs() -> HostProcess { start_command("limbs.txt", has_terminal: true) }

@@ -1,4 +1,4 @@
-// name-every-bone [LIST]
+// name-every-bone [--only GROUP]... [LIST]
 //
 // Runs the quiz on the terminal until the player quits.
 import cli
@@ -12,6 +12,7 @@ import ./chart { Chart }
 import ./history_file
 import ./list_file
 import ./skeleton
+import ./targets
 import ./view
 
 // Adding a round to a history is the only way that the program changes a file.
@@ -19,10 +20,11 @@ claim never uses files except [files.read, history_file.add_round]
 
 // A quiz in which you name every member of a nested list.
 data Options {
-  list: cli.File?,  // an indented list to play in place of the skeleton
+  list: cli.File?,        // an indented list to play in place of the skeleton
+  only: List<Text> = [],  // drill just this group, and any others that are given
 }
 
-Options is cli.Cli { list as "LIST" }
+Options is cli.Cli { list as "LIST", only as "--only GROUP" }
 
 // How long the program has to finish after a signal such as SIGTERM.
 const time_to_stop = 5s
@@ -62,7 +64,11 @@ pub fn main() -> u8 {
     return io.report(2, "name-every-bone: can't use that list: {e}")
   }
 
-  var app = App(list)
+  chosen = targets.within(list, options.only) catch e {
+    return io.report(2, "name-every-bone: {e}")
+  }
+
+  var app = App(list, chosen)
   ending = run_on_screen(edit app) catch e {
     return io.report(1, "name-every-bone: can't use the terminal: {e}")
   }

@@ -12,7 +12,9 @@ fn render(edit session: ui.Session, edit state: App) -> tui.Frame {
   session.render((edit provider) => with ui.View = edit provider { show(edit state) })
 }
 
-fn frame_after(list: chart.Chart, groups: [Str]) -> tui.Frame { play(App(list), groups) }
+fn whole_round(list: chart.Chart) -> App { App { current: Round(Frozen.of(list)) } }
+
+fn frame_after(list: chart.Chart, groups: [Str]) -> tui.Frame { play(whole_round(list), groups) }
 
 fn play(take start: App, groups: [Str]) -> tui.Frame {
   var state = start, session = ui.Session.new((80, 24))
@@ -71,7 +73,7 @@ test "the last name ends the round, and r starts another" {
 }
 
 test "a screen of any size can be drawn" (columns: u8, rows: u8) {
-  var state = App(bones), session = ui.Session.new((Int(columns), Int(rows)))
+  var state = whole_round(bones), session = ui.Session.new((Int(columns), Int(rows)))
   for keys in ["talus\r", escape, "y"] {
     session.send_keys(keys)
     _ = render(edit session, edit state)
@@ -117,8 +119,7 @@ test "no screen shows a one-word name before it's recalled" (
 ) {
   list = drawn.list()
   targets = each(Set.of(list.entries(chart.root)), drawn_lists.targets_from(list, picks))
-  var state = App { current: Round.on(Frozen.of(list), targets) }
-  var session = ui.Session.new((120, 16))
+  var state = App(list, targets), session = ui.Session.new((120, 16))
   _ = render(edit session, edit state)
   for answer in answers {
     session.send_keys("{answer.text()}\r")
@@ -145,8 +146,7 @@ test "the reply to a count says that it isn't enough, and fits in 80 columns" {
 }
 
 fn drill_after(title: Str, groups: [Str]) -> Text {
-  current = Round.on(Frozen.of(bones), playing.entries_of(bones, [title]))
-  play(App { current }, groups).text()
+  play(App(bones, playing.entries_of(bones, [title])), groups).text()
 }
 
 test "a drill's top line says so, and its scores count only targets" {
