@@ -1,14 +1,15 @@
 // The state of the interface, and what the player can do to it.
 import unicode
 import ./chart { Chart, NodeId }
-import ./history { History, Played }
+import ./history { Attempt, History, Played }
 import ./judge
 import ./round { Outcome, Round }
 import ./standing
 
 pub type Phase = playing | giving_up | finished
 
-pub type Record = unsaved | saved(History) | failed(Text)
+// `weak` is how many of the whole list's entries are weak.
+pub type Record = unsaved | saved(History, weak: Size) | failed(Text)
 
 pub data App {
   current: Round,
@@ -61,15 +62,16 @@ pub fn App.finish(edit self) {
   @latest = none
 }
 
-// A round in which nothing was named was only a look at the answers, and isn't kept.
-pub fn App.round_to_save(self) -> Played? {
+// A round in which no target was named was only a look at the answers, and isn't kept.
+pub fn App.round_to_save(self) -> (Played, Attempt)? {
   if @phase is not :finished or @record is not :unsaved or @current.named.is_empty() { return none }
-  if @current.is_drill { return none }
-  Played { named: @current.score().named, last_groups: @last_groups }
+  played = Played { named: @current.score().named, last_groups: @last_groups }
+  drilled: Set<NodeId>? = if @current.is_drill { @current.targets } else { none }
+  (played, Attempt { drilled, forgotten: @current.unnamed() })
 }
 
 pub fn App.always_last(self) -> List<NodeId> {
-  if @record is :saved(past) { past.always_last() } else { [] }
+  if @record is :saved(past, _) and not @current.is_drill { past.always_last() } else { [] }
 }
 
 pub fn App.play_again(edit self) {

@@ -5,7 +5,7 @@ import json
 import settings
 import sha256
 import ./chart { Chart }
-import ./history { History, Played }
+import ./history { Attempt, History, Played }
 
 pub data Damaged { file: Text }
 
@@ -13,9 +13,9 @@ pub Damaged is Shown {
   fn text(self) -> LogLine { "{@file} is damaged, so mend it or remove it" }
 }
 
-// Adds a round to the list's history, and returns all of that. A file that can't be understood is
-// left as it is.
-pub fn add_round(list: Chart, played: Played) -> History {
+// Adds a round or a drill to the list's history, and returns all of that. A file that can't be
+// understood is left as it is.
+pub fn add_round(list: Chart, played: Played, attempt: Attempt) -> History {
   claim never uses files except [io.make_private_folders, io.update]
 
   folder = state_folder()
@@ -24,7 +24,10 @@ pub fn add_round(list: Chart, played: Played) -> History {
   path: Path = "{folder}/{file_name(list)}"
   var all = History { rounds: [] }
   io.update(path, contents => {
-    (longer, text) = with_round(contents, played) catch _ { fail Damaged { file: path.display() } }
+    (longer, text) = with_round(contents, played, attempt) catch _ {
+      fail Damaged { file: path.display() }
+    }
+
     all = longer
     text.into_bytes()
   })
@@ -33,20 +36,29 @@ pub fn add_round(list: Chart, played: Played) -> History {
 }
 
 // Returns what a file's history becomes with one more round, and the text to save in its place.
-fn with_round(contents: [u8]?, played: Played) -> (History, Text) {
-  // Every round that was saved is kept, in order, and the new text reads back with all of them.
+fn with_round(contents: [u8]?, played: Played, attempt: Attempt) -> (History, Text) {
+  spec new_rounds = if attempt.drilled is none { [played] } else { [] }
+
+  // Every round and drill that was saved is kept, in order, and the new text reads back with all of
+  // them.
   claim every past: History {
     if contents is some(saved) and json.spells(saved, past) {
-      succeeds and result.0.rounds == past.rounds + [played]
+      succeeds
+        and result.0.rounds == past.rounds + new_rounds
+        and result.0.attempts == past.attempts + [attempt]
     }
   }
 
-  claim if contents is none { succeeds and result.0.rounds == [played] }
+  claim if contents is none {
+    succeeds and result.0.rounds == new_rounds and result.0.attempts == [attempt]
+  }
+
   claim if succeeds { json.spells(result.1, result.0) }
 
   // A file that can't be read is never taken for an empty one.
   claim if succeeds and contents is some(saved) {
-    json.decode_saved<History>(saved).rounds + [played] == result.0.rounds
+    json.decode_saved<History>(saved).rounds + new_rounds == result.0.rounds
+      and json.decode_saved<History>(saved).attempts + [attempt] == result.0.attempts
   }
 
   var all = if contents is some(saved) {
@@ -55,7 +67,7 @@ fn with_round(contents: [u8]?, played: Played) -> (History, Text) {
     History { rounds: [] }
   }
 
-  all.rounds.push(played)
+  all.add(played, attempt)
   text = json.encode(all)
   (all, text)
 }

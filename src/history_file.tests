@@ -93,20 +93,20 @@ test "rounds too old to be shown are still kept" with scenarios {
   })
 }
 
+// With any argument, this saves a drill.
 fn save_a_round() -> u8 {
-  _ = add_round(outline.parse("Red\nBlue", "colors"), Played {
-    named: 1,
-    last_groups: [],
-  }) catch _ {
-    return 1
-  }
+  played = Played { named: 1, last_groups: [] }
+  drilled: Set<Size>? = if Env.args().is_empty() { none } else { Set.of([1, 2]) }
+  attempt = Attempt { drilled, forgotten: Set.of([2]) }
+  _ = add_round(outline.parse("Red\nBlue\nTan", "colors"), played, attempt) catch _ { return 1 }
 
   0
 }
 
 test "a crash or a failing disk during a save loses no earlier round" with scenarios {
+  arguments = each("", "drill")
   scenarios.run(save_a_round, autostart: false, settings: ["XDG_STATE_HOME=state"], () => {
     expect scenarios.run_command("").exit_code == 0
-    scenarios.check_all_or_nothing("")
+    scenarios.check_all_or_nothing(arguments)
   })
 }

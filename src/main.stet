@@ -35,13 +35,14 @@ fn load_list(options: Options) -> Chart {
 
 // Each round is tried just once, since a save that seems to fail may still have been kept.
 fn save_finished_round(edit app: App) {
-  played = app.round_to_save() else return
-  past = history_file.add_round(app.current.list.value, played) catch e {
+  (played, attempt) = app.round_to_save() else return
+  list = app.current.list.value
+  past = history_file.add_round(list, played, attempt) catch e {
     app.record = :failed("{e}")
     return
   }
 
-  app.record = :saved(past)
+  app.record = :saved(past, weak: list.entries(chart.root).count(entry => past.is_weak(entry)))
 }
 
 // Takes over the terminal, runs the view until it ends, and then puts the terminal back.

@@ -5,6 +5,7 @@ import ./app { App }
 import ./chart
 import ./chart_rows { Marks, Row }
 import ./feedback
+import ./history { History }
 import ./round { Round }
 
 const scrollbar_width = 1
@@ -120,15 +121,28 @@ fn history_lines(state: App) {
   match state.record {
     :unsaved => {}
     :failed(reason) => ui.text("This round wasn't saved: {reason}", style: Style { color: :red })
-    :saved(past) if past.rounds.size == 1 =>
-      ui.label("Play again to see which groups always come last.")
-    :saved(past) => {
-      heading = "▼ Always last ({past.recent().size} rounds)"
-      group_line(heading, past.always_last(), state.current.list.value, chart_rows.always_late)
-      scores = past.recent().map(played => "{played.named}").join(" → ")
-      ui.label("Recent scores: {scores}")
+    :saved(past, weak) => {
+      if not state.current.is_drill { recent_round_lines(past, state.current.list.value) }
+      if weak > 0 { weak_line(weak) }
     }
   }
+}
+
+fn recent_round_lines(past: History, list: chart.Chart) {
+  if past.rounds.size == 1 {
+    ui.label("Play again to see which groups always come last.")
+    return
+  }
+
+  heading = "▼ Always last ({past.recent().size} rounds)"
+  group_line(heading, past.always_last(), list, chart_rows.always_late)
+  scores = past.recent().map(played => "{played.named}").join(" → ")
+  ui.label("Recent scores: {scores}")
+}
+
+fn weak_line(weak: Size) {
+  (verb, pronoun) = if weak == 1 { ("is", "it") } else { ("are", "them") }
+  ui.label("{weak} {verb} weak in the whole list. Start with --weak to drill {pronoun}.")
 }
 
 // The chart marks each of these groups too, so it's no loss if the line is cut short.
