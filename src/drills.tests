@@ -1,6 +1,8 @@
 // Drills through the real main, on a simulated machine whose disk lasts from one run to the next.
 import json
-import server/scenarios { CommandResult, HostProcess, read_file, run_command, start_command }
+import server/scenarios {
+  CommandResult, HostProcess, read_file, run_command, start_command, write_file,
+}
 import ./history { History }
 import ./main
 import ./terminals { press, screen }
@@ -19,6 +21,7 @@ const body = """
       Rib \{1-4}
   """
 
+const body_history = "state/name-every-bone/ae70bc7adcfb1fc5.json"
 const skeleton_history = "state/name-every-bone/e2e115f69d55c1e9.json"
 
 fn on_machine(scene: fn()) {
@@ -91,8 +94,88 @@ fn forget_three_and_drill_them() {
   expect not screen(program).contains("▽") and not screen(program).contains("d drill")
 }
 
-test "what a round forgot is still weak after one good drill" with scenarios {
-  on_machine(() => forget_three_and_drill_them())
+const nothing_to_drill = CommandResult { stdout: "Nothing to drill.\n" }
+
+// Cases 4 and 5.
+fn drill_the_weak_and_play_a_whole_round() {
+  expect run_command("--weak --only arm body.txt") == nothing_to_drill
+
+  before = read_file(body_history) else panic("case 3 saved nothing")
+  leg = start("--weak --only leg body.txt", "0/1")
+  give_up(leg, ["femur"], "1 forgotten")
+  leg.type_text("q")
+  expect leg.wait_for_exit(1m) == 0 and read_file(body_history) == before
+
+  program = start("--weak body.txt", "0/3")
+  give_up(program, ["tibia"], "2 are weak")
+  press(program, "r", "0/3")
+  give_up(program, [], "3 forgotten")
+  press(program, "a", "0/10")
+  give_up(program, ["humerus", "femur"], "8 are weak")
+  expect has_line(program, "Recent scores: 7 → 2")
+  expect has_line(program, "▼ Always last (2 rounds): Ribs")
+}
+
+// Case 6.
+fn drill_the_arm_twice() {
+  program = start("--only arm body.txt", "0/3")
+  give_up(program, ["radius", "ulna"], "9 are weak")
+  press(start("--weak body.txt", "0/9"), "femur\r", "isn't in this drill")
+
+  press(program, "r", "0/3")
+  give_up(program, ["radius", "ulna"], "7 are weak")
+  press(program, "d", "0/1")
+  press(program, "humerus\r", "You named all 1!")
+}
+
+test "what's weak follows the rounds and drills from one run to the next" with scenarios {
+  on_machine(() => {
+    expect run_command("--weak body.txt") == nothing_to_drill
+    forget_three_and_drill_them()
+    drill_the_weak_and_play_a_whole_round()
+    drill_the_arm_twice()
+  })
+}
+
+test "a history from before drills keeps its rounds, and makes nothing weak" with scenarios {
+  on_machine(() => {
+    write_file(skeleton_history, `{"rounds":[{"named":105,"last_groups":[1,24]}]}`)
+    expect run_command("--weak") == nothing_to_drill
+
+    program = start("", "0/120")
+    give_up(program, ["femur"], "119 are weak")
+    expect has_line(program, "Recent scores: 105 → 1")
+  })
+}
+
+test "a damaged history stops --weak but not --only, and is left alone" with scenarios {
+  on_machine(() => {
+    write_file(skeleton_history, "oops")
+    refused = run_command("--weak")
+    expect refused.exit_code == 2 and refused.stderr.contains("is damaged")
+
+    program = start("--only leg", "0/4")
+    give_up(program, ["femur"], "wasn't saved")
+    expect not screen(program).contains("weak")
+    program.type_text("q")
+    expect program.wait_for_exit(1m) == 1 and read_file(skeleton_history) == "oops"
+  })
+}
+
+test "a history that can't be opened isn't taken for an empty one" with scenarios {
+  on_machine(() => {
+    write_file("{skeleton_history}/inside", "")
+    refused = run_command("--weak")
+    expect refused.exit_code == 2 and refused.stderr.contains("can't read the history")
+  })
+}
+
+test "--weak starts a whole round if every entry is weak" with scenarios {
+  on_machine(() => {
+    give_up(start("body.txt", "0/10"), ["ulna"], "9 are weak")
+    give_up(start("body.txt", "0/10"), ["femur"], "10 are weak")
+    expect not top_line(start("--weak body.txt", "0/10")).contains("drill")
+  })
 }
 
 test "a drill neither shows nor counts toward the recent rounds" with scenarios {

@@ -13,6 +13,13 @@ pub Damaged is Shown {
   fn text(self) -> LogLine { "{@file} is damaged, so mend it or remove it" }
 }
 
+// Returns the list's history, which is empty until a round or a drill has been saved.
+pub fn load(list: Chart) -> History {
+  path: Path = "{state_folder()}/{file_name(list)}"
+  saved = io.read(path) catch io.Error { reason: :missing, .. } { return History { rounds: [] } }
+  json.decode_saved<History>(saved) catch _ { fail Damaged { file: path.display() } }
+}
+
 // Adds a round or a drill to the list's history, and returns all of that. A file that can't be
 // understood is left as it is.
 pub fn add_round(list: Chart, played: Played, attempt: Attempt) -> History {

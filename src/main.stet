@@ -1,4 +1,4 @@
-// name-every-bone [--only GROUP]... [LIST]
+// name-every-bone [--only GROUP]... [--weak] [LIST]
 //
 // Runs the quiz on the terminal until the player quits.
 import cli
@@ -22,6 +22,7 @@ claim never uses files except [files.read, history_file.add_round]
 data Options {
   list: cli.File?,        // an indented list to play in place of the skeleton
   only: List<Text> = [],  // drill just this group, and any others that are given
+  weak: Bool,             // drill the names that were forgotten either of the last two times
 }
 
 Options is cli.Cli { list as "LIST", only as "--only GROUP" }
@@ -65,8 +66,21 @@ pub fn main() -> u8 {
     return io.report(2, "name-every-bone: can't use that list: {e}")
   }
 
-  chosen = targets.within(list, options.only) catch e {
+  var chosen = targets.within(list, options.only) catch e {
     return io.report(2, "name-every-bone: {e}")
+  }
+
+  if options.weak {
+    past = history_file.load(list) catch e {
+      return io.report(2, "name-every-bone: can't read the history: {e}")
+    }
+
+    chosen.retain(entry => past.is_weak(entry))
+  }
+
+  if chosen.is_empty() {
+    Console.print("Nothing to drill.")
+    return 0
   }
 
   var app = App(list, chosen)

@@ -1,5 +1,7 @@
 #!/usr/bin/env python3
-"""Plays a list of 11,000 entries through the built program, and claims the longest series at once."""
+"""Plays a list of 11,000 entries through the built program, claims the longest series at once,
+and drills what's left.
+"""
 import fcntl, os, pty, select, struct, subprocess, termios, time
 
 with open("large.txt", "w") as out:
@@ -11,11 +13,14 @@ with open("large.txt", "w") as out:
 
 terminal, child_side = pty.openpty()
 fcntl.ioctl(terminal, termios.TIOCSWINSZ, struct.pack("HHHH", 24, 80, 0, 0))
-child = subprocess.Popen(
-    [os.environ["PROGRAM"], "large.txt"],
-    stdin=child_side, stdout=child_side, stderr=child_side,
-    env={**os.environ, "TERM": "xterm", "XDG_STATE_HOME": os.getcwd()},
-)
+
+
+def launch(*options):
+    return subprocess.Popen(
+        [os.environ["PROGRAM"], *options, "large.txt"],
+        stdin=child_side, stdout=child_side, stderr=child_side,
+        env={**os.environ, "TERM": "xterm", "XDG_STATE_HOME": os.getcwd()},
+    )
 
 
 def press(keys, expected):
@@ -27,6 +32,7 @@ def press(keys, expected):
     print(f"{keys!r}: {time.monotonic() - start:.2f} s")
 
 
+child = launch()
 try:
     press("", "0/11000")
     press("bok ccccc shelf 42\r", "though you typed")
@@ -36,6 +42,21 @@ try:
     press("itemm 0-9999\r", "10001/11000")
     press("\x1b", "Give up and")
     press("y", "999 forgotten")
+    press("d", "0/999")
+    press("item 0-9999\r", "this drill")
+    press("\x1b", "Give up and")
+    press("y", "999 forgotten")
+    press("a", "0/11000")
+    press("item 0\r", "✓ Item 0")
+    press("\x1b", "Give up and")
+    press("y", "10999 are weak")
+    press("q", "\x1b[?1049l")
+    assert child.wait(10) == 0
+
+    child = launch("--weak", "--only", "numbered")
+    press("", "0/9999")
+    press("item\r", "9999 still to name")
+    press("0-9999\r", "You named all 9999!")
     press("q", "\x1b[?1049l")
     assert child.wait(10) == 0
 finally:
