@@ -64,6 +64,19 @@ pub fn App.finish(edit self) {
 
 // A round in which no target was named was only a look at the answers, and isn't kept.
 pub fn App.round_to_save(self) -> (Played, Attempt)? {
+  claim (result is not none)
+    == (@phase is :finished and @record is :unsaved and not @current.named.is_empty())
+
+  // A drill is saved as a drill, with just its targets, and just those of them that weren't named.
+  claim if result is some((_, attempt)) {
+    (attempt.drilled is not none) == @current.is_drill and every id in 0..@current.list.nodes.size {
+      if @current.list.value.is_entry(id) {
+        attempt.asked_for(id) == @current.targets.has(id)
+          and attempt.forgotten.has(id) == (@current.targets.has(id) and not @current.named.has(id))
+      }
+    }
+  }
+
   if @phase is not :finished or @record is not :unsaved or @current.named.is_empty() { return none }
   played = Played { named: @current.score().named, last_groups: @last_groups }
   drilled: Set<NodeId>? = if @current.is_drill { @current.targets } else { none }

@@ -19,6 +19,21 @@ pub History is Json { is_saved = true }
 
 // A drill changes only what's weak.
 pub fn History.add(edit self, played: Played, attempt: Attempt) {
+  claim @rounds == if attempt.drilled is none { old @rounds + [played] } else { old @rounds }
+  claim @attempts == old @attempts + [attempt]
+
+  // A drill never changes which groups always come last, or whether an entry outside it is weak.
+  claim if attempt.drilled is some(targets) {
+    @always_last() == (old self).always_last() and every entry: NodeId {
+      if not targets.has(entry) { @is_weak(entry) == (old self).is_weak(entry) }
+    }
+  }
+
+  // What was just forgotten is weak.
+  claim every entry in attempt.forgotten {
+    if attempt.asked_for(entry) { @is_weak(entry) }
+  }
+
   if attempt.drilled is none { @rounds.push(played) }
   @attempts.push(attempt)
 }
@@ -37,8 +52,13 @@ pub fn History.always_last(self) -> List<NodeId> {
 
 // An entry is weak if it was forgotten in either of the last two attempts that asked for it.
 pub fn History.is_weak(self, entry: NodeId) -> Bool {
+  claim result == was_forgotten(@attempts, entry, 2)
+
   var left = 2
-  for attempt in reverse @attempts {
+  for at, attempt in reverse @attempts {
+    invariant left > 0
+      and was_forgotten(@attempts, entry, 2) == was_forgotten(@attempts[..at], entry, left)
+
     if not attempt.asked_for(entry) { continue }
     if attempt.forgotten.has(entry) { return true }
     left -= 1
@@ -46,4 +66,16 @@ pub fn History.is_weak(self, entry: NodeId) -> Bool {
   }
 
   false
+}
+
+// Says that an entry was forgotten in one of the last `times` attempts that asked for it.
+spec fn was_forgotten(attempts: [Attempt], entry: NodeId, times: Int) -> Bool {
+  last = attempts.last() else return false
+  earlier = attempts[..attempts.size - 1]
+  if times <= 0 { return false }
+  if last.drilled is some(targets) and not targets.has(entry) {
+    return was_forgotten(earlier, entry, times)
+  }
+
+  last.forgotten.has(entry) or was_forgotten(earlier, entry, times - 1)
 }

@@ -83,12 +83,15 @@ pub fn Round.answer(edit self, typed: Str) -> Outcome {
   claim result.understood == typed
     or (old @question is some(open) and result.understood == together(list, open.asked, typed))
 
-  // A reply earns whatever targets it and the question name together.
+  // The targets have no say in how an answer is judged.
+  claim result.verdict == interpret(list, old @question, typed).1
+
+  // A reply recalls whatever it and the question name together, and so earns its targets.
   claim if old @question is some(open)
       and judge.verdict(list, typed) is :too_broad(_) | :broken_range(_) | :unknown
       and said.key != letters.read(list, open.asked).key {
     every entry in judge.verdict(list, together(list, open.asked, typed)).earned() {
-      @named.has(entry) == @targets.has(entry)
+      @recalled.has(entry)
     }
   }
 
@@ -134,7 +137,7 @@ pub fn Round.answer(edit self, typed: Str) -> Outcome {
     @named == old @named
   }
 
-  (understood, verdict) = @interpret(typed)
+  (understood, verdict) = interpret(@list.value, @question, typed)
   added = @credit(verdict.earned())
   is_reply = understood != typed
   var meant = verdict.meant()
@@ -163,21 +166,40 @@ fn Round.ask(edit self, take next: Question, is_reply: Bool) {
 
 fn Round.has_target(self, entries: [NodeId]) -> Bool { entries.any(entry => @targets.has(entry)) }
 
+// A drill never makes an answer easier. Only the prover uses this, which gives one answer to a
+// drill and to a whole round that has the same question open.
+pub fn earns_as_whole_round(
+  edit drill: Round,
+  edit whole: Round,
+  typed: Str,
+  entry: NodeId,
+) -> Bool {
+  proved require identical(drill.list, whole.list) and drill.question == whole.question
+  proved require not whole.is_drill and not whole.named.has(entry) and not drill.named.has(entry)
+
+  claim result
+
+  in_drill = drill.answer(typed)
+  in_whole = whole.answer(typed)
+  in_drill.verdict == in_whole.verdict
+    and drill.named.has(entry) == (drill.targets.has(entry) and whole.named.has(entry))
+}
+
 pub fn Round.drop_question(edit self) { @question = none }
 
 // An answer that stands by itself is never taken as a reply to the question.
-fn Round.interpret(self, typed: Str) -> (Text, Verdict) {
-  alone = judge.verdict(@list.value, typed)
-  open = @question else return (typed, alone)
+fn interpret(list: Chart, question: Question?, typed: Str) -> (Text, Verdict) {
+  alone = judge.verdict(list, typed)
+  open = question else return (typed, alone)
   if alone is :named(_) | :corrected(_) | :range(_) | :unclear | :count(_, _) {
     return (typed, alone)
   }
 
-  phrase = letters.read(@list.value, typed)
-  if phrase.key == letters.read(@list.value, open.asked).key { return (typed, alone) }
+  phrase = letters.read(list, typed)
+  if phrase.key == letters.read(list, open.asked).key { return (typed, alone) }
 
   reply = if goes_first(phrase) { "{typed} {open.asked}" } else { "{open.asked} {typed}" }
-  narrowed = judge.verdict(@list.value, reply)
+  narrowed = judge.verdict(list, reply)
   is_new_subject = narrowed is :unknown | :broken_range(_) and not ranges.is_only_numbers(typed)
   if is_new_subject { (typed, alone) } else { (reply, narrowed) }
 }
@@ -186,7 +208,7 @@ fn Round.interpret(self, typed: Str) -> (Text, Verdict) {
 // where they would settle the open question, it stays open. Returns what the words could mean.
 fn Round.go_on_from_count(edit self, fresh: Question, is_reply: Bool) -> List<NodeId> {
   if not is_reply {
-    (asked, verdict) = @interpret(fresh.asked)
+    (asked, verdict) = interpret(@list.value, @question, fresh.asked)
     if verdict is :too_broad(candidates) {
       @ask(Question { asked, candidates }, is_reply: asked != fresh.asked)
     }
