@@ -1,4 +1,6 @@
 // Decides what an answer means. That never depends on what has been named so far.
+part proofs/accents
+
 import ./chart { Chart, NodeId }
 import ./formulas
 import ./letters
@@ -60,7 +62,9 @@ pub spec fn is_only_entry_like(list: Chart, entry: NodeId, answer: Phrase) -> Bo
     (list.is_entry(id) and list.has_name_like(id, answer)) == (id == entry)
   })
     and (is_only_entry_in_any_case(list, entry, answer) or is_no_entry_in_any_case(list, answer))
-    and (answer.ends_in_minus or not signs.needs_sign(list, entry))
+    and (answer.ends_in_minus
+      or not signs.needs_sign(list, entry)
+      or any name in list.nodes[entry].names { answer.is_like(name) and not name.ends_in_minus })
 }
 
 // Says that an answer is a count, such as "12 ribs". An entry's name would start with its number,

@@ -265,3 +265,10 @@ test "a drill earns just the targets that a whole round would, by ranges and rep
   targets = drawn_lists.targets_from(bones, picks)
   check_against_whole_round(bones, targets, answers.map(answer => "{answer.text}"))
 }
+
+test "a name is exact with any accents, even if its entry has a sign in another name" {
+  list = playing.list_of("Côte d'Ivoire\nPeru\nA+\nA- | A négatif")
+  for entry, typed in ["cote d'ivoire", "PÉRÛ", "à+", "a negatif"] {
+    expect judge.verdict(list, typed) == :named(entry + 1)
+  }
+}

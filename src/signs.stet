@@ -24,6 +24,10 @@ pub fn twins(
   is_given: fn(Phrase) -> Bool,
 ) -> List<NodeId> {
   claim if answer.ends_in_minus or ids.all(id => not needs_sign(list, id)) { result.is_empty() }
+  claim if ids is [only]
+      and any name in list.nodes[only].names { is_given(name) and not name.ends_in_minus } {
+    result.is_empty()
+  }
 
   var found = List<NodeId>()
   for id in ids {

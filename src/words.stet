@@ -60,6 +60,9 @@ pub type Phrase {
   claim @words == words_of(@written, @letter_places)
   claim @key == key_of(@words)
 
+  // This lets a proof look inside those calls.
+  claim words_of(@written, @letter_places) returns _ and key_of(@words) returns _
+
 // Reads a name, in which a lone I, V or X is a letter only if it comes first. `letters.read` reads
 // an answer.
 pub fn Phrase.new(written: Str) -> Phrase { Phrase.with_letters(written, [0]) }
@@ -84,7 +87,7 @@ pub fn Phrase.with_letters(written: Str, take letter_places: List<Size>) -> Phra
 // Returns whether an answer is a name, give or take its case, spacing and punctuation, and the way
 // that its numbers are written.
 pub fn Phrase.is_like(self, name: Phrase) -> Bool {
-  @key == name.key and formulas.keeps_places(self, name)
+  @key == name.key and (@key.numbers.is_empty() or formulas.keeps_places(self, name))
 }
 
 fn words_of(text: Str, letter_places: [Size]) -> List<Text> {
@@ -119,12 +122,21 @@ fn key_of(words: [Text]) -> Key {
   }
 }
 
-// Texts that differ only in what std's `fold` drops, which is case and accents, are the same name.
+// Says that two texts differ only in what std's `fold` drops, which is case and accents.
+pub spec fn differ_only_in_accents(first: Str, second: Str) -> Bool {
+  text_search.fold(unicode.nfkc(first)) == text_search.fold(unicode.nfkc(second))
+}
+
+pub spec fn has_lone_letter(text: Str) -> Bool {
+  any piece in split(plain(text)) { is_lone_letter(piece.text) }
+}
+
+// Such texts have the same words, unless an I, V or X is a letter in one and a numeral in the
+// other.
 pub proof fn case_and_accents_are_ignored(first: Phrase, second: Phrase) {
-  require text_search.fold(unicode.nfkc(first.written))
-    == text_search.fold(unicode.nfkc(second.written))
-  require first.letter_places == second.letter_places
-  claim first.key == second.key
+  require differ_only_in_accents(first.written, second.written)
+  require first.letter_places == second.letter_places or not has_lone_letter(second.written)
+  claim first.words == second.words and first.key == second.key
 }
 
 pub fn is_number(token: Str) -> Bool { not token.is_empty() and token.bytes.all(b => b.is_digit()) }
@@ -139,7 +151,16 @@ pub fn tokens(text: Str, letter_places: [Size] = []) -> List<Text> {
 }
 
 fn read_tokens(text: Str, letter_places: [Size]) -> List<Piece> {
+  // Only the places that have an I, V or X matter.
+  claim if not has_lone_letter(text) { result == read_pieces(split(plain(text)), []) }
+
   parts = split(plain(text))
+  places = letter_places.filter(at => at < parts.size and is_lone_letter(parts[at].text))
+  prove if not has_lone_letter(text) { places == [] }
+  read_pieces(parts, places)
+}
+
+fn read_pieces(parts: [Piece], letter_places: [Size]) -> List<Piece> {
   pieces = parts.map(part => part.text)
   var found = List<Piece>()
   for at, piece in pieces {
@@ -157,7 +178,7 @@ fn read_tokens(text: Str, letter_places: [Size]) -> List<Piece> {
     // as the letter xi, and not a number.
     number: Int? = if is_number(piece) and not follows_number {
       piece.to_int()
-    } else if pieces.size > 1 and not (is_lone_letter(piece) and letter_places.has(at)) {
+    } else if pieces.size > 1 and not letter_places.has(at) {
       spelled_number(piece)
     } else {
       none
