@@ -235,6 +235,7 @@ fn Round.credit(edit self, entries: [NodeId]) -> List<NodeId> {
 
   claim every entry in result { not (old @named).has(entry) }
   claim @named.size == (old @named).size + result.size
+  claim if entries.is_empty() { identical(@named, old @named) }
 
   var added = List<NodeId>()
   for entry in entries {

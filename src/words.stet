@@ -156,7 +156,6 @@ fn read_tokens(text: Str, letter_places: [Size]) -> List<Piece> {
 
   parts = split(plain(text))
   places = letter_places.filter(at => at < parts.size and is_lone_letter(parts[at].text))
-  prove if not has_lone_letter(text) { places == [] }
   read_pieces(parts, places)
 }
 

@@ -50,7 +50,4 @@ proof fn same_letters_are_enough(list: Chart, entry: NodeId, name: Phrase, answe
   require has_no_rival(list, entry, name, answer) and can_be_compared(list, answer)
   claim is_only_entry_like(list, entry, answer)
   claim not is_count(list, answer)
-
-  prove answer.is_like(name)
-  prove list.has_name_like(entry, answer)
 }
