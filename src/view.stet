@@ -26,9 +26,13 @@ fn score_line(current: Round) {
   score = current.score()
   ui.row(gap: 2, () => {
     ui.label(current.list.value.title(chart.root), style: Style { bold: true })
-    if current.is_drill { ui.label("drill", style: Style { color: :cyan, bold: true }) }
+    if current.is_drill {
+      ui.label("drill", style: Style { color: :cyan, bold: true }, width: :fixed(5))
+    }
+
     ui.progress_bar(score.named, score.total, style: chart_rows.recalled)
-    ui.label("{score.named}/{score.total}", style: Style { bold: true })
+    tally = "{score.named}/{score.total}"
+    ui.label(tally, style: Style { bold: true }, width: :fixed(tally.size))
   })
 }
 

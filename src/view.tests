@@ -240,3 +240,9 @@ test "a drill's title waits for an entry that it would give away, even one that 
   shown = frame_after(list, keys + ["ulna\r", "radius\r"]).text()
   expect shown.lines()[0].contains("1/2") and shown.contains("Radius and ulna")
 }
+
+test "a long title leaves room for the rest of a drill's top line" {
+  list = outline.parse("Red\nBlue", "Colors ".repeat(20))
+  top = play(App(list, playing.entries_of(list, ["Red"])), []).text().lines()[0] + ""
+  expect top.contains("drill") and top.contains("0/1")
+}
