@@ -1,10 +1,11 @@
 # Notes
 
 ## Open questions
-- **Does an answer that isn't in the drill close the open question?** Only if it's another subject. So
-  in a drill of the hand, "phalanges" stays open after the reply "foot", and closes after "vertebra".
-- **Have I "typed" an entry outside the drill if I misspelled it, or a range skipped it?** Yes, if a
-  whole round would have accepted it. So a title that waits for it then shows.
+- **May a hint spell out a whole name?** No, since rule 6 outranks the three characters, and covers
+  synonyms as it does for titles. So C1's hint is "C…", Hip bone's is "Hi…" since "hip" earns it, and
+  T10's is "T…", or "T1…" if I'd already typed T1. A name of one letter gets just "…", and is still weak.
+- **Is "the chart's order" that of the screen, or of the list's file?** The screen's. They differ only
+  where a group has an entry written after one of its subgroups, and that entry is hinted before theirs.
 
 ## Rules that must always hold
 1. A name that only one entry has always wins, when I type it as the list writes it, in any case.
@@ -17,8 +18,10 @@
 8. A drill never makes an answer easier. It earns just the targets that it would earn in a whole round
    with the same question open.
 9. A drill never changes which groups always come last, or whether an entry outside it is weak.
+10. A hint earns nothing, and never changes how an answer is judged.
+11. An entry that I took a hint for is weak once that round or drill is saved.
 
-A drill is a round, so rules 1 to 7 hold in it too, though only its targets are earned and counted.
+A drill is a round, so these rules hold in it too, though only its targets are earned and counted.
 
 ## Other rules
 - If two entries have exactly the same name, as the phalanges of the hand and the foot do, neither
@@ -75,7 +78,8 @@ A drill is a round, so rules 1 to 7 hold in it too, though only its targets are 
 - The list's title and its top regions always show, so an entry with the same name is given away. A
   group inside a region shows its title once it has a member named, or in a drill from the start. If
   that title has all the words of an entry's name or synonym, it also waits until I've typed that entry,
-  target or not.
+  target or not. I've typed it if a whole round would have accepted it, even if I misspelled it or a
+  range skipped it.
 - A recalled entry is shown in full, even if another's name is in it, as Nasal is in Inferior nasal
   concha.
 - A left and a right bone are one entry.
@@ -91,8 +95,16 @@ A drill is a round, so rules 1 to 7 hold in it too, though only its targets are 
 - A drill's answers are judged against the whole list. A right or broad answer with no target "isn't in
   this drill", and opens no question. Nor does a count whose words have none. A range skips the entries
   that aren't targets, and a question counts and marks only targets.
+- An answer that isn't in the drill closes the open question only if it's another subject. So in a
+  drill of the hand, "phalanges" stays open after the reply "foot", and closes after "vertebra".
 - `--only` takes a group's name or synonym, or the list's title, in any case but otherwise as it's
   written. Anything else exits with 2, before the history is read.
 - Rounds that were saved before there were drills have no bearing on what's weak.
 - With nothing weak or no history yet, `--weak` prints "Nothing to drill." and exits with 0. If the
   history can't be read, it exits with 2.
+- A hint is cut short until it no longer has all the words of a name or synonym of an entry that I
+  haven't typed, target or not. "A…" doesn't give A- away on a list that has A+ too. A hint doesn't grow
+  once it's given.
+- A hint's characters are those that I see, so a letter with its accent is one, and so is a space.
+- A hint leaves the reply to my last answer on the screen. "No more hints." takes that reply's place
+  until my next answer or Esc.
