@@ -63,6 +63,11 @@ pub fn twins_in_any_group(
   found
 }
 
+// Returns whether a text lacks the minus sign that tells a name from its twin.
+pub fn leaves_out_sign(list: Chart, text: Phrase, name: Phrase) -> Bool {
+  not twins_of_name(list, text, name).is_empty()
+}
+
 fn twins_of_name(list: Chart, answer: Phrase, name: Phrase) -> List<NodeId> {
   claim if not result.is_empty() { has_twin(list, name) and not answer.ends_in_minus }
 
