@@ -17,6 +17,7 @@ pub data App {
   typed: Text = "",
   answers: List<Text> = [],
   latest: Outcome? = none,
+  is_out_of_hints: Bool = false,   // Tab has found no target since the last answer or Esc
   last_groups: List<NodeId> = [],  // empty until a whole round is finished
   record: Record = :unsaved,
 }
@@ -42,9 +43,12 @@ pub fn App.submit(edit self) {
   if answer.is_empty() { return }
 
   @latest = @current.answer(answer)
+  @is_out_of_hints = false
   @answers.push(answer)
   if @current.score().is_complete() { @finish() }
 }
+
+pub fn App.take_hint(edit self) { @is_out_of_hints = not @current.give_hint() }
 
 pub fn App.is_mid_answer(self) -> Bool { not @typed.is_empty() or @current.question is not none }
 
@@ -54,6 +58,7 @@ pub fn App.escape(edit self) {
   @typed.clear()
   @current.drop_question()
   @latest = none
+  @is_out_of_hints = false
 }
 
 pub fn App.finish(edit self) {

@@ -15,6 +15,7 @@ pub const late = Style { color: :yellow }
 pub const always_late = Style { color: :magenta, bold: true }
 const just_lit = Style { color: :green, bold: true, reverse: true }
 const asked_about = Style { color: :yellow, bold: true }
+const hinted = Style { color: :cyan }
 
 // Every hidden name looks the same, so that its length is no hint.
 const hidden = "··"
@@ -162,9 +163,12 @@ fn with_entries(
 }
 
 fn place_of(current: Round, marks: Marks, entry: NodeId) -> Run {
-  // An entry's place shows its name just when it has been recalled or the round has ended.
+  // An entry's place shows its name just when it has been recalled or the round has ended. Until
+  // then it shows its hint if it has one, whatever question is open.
   claim if current.named.has(entry) or marks.reveals_all {
     result.text == current.list.value.title(entry)
+  } else if current.hinted.get(entry) is some(start) {
+    result.text == "{start}…"
   } else {
     result.text == hidden or result.text == "??"
   }
@@ -174,6 +178,8 @@ fn place_of(current: Round, marks: Marks, entry: NodeId) -> Run {
     Run { text: title, style: if marks.lit.has(entry) { just_lit } else { recalled } }
   } else if marks.reveals_all {
     Run { text: title, style: forgotten }
+  } else if current.hinted.get(entry) is some(start) {
+    Run { text: "{start}…", style: hinted }
   } else if current.question is some(open) and open.candidates.has(entry) {
     Run { text: "??", style: asked_about }
   } else {

@@ -1,6 +1,7 @@
-// One attempt at a list: what has been named, and the question that's waiting for a reply. A drill
-// is a round whose targets are only some of the entries.
+// One attempt at a list: what has been named or hinted, and the question that's waiting for a
+// reply. A drill is a round whose targets are only some of the entries.
 import ./chart { Chart, NodeId }
+import ./hints
 import ./judge { Verdict }
 import ./letters
 import ./ranges
@@ -18,6 +19,8 @@ pub type Round {
   pub readonly recalled: Set<NodeId> = Set(),  // every entry that has been typed, target or not
   pub readonly named: Set<NodeId> = Set(),  // the targets among those, in the order that they came
   pub readonly question: Question? = none,
+  // the start of each hinted target's name, in the order that they came, even once it's named
+  pub readonly hinted: Map<NodeId, Text> = Map(),
   given_away: List<List<NodeId>>,  // by each group's title, found once since it's slow
 }
   claim spoilers.are_all_found(@list.value, @given_away)
@@ -186,6 +189,21 @@ pub fn earns_as_whole_round(
 }
 
 pub fn Round.drop_question(edit self) { @question = none }
+
+// Returns false if there's no target to give a hint for.
+pub fn Round.give_hint(edit self) -> Bool {
+  entry = @next_to_hint() else return false
+  @hinted[entry] = hints.start_of(@list.value, @recalled, entry)
+  true
+}
+
+// The chart has a group's own entries before those of the groups inside it.
+fn Round.next_to_hint(self) -> NodeId? {
+  entries = if @question is some(open) { open.candidates } else { @targets.keys() }
+  entries
+    .filter(entry => @is_still_to_name(entry) and not @hinted.has(entry))
+    .min_by(entry => (@list.nodes[entry].parent else chart.root, entry))
+}
 
 // An answer that stands by itself is never taken as a reply to the question.
 fn interpret(list: Chart, question: Question?, typed: Str) -> (Text, Verdict) {

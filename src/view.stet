@@ -53,6 +53,11 @@ fn chart_area(state: App, columns: Size) {
     bring_into_view(rows, entry)
   }
 
+  hinted = state.current.hinted
+  if ui.has_changed("hints", "{hinted.size}") and hinted.keys().last() is some(entry) {
+    bring_into_view(rows, entry)
+  }
+
   if ui.has_changed("revealed", "{marks.reveals_all}") { ui.scroll_to("chart", 0) }
 }
 
@@ -63,7 +68,9 @@ fn bring_into_view(rows: [Row], entry: chart.NodeId) {
 }
 
 fn answer_area(edit state: App) {
-  if state.latest is some(outcome) {
+  if state.is_out_of_hints {
+    ui.label("No more hints.")
+  } else if state.latest is some(outcome) {
     ui.styled_text([feedback.on(outcome, state.current)], wraps: false)
   } else {
     ui.label("Name them all, in any order. Numbered ones can go together, as in 1-5.")
@@ -75,9 +82,10 @@ fn answer_area(edit state: App) {
     if ui.text_input("answer", edit state.typed, history: state.answers) { state.submit() }
   })
 
+  if ui.is_pressed(:tab) { state.take_hint() }
   if ui.is_pressed(:escape) { state.escape() }
   escape_does = if state.is_mid_answer() { "clear" } else { "give up" }
-  key_hints("Enter answer · ↑ earlier answer · PgUp PgDn scroll · Esc {escape_does}")
+  key_hints("Enter answer · Tab hint · ↑ earlier answer · PgUp PgDn scroll · Esc {escape_does}")
 }
 
 fn give_up_dialog(edit state: App) {

@@ -116,13 +116,15 @@ test "no screen shows a one-word name before it's recalled" (
   drawn: Outline,
   picks: [u8; 3],
   answers: [Name; 5],
+  takes_hint: [Bool; 5],
 ) {
   list = drawn.list()
   targets = each(Set.of(list.entries(chart.root)), drawn_lists.targets_from(list, picks))
   var state = App(list, targets), session = ui.Session.new((120, 16))
   _ = render(edit session, edit state)
-  for answer in answers {
+  for at, answer in answers {
     session.send_keys("{answer.text()}\r")
+    if takes_hint[at] { session.send_keys("\t") }
     screen = render(edit session, edit state).text()
     if state.phase is :finished { return }
 
@@ -245,4 +247,104 @@ test "a long title leaves room for the rest of a drill's top line" {
   list = outline.parse("Red\nBlue", "Colors ".repeat(20))
   top = play(App(list, playing.entries_of(list, ["Red"])), []).text().lines()[0] + ""
   expect top.contains("drill") and top.contains("0/1")
+}
+
+// Returns whether a line has this text, apart from its spacing.
+fn shows(screen: Str, text: Str) -> Bool {
+  screen.lines().any(line => line.words().list().join(" ").contains(text))
+}
+
+test "Tab hints at the first target that's neither named nor hinted, and earns nothing" {
+  expect shows(drill_after("Carpals", ["\t"]), "Carpals 0/8 Sca… ·· ··")
+  expect shows(drill_after("Carpals", ["\t\t"]), "Carpals 0/8 Sca… Lun… ··")
+  expect shows(drill_after("Carpals", ["\t\t", "sca\r"]), "“sca” isn't on the list.")
+  expect shows(drill_after("Carpals", ["\t\t", "sca\rlunate\r"]), "1/8 Sca… Lunate ··")
+  expect shows(drill_after("Carpals", ["\t\t", "sca\rlunate\r\t"]), "1/8 Sca… Lunate Tri… ··")
+}
+
+test "Tab leaves what's being typed, and its cursor" {
+  screen = screen_after(["frontal\r", "occ\t"])
+  expect shows(screen, "Frontal Par… ··") and shows(screen, "› occ")
+  expect shows(screen_after(["fmur", "\x1b[D".repeat(3), "\t", "e"]), "› femur")
+}
+
+test "under a question, Tab hints at a target that it marks, and leaves it open" {
+  screen = screen_after(["frontal\r", "occ\t", escape, "tarsals\r", "\t"])
+  expect shows(screen, "├ ·· 0/7 Tal… ?? ?? ?? ?? ?? ??") and shows(screen, "tarsals ›")
+  expect shows(screen_after(["cuneiform\r", "\t", "medial\r"]), "✓ Medial cuneiform")
+}
+
+test "a hint stays when a question opens or closes" {
+  expect shows(drill_after("Leg", ["\t", "leg\r"]), "Fem… ?? ?? ??")
+  expect shows(drill_after("Leg", ["leg\r", "\t", escape]), "Fem… ·· ·· ··")
+}
+
+test "the chart scrolls to a hint that's out of view" {
+  away: List<Str> = ["tarsals\r", "\x1b[5~\x1b[5~"]
+  expect not shows(screen_after(away), "??") and shows(screen_after(away + ["\t"]), "Tal…")
+  expect not shows(screen_after(["talus\r"]), "Head")
+  expect shows(screen_after(["talus\r", "\t"]), "Fro…")
+}
+
+test "a hint is in view even if it starts a new row" {
+  var state = whole_round(playing.list_of("Item \{1-40}")), session = ui.Session.new((30, 9))
+  _ = render(edit session, edit state)
+  for _ in 0..40 {
+    session.send_keys("\t")
+    screen = render(edit session, edit state).text()
+    rows = chart_rows.lay_out(state.current, Marks {}, 27)
+    latest = rows.last_where(row => row.entries.any(entry => state.current.hinted.has(entry)))
+      else panic("no hint was given")
+    expect screen.contains(latest.runs.map(run => run.text).join(""))
+  }
+}
+
+test "hints follow the chart's order, however the list, the targets or the question have it" {
+  list = playing.list_of("Body\n  Chest\n    Ribs\n      Costa\n    Sternum\n  Skin")
+  expect shows(frame_after(list, ["\t"]).text(), "Ski…")
+  expect shows(frame_after(list, ["\t\t"]).text(), "Ste…")
+
+  targets = playing.entries_of(bones, ["Leg"]).union(playing.entries_of(bones, ["Arm"]))
+  expect shows(play(App(bones, targets), ["\t"]).text(), "Hum…")
+  expect shows(drill_after("Toes", ["distal phalanges 5-3\r", "\t"]), "·· Dis… ?? ??")
+}
+
+test "with no target left, Tab says so until the next answer or Esc" {
+  none_left = "No more hints."
+  expect not shows(screen_after(["shoulder\r", "\t\t"]), none_left)
+
+  keys: List<Str> = ["shoulder\r", "\t\t\t"]
+  screen = screen_after(keys)
+  expect shows(screen, none_left) and shows(screen, "shoulder ›") and screen.count("…") == 2
+  expect not shows(screen_after(keys + [each("femur\r", escape)]), none_left)
+}
+
+test "a hint spells out no short name" {
+  expect shows(drill_after("Cervical", ["\t\t"]), "0/7 C… C… ··")
+  expect shows(drill_after("T10", ["\t"]), "0/1 T…")
+  expect shows(drill_after("T10", ["\t", "t1\r"]), "0/1 T…")
+  expect shows(drill_after("T10", ["t1\r", "\t"]), "0/1 T1…")
+  expect shows(frame_after(playing.list_of("Q\nZ"), ["\t"]).text(), "0/2 … ··")
+}
+
+test "Tab gives no hint on a final chart, or while it's asked whether to give up" {
+  expect screen_after([escape, "\t"]) == screen_after([escape])
+  expect screen_after([escape, "\t", "n", "ulna\r"]) == screen_after(["ulna\r"])
+  expect screen_after([escape, "y", "\t"]) == screen_after([escape, "y"])
+}
+
+test "each new round or drill starts with no hints" {
+  key = each("d", "r", "a")
+  expect drill_after("Arm", ["ulna\r", "\t\t\t", escape, "y", key])
+    == drill_after("Arm", ["ulna\r", escape, "y", key])
+}
+
+test "a hint keeps a name's accents" {
+  list = playing.list_of("Os\n  Tête\n    Étrier\n    Enclume")
+  expect shows(frame_after(list, ["\t\t"]).text(), "Tête 0/2 Étr… Enc…")
+}
+
+test "the line of keys mentions Tab, within 80 columns" {
+  expect hints_on(screen_after([]))
+    == "Enter answer · Tab hint · ↑ earlier answer · PgUp PgDn scroll · Esc give up"
 }
