@@ -72,12 +72,15 @@ pub fn App.round_to_save(self) -> (Played, Attempt)? {
   claim (result is not none)
     == (@phase is :finished and @record is :unsaved and not @current.named.is_empty())
 
-  // A drill is saved as a drill, with just its targets, and just those of them that weren't named.
+  // A drill is saved as a drill, with just its targets, and just those of them that were hinted or
+  // weren't named.
   claim if result is some((_, attempt)) {
     (attempt.drilled is not none) == @current.is_drill and every id in 0..@current.list.nodes.size {
       if @current.list.value.is_entry(id) {
         attempt.asked_for(id) == @current.targets.has(id)
-          and attempt.forgotten.has(id) == (@current.targets.has(id) and not @current.named.has(id))
+          and attempt.forgotten.has(id)
+            == (@current.targets.has(id)
+              and (@current.hinted.has(id) or not @current.named.has(id)))
       }
     }
   }
@@ -85,7 +88,8 @@ pub fn App.round_to_save(self) -> (Played, Attempt)? {
   if @phase is not :finished or @record is not :unsaved or @current.named.is_empty() { return none }
   played = Played { named: @current.score().named, last_groups: @last_groups }
   drilled: Set<NodeId>? = if @current.is_drill { @current.targets } else { none }
-  (played, Attempt { drilled, forgotten: @current.unnamed() })
+  forgotten = @current.unnamed().union(Set.of(@current.hinted.keys()))
+  (played, Attempt { drilled, forgotten })
 }
 
 pub fn App.always_last(self) -> List<NodeId> {

@@ -220,3 +220,64 @@ test "drills and a round that end at the same time are all kept" with scenarios 
     expect saved.attempts.map(attempt => attempt.forgotten.size).sorted() == [2, 31, 119]
   })
 }
+
+test "a hinted entry is judged and scored like any other, but it's weak" with scenarios {
+  on_machine(() => {
+    program = start("--only leg", "0/4")
+    press(program, "femur\rpatella\r\t\t", "Tib…  Fib…")
+    press(program, "\t", "No more hints.")
+    press(program, "fibia\r", "is close to more than one name")
+    press(program, "shinbone\rfibula\r", "2 are weak")
+    expect top_line(program).ends_with("4/4")
+    expect not screen(program).contains("✗") and not screen(program).contains("d drill")
+  })
+}
+
+test "d leaves out a hinted entry that was named, and --weak takes it" with scenarios {
+  on_machine(() => {
+    program = start("--only arm", "0/3")
+    press(program, "humerus\r\t", "Rad…")
+    give_up(program, ["radius"], "2 are weak")
+    expect top_line(program).ends_with("2/3")
+    expect has_line(program, "└ Arm 2/3 Humerus Radius ✗Ulna")
+
+    press(program, "d", "0/1")
+    expect has_line(program, "└ Arm 0/1 ··")
+    press(start("--weak", "0/2"), "radius\rulna\r", "You named all 2!")
+  })
+}
+
+test "a drill with hints but no target named isn't saved" with scenarios {
+  on_machine(() => {
+    program = start("--only arm", "0/3")
+    press(program, "\t", "Hum…")
+    give_up(program, [], "✗Humerus")
+    press(program, "r", "Tab hint")
+    expect has_line(program, "└ Arm 0/3 ·· ·· ··")
+    expect read_file(skeleton_history) is none and run_command("--weak") == nothing_to_drill
+  })
+}
+
+test "hints in a whole round change nothing on its final chart but what's weak" with scenarios {
+  (hints, weak) = each(("", "7 are weak"), ("\t\t\t\t", "9 are weak"))
+  on_machine(() => {
+    program = start("body.txt", "0/10")
+    give_up(program, ["ulna", "femur", "tibia"], "7 are weak")
+    press(program, "r{hints}", "0/10")
+    give_up(program, ["ulna", "femur", "tibia"], weak)
+    expect screen(program).count("✗") == 7 and has_line(program, "3 named, 7 forgotten")
+    expect has_line(program, "Recent scores: 3 → 3")
+    expect has_line(program, "▼ Always last (2 rounds): Ribs")
+  })
+}
+
+test "a hinted entry stays weak until it's been named twice unaided" with scenarios {
+  on_machine(() => {
+    program = start("--only arm", "0/3")
+    press(program, "\t", "Hum…")
+    for weak in ["2 are weak", "2 are weak", "1 is weak"] {
+      give_up(program, ["humerus", "radius"], weak)
+      press(program, "r", "0/3")
+    }
+  })
+}

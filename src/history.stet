@@ -4,7 +4,8 @@ import ./chart { NodeId }
 
 pub data Played { named: Size, last_groups: List<NodeId> }
 
-// What a round or a drill forgot. `drilled` has a drill's targets, and is none for a whole round.
+// What a round or a drill forgot, which includes what it needed a hint for. `drilled` has a drill's
+// targets, and is none for a whole round.
 pub data Attempt { drilled: Set<NodeId>?, forgotten: Set<NodeId> }
 
 pub fn Attempt.asked_for(self, entry: NodeId) -> Bool {
