@@ -48,7 +48,13 @@ pub fn App.submit(edit self) {
   if @current.score().is_complete() { @finish() }
 }
 
-pub fn App.take_hint(edit self) { @is_out_of_hints = not @current.give_hint() }
+pub fn App.take_hint(edit self) {
+  // Tab leaves what's being typed, what has been named and the open question.
+  claim @typed == old @typed and @phase == old @phase
+  claim @current.named == (old @current).named and @current.question == (old @current).question
+
+  @is_out_of_hints = not @current.give_hint()
+}
 
 pub fn App.is_mid_answer(self) -> Bool { not @typed.is_empty() or @current.question is not none }
 
@@ -90,6 +96,18 @@ pub fn App.round_to_save(self) -> (Played, Attempt)? {
   drilled: Set<NodeId>? = if @current.is_drill { @current.targets } else { none }
   forgotten = @current.unnamed().union(Set.of(@current.hinted.keys()))
   (played, Attempt { drilled, forgotten })
+}
+
+// An entry that I took a hint for is weak once its round or drill is saved. Only the prover uses
+// this, which adds a round to any history.
+pub fn is_weak_once_saved(state: App, edit past: History, entry: NodeId) -> Bool {
+  proved require state.current.hinted.has(entry)
+
+  claim result
+
+  (played, attempt) = state.round_to_save() else return true
+  past.add(played, attempt)
+  past.is_weak(entry)
 }
 
 pub fn App.always_last(self) -> List<NodeId> {

@@ -39,6 +39,12 @@ pub type Round {
       and every id in old @named { @named.has(id) }
   }
 
+  // Only targets are hinted, and a hint lasts as long as the round.
+  claim every id, _ in @hinted { @targets.has(id) }
+  claim every method {
+    every id, start in old @hinted { @hinted.get(id) == start }
+  }
+
 // `understood` is the answer with any question that it replied to, and `added` is what it earned
 // for the first time. An answer is outside a drill if it's about entries, but about no target.
 pub data Outcome { understood: Text, verdict: Verdict, added: List<NodeId>, is_outside: Bool }
@@ -192,9 +198,36 @@ pub fn Round.drop_question(edit self) { @question = none }
 
 // Returns false if there's no target to give a hint for.
 pub fn Round.give_hint(edit self) -> Bool {
+  // A hint earns nothing, and leaves the question and all that decides which titles show.
+  claim identical(self, Round { ..old self, hinted: @hinted })
+
+  // One hint is given whenever there's a target for it, and only to such a target.
+  claim result == any id in @targets { (old self).may_hint(id) }
+  claim @hinted.size == (old @hinted).size + if result { 1 } else { 0 }
+  claim every id, _ in @hinted { (old @hinted).has(id) or (old self).may_hint(id) }
+
   entry = @next_to_hint() else return false
   @hinted[entry] = hints.start_of(@list.value, @recalled, entry)
   true
+}
+
+// Says that a target is neither named nor hinted, and that any open question marks it.
+spec fn Round.may_hint(self, id: NodeId) -> Bool {
+  is_marked = if @question is some(open) { open.candidates.has(id) } else { true }
+  @targets.has(id) and not @named.has(id) and not @hinted.has(id) and is_marked
+}
+
+// A hint never changes how an answer is judged. Only the prover uses this, which gives one answer
+// to two rounds that differ only in their hints.
+pub fn earns_as_without_hints(edit aided: Round, edit unaided: Round, typed: Str) -> Bool {
+  proved require identical(aided.list, unaided.list) and aided.question == unaided.question
+  proved require aided.targets == unaided.targets and aided.named == unaided.named
+
+  claim result
+
+  with_hints = aided.answer(typed)
+  without_hints = unaided.answer(typed)
+  with_hints.verdict == without_hints.verdict and aided.named == unaided.named
 }
 
 // The chart has a group's own entries before those of the groups inside it.
