@@ -45,6 +45,14 @@ pub type Round {
     every id, start in old @hinted { @hinted.get(id) == start }
   }
 
+  // A hint is the start of its own entry's name, and shows no name that hasn't been recalled.
+  claim every id, start in @hinted { @list.value.title(id).starts_with(start) }
+  claim every _, start in @hinted {
+    every id in 0..@list.nodes.size {
+      if @list.value.is_entry(id) and hints.shows_name(@list.value, start, id) { @recalled.has(id) }
+    }
+  }
+
 // `understood` is the answer with any question that it replied to, and `added` is what it earned
 // for the first time. An answer is outside a drill if it's about entries, but about no target.
 pub data Outcome { understood: Text, verdict: Verdict, added: List<NodeId>, is_outside: Bool }

@@ -65,6 +65,8 @@ pub fn twins_in_any_group(
 
 // Returns whether a text lacks the minus sign that tells a name from its twin.
 pub fn leaves_out_sign(list: Chart, text: Phrase, name: Phrase) -> Bool {
+  claim if result { name.ends_in_minus }
+
   not twins_of_name(list, text, name).is_empty()
 }
 
