@@ -1,6 +1,6 @@
 #!/usr/bin/env python3
 """Plays a list of 11,000 entries through the built program, claims the longest series at once,
-and drills what's left.
+takes hints, and drills what's left.
 """
 import fcntl, os, pty, select, struct, subprocess, termios, time
 
@@ -29,7 +29,7 @@ def press(keys, expected):
     while expected.encode() not in seen:
         assert select.select([terminal], [], [], 120)[0], f"it didn't show {expected}"
         seen += os.read(terminal, 65536)
-    print(f"{keys!r}: {time.monotonic() - start:.2f} s")
+    print(f"{keys[:20]!r}: {time.monotonic() - start:.2f} s")
 
 
 child = launch()
@@ -39,15 +39,18 @@ try:
     press("500 books\r", "count isn't enough")
     press("item\r", "10000 still to name")
     press("0-4999\r", "5000 more")
+    press("\t", "Ite…")
     press("itemm 0-9999\r", "10001/11000")
     press("\x1b", "Give up and")
     press("y", "999 forgotten")
     press("d", "0/999")
+    press("\t" * 1000, "more hints.")  # The N is on the screen already, so it isn't sent again.
     press("item 0-9999\r", "this drill")
     press("\x1b", "Give up and")
     press("y", "999 forgotten")
     press("a", "0/11000")
     press("item 0\r", "✓ Item 0")
+    press("\t", "Ite…")
     press("\x1b", "Give up and")
     press("y", "10999 are weak")
     press("q", "\x1b[?1049l")
