@@ -1,5 +1,6 @@
 // Plays a round for a test. Its answers are written in one text, with a semicolon between each two.
 import ./chart { Chart, NodeId }
+import ./feedback
 import ./outline
 import ./round { Round }
 
@@ -34,4 +35,15 @@ pub fn places(list: Chart, answers: Str) -> List<Text> {
   after(list, answers).named.keys().map(entry => {
     "{list.title(list.groups_around(entry)[0])}: {list.title(entry)}"
   })
+}
+
+// Returns what the quiz says to the last of the answers.
+pub fn last_reply(list: Chart, answers: Str) -> Text {
+  var current = Round(Frozen.of(list)), reply = ""
+  for typed in answers.split(';') {
+    outcome = current.answer(typed)
+    reply = feedback.on(outcome, current).text
+  }
+
+  reply
 }
