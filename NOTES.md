@@ -12,7 +12,8 @@
 2. A misspelling is accepted only when it's close to exactly one entry.
 3. Each entry counts once, however many of its synonyms I type, and I never lose one.
 4. Every group's total equals the sum of its parts.
-5. A broad answer or a count earns nothing, and a range earns just the numbers that I gave.
+5. A broad answer or a count earns nothing, and a range earns just the numbers that I gave. That holds
+   even if I type the broad answer after another that it doesn't narrow.
 6. No entry's name is shown to me before I've recalled it or ended the round.
 7. A round that was saved is never lost or overwritten.
 8. A drill never makes an answer easier. It earns just the targets that it would earn in a whole round
@@ -58,6 +59,9 @@ A drill is a round, so these rules hold in it too, though only its targets are e
 - A question stays open until its targets are all named, another subject is typed, or Esc is pressed.
   An answer that stands by itself is never taken as a reply. A reply such as "second quadrant" is put
   before the question's words, and any other after them.
+- A broad answer is another subject if it would fit the question only by parting a word from the one
+  that it was said of, or by counting a repeated word twice. So after "middle phalanx of the finger",
+  "distal" and "middle phalanx" bring their own questions, while "middle" and "middle finger" are replies.
 - A group's name is a reply if it can be. So while "ribs" is open, "thoracic" and then "1-12" earn the
   ribs and not the vertebrae. The prompt shows "ribs thoracic".
 - A range may run backward. It's all or nothing, and entries in it that are already named are skipped.

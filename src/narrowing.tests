@@ -1,4 +1,4 @@
-import ./playing { after, earned, last_reply, places }
+import ./playing { after, earned, last_reply, list_of, places }
 import ./skeleton
 
 const bones = skeleton.load()
@@ -23,6 +23,34 @@ test "a broad answer that narrows the question is still a reply" {
   expect places(bones, "phalanx;distal phalanx;toe;3") == ["Toes: Distal phalanx 3"]
 }
 
+test "middle is the finger's only if it was said of the finger" {
+  expect earned(
+    bones,
+    each(
+      "finger;middle phalanx;distal",
+      "middle phalanx;distal phalanx;finger",
+      "middle phalanx;middle phalanx of the hand;finger",
+      "middle;middle phalanx of the finger",
+      "middle;middle finger;phalanx",
+      "phalanx, middle;finger;distal",
+      "finger;finger phalanx, middle;finger;middle phalanges of the finger",
+    ),
+  ) == []
+
+  expect earned(bones, each("finger;middle;distal phalanx", "distal phalanx;middle;finger"))
+    == ["Distal phalanx 3"]
+  expect earned(bones, "finger;middle phalanx;" + each("middle", "middle finger"))
+    == ["Middle phalanx 3"]
+}
+
+test "a reply may repeat the question's words, or go between them" {
+  expect earned(bones, "finger;middle phalanx;middle phalanx 2-5").size == 4
+  expect earned(bones, "finger;middle;phalanx 5") == ["Middle phalanx 5"]
+
+  knee = list_of("Lateral ligament of ankle\nLateral collateral ligament")
+  expect earned(knee, "lateral ligament;collateral") == ["Lateral collateral ligament"]
+}
+
 // Broad answers about the phalanges, and what each of them says to a person.
 table Vague     | text: Str                        | level: Str | digit: Int? | group: Str {
   phalanx       | "phalanx"                        | ""         | none        | ""
@@ -44,6 +72,7 @@ table Vague     | text: Str                        | level: Str | digit: Int? | 
   third         | "middle finger"                  | ""         | 3           | "Fingers"
   third_phalanx | "middle finger phalanx"          | ""         | 3           | "Fingers"
   third_of      | "phalanx of the middle finger"   | ""         | 3           | "Fingers"
+  fourth        | "ring finger"                    | ""         | 4           | "Fingers"
   fifth         | "little finger"                  | ""         | 5           | "Fingers"
 }
 

@@ -4,13 +4,15 @@ import ./chart { Chart, NodeId }
 import ./hints
 import ./judge { Verdict }
 import ./letters
+import ./narrowing { Broad }
 import ./ranges
 import ./spoilers
 import ./tallies { Tally }
 import ./words { Phrase }
 
 // `asked` is a broad answer, and `candidates` are the entries that it could mean, targets or not.
-pub data Question { asked: Text, candidates: List<NodeId> }
+// If it was joined from several answers, `parts` has each of them.
+pub data Question { asked: Text, candidates: List<NodeId>, parts: List<Text> = [] }
 
 pub type Round {
   pub readonly list: Frozen<Chart>,
@@ -83,6 +85,13 @@ fn together(list: Chart, asked: Str, reply: Str) -> Text {
   }
 }
 
+// Says that an answer is broad, and doesn't narrow the question.
+spec fn changes_subject(list: Chart, open: Question, typed: Str) -> Bool {
+  joined = judge.verdict(list, together(list, open.asked, typed)).meant()
+  judge.verdict(list, typed) is :too_broad(candidates)
+    and not open.is_narrowed_by(list, Question { asked: typed, candidates }, joined)
+}
+
 pub fn Round.answer(edit self, typed: Str) -> Outcome {
   spec list = (old @list).value
   spec said = letters.read(list, typed)
@@ -103,9 +112,15 @@ pub fn Round.answer(edit self, typed: Str) -> Outcome {
   // The targets have no say in how an answer is judged.
   claim result.verdict == interpret(list, old @question, typed).1
 
-  // A reply recalls whatever it and the question name together, and so earns its targets.
+  // A broad answer that doesn't narrow the question is judged alone, and so earns nothing.
+  claim if old @question is some(open) and changes_subject(list, open, typed) {
+    result.understood == typed and @recalled == old @recalled
+  }
+
+  // Any other reply recalls whatever it and the question name together, and so earns its targets.
   claim if old @question is some(open)
       and judge.verdict(list, typed) is :too_broad(_) | :broken_range(_) | :unknown
+      and not changes_subject(list, open, typed)
       and said.key != letters.read(list, open.asked).key {
     every entry in judge.verdict(list, together(list, open.asked, typed)).earned() {
       @recalled.has(entry)
@@ -159,7 +174,7 @@ pub fn Round.answer(edit self, typed: Str) -> Outcome {
   is_reply = understood != typed
   var meant = verdict.meant()
   match verdict {
-    :too_broad(candidates) => @ask(Question { asked: understood, candidates }, is_reply)
+    :too_broad(candidates) => @ask(@question_after(typed, understood, candidates), is_reply)
     :count(subject, candidates) =>
       meant = @go_on_from_count(Question { asked: subject, candidates }, is_reply)
     // A question stays open after a reply, so that "lateral" can follow "medial".
@@ -174,6 +189,16 @@ pub fn Round.answer(edit self, typed: Str) -> Outcome {
     added,
     is_outside: not meant.is_empty() and not @has_target(meant),
   }
+}
+
+fn Round.question_after(self, typed: Str, asked: Str, take candidates: List<NodeId>) -> Question {
+  var parts = List<Text>()
+  if asked != typed and @question is some(open) {
+    parts = if open.parts.is_empty() { [open.asked] } else { open.parts }
+    parts.push(typed)
+  }
+
+  Question { asked, candidates, parts }
 }
 
 // A question with no target isn't opened. It's still another subject, unless it came as a reply.
@@ -259,9 +284,19 @@ fn interpret(list: Chart, question: Question?, typed: Str) -> (Text, Verdict) {
 
   reply = if goes_first(phrase) { "{typed} {open.asked}" } else { "{open.asked} {typed}" }
   narrowed = judge.verdict(list, reply)
-  is_new_subject = narrowed is :unknown | :broken_range(_) and not ranges.is_only_numbers(typed)
+  is_new_subject = (narrowed is :unknown | :broken_range(_) and not ranges.is_only_numbers(typed))
+    or (alone is :too_broad(candidates)
+      and not open.is_narrowed_by(list, Question { asked: typed, candidates }, narrowed.meant()))
   if is_new_subject { (typed, alone) } else { (reply, narrowed) }
 }
+
+// `next` is the question that a broad answer would bring alone. If the two mean nothing together,
+// there's nothing to rule out.
+fn Question.is_narrowed_by(self, list: Chart, next: Question, joined: [NodeId]) -> Bool {
+  joined.is_empty() or narrowing.narrows(list, @broad(list), next.broad(list), joined)
+}
+
+fn Question.broad(self, list: Chart) -> Broad { Broad(list, @asked, @parts, @candidates) }
 
 // The quiz goes on as if just a count's words had been typed, except that they earn nothing. So
 // where they would settle the open question, it stays open. Returns what the words could mean.
@@ -269,7 +304,7 @@ fn Round.go_on_from_count(edit self, fresh: Question, is_reply: Bool) -> List<No
   if not is_reply {
     (asked, verdict) = interpret(@list.value, @question, fresh.asked)
     if verdict is :too_broad(candidates) {
-      @ask(Question { asked, candidates }, is_reply: asked != fresh.asked)
+      @ask(@question_after(fresh.asked, asked, candidates), is_reply: asked != fresh.asked)
     }
 
     if verdict is not :count(_, _) { return verdict.meant() }
