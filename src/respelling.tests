@@ -1,6 +1,9 @@
+import ./chart { Chart }
+import ./drawn_lists { Outline }
 import ./judge
 import ./playing { after, drilled, earned, last_reply, list_of }
 import ./skeleton
+import ./words
 
 const bones = skeleton.load()
 
@@ -23,4 +26,66 @@ test "it's that answer as a question and as a reply too" {
 test "other misspellings are accepted or refused as before" {
   expect earned(bones, "humerous;sacrel;uncifrom") == ["Humerus", "Sacrum", "Hamate"]
   expect judge.verdict(bones, each("fibia", "tarus")) == :unclear
+}
+
+// Returns each run of words in a name that's a broad answer, and has no number.
+fn broad_answers(list: Chart) -> List<Text> {
+  var runs = Set<Text>()
+  for name in list.nodes.flat_map(node => node.names) {
+    lettered = name.words.filter(word => not words.is_number(word))
+    for start in 0..lettered.size {
+      for end in start + 1..=lettered.size { runs.add(lettered[start..end].join(" ")) }
+    }
+  }
+
+  runs.keys().filter(run => judge.verdict(list, run) is :too_broad(_))
+}
+
+const vague = broad_answers(bones)
+
+type Slip = dropped | added(Letter) | changed(Letter) | swapped | split
+type Letter = a | e | i | l | s | u
+
+// Words of three letters or fewer get no slips, so this leaves them alone.
+fn with_slip(text: Str, slip: Slip, at: Size) -> Text? {
+  (before, rest) = (text[..at], text[at..])
+  word = (before.cut_last(' ').1 else before) + rest.cut(' ').0
+  if word.size < 5 or rest.starts_with(" ") { return none }
+  match slip {
+    :dropped => before + rest[1..]
+    :added(letter) => before + letter.name + rest
+    :changed(letter) => before + letter.name + rest[1..]
+    :swapped if rest.cut(' ').0.size > 1 => before + rest[1..2] + rest[..1] + rest[2..]
+    :swapped => none
+    :split => before + " " + rest
+  }
+}
+
+// No entry is nearer than one slip, unless the slip happens to spell its name.
+fn check_slips_in(list: Chart, broad: Str, slip: Slip) {
+  for at in 0..broad.size {
+    typed = with_slip(broad, slip, at) else continue
+    expect judge.verdict(list, typed) is not :corrected(_)
+  }
+}
+
+test "one slip in any of the skeleton's broad answers earns nothing" {
+  slip = each(Slip.dropped, :swapped, :split, :added(:s), :changed(:e), :changed(:u))
+  for broad in vague { check_slips_in(bones, broad, slip) }
+}
+
+test "nor does it on any list" (drawn: Outline, slip: Slip) {
+  list = drawn.list()
+  for broad in broad_answers(list) { check_slips_in(list, broad, slip) }
+}
+
+test "before or after a group's name, a misspelled broad answer still earns nothing" {
+  broad = each("cuneiform", "lateral", "medial", "finger distal phalanx", "toe distal phalanx")
+  group = each("wrist", "hand", "spine", "ankle", "skeleton")
+  for slip in [Slip.dropped, :swapped, :changed(:u)] {
+    for at in 0..broad.size {
+      typed = with_slip(broad, slip, at) else continue
+      expect earned(bones, "{group};{typed}") == [] and earned(bones, "{typed};{group}") == []
+    }
+  }
 }
