@@ -13,7 +13,7 @@
 3. Each entry counts once, however many of its synonyms I type, and I never lose one.
 4. Every group's total equals the sum of its parts.
 5. A broad answer or a count earns nothing, and a range earns just the numbers that I gave. That holds
-   even if I type the broad answer after another that it doesn't narrow.
+   even if I misspell the broad answer, or type it after another that it doesn't narrow.
 6. No entry's name is shown to me before I've recalled it or ended the round.
 7. A round that was saved is never lost or overwritten.
 8. A drill never makes an answer easier. It earns just the targets that it would earn in a whole round
@@ -29,6 +29,9 @@ A drill is a round, so these rules hold in it too, though only its targets are e
   wins, and the quiz asks which is meant.
 - A misspelling is refused if it's close to a group's name as well as an entry's, as "tarus" is to
   Tarsus and Talus. Entries that are already named still count as rivals.
+- A misspelling that's close to one entry earns it only if every broad answer takes more slips. If one
+  takes fewer, it's that answer, and no question or reply turns it back into the entry. If the two are
+  equally near, it's refused as close to more than one name.
 - A word that the list itself uses is never taken for a misspelling of another, and nor is "and". A
   number in digits is never corrected, and one that's spelled out gets one slip, as in "twelth".
 - If a name's first word is a single letter, a misspelling has to keep it, so "chromosomes" and "z

@@ -7,6 +7,7 @@ import ./letters
 import ./meaning
 import ./ranges { NumberRange }
 import ./reading { Reading }
+import ./respelling
 import ./signs
 import ./typos
 import ./words { Phrase }
@@ -363,11 +364,16 @@ fn by_likeness(list: Chart, answer: Phrase) -> Verdict {
   claim is_fair(list, answer, result)
   claim if is_only_group_name(list, answer) { result is :too_broad(_) }
 
+  as_spelled(list, answer) else by_spelling(list, answer) else :unknown
+}
+
+fn as_spelled(list: Chart, answer: Phrase) -> Verdict? {
+  claim if result is some(given) { is_fair(list, answer, given) }
+  claim if is_only_group_name(list, answer) { result is some(:too_broad(_)) }
+
   groups = list.ids_where(id => list.has_name_like(id, answer))
   ask_which(list, groups + signs.twins(list, answer, groups, name => answer.is_like(name)))
     else by_words(list, answer)
-    else by_spelling(list, answer)
-    else :unknown
 }
 
 fn by_words(list: Chart, answer: Phrase) -> Verdict? {
@@ -401,6 +407,7 @@ fn by_spelling(list: Chart, answer: Phrase) -> Verdict? {
   // A name whose numbers are out of place isn't what was meant, though it still counts as a rival.
   likely = close.filter(id => places_numbers(list, id, answer, forgiving))
   if close is [only] and list.is_entry(only) and not likely.is_empty() {
+    if by_nearer_broad_answer(list, answer, forgiving, only) is some(broad) { return broad }
     if forgiving.contradicts(list, only) { return :unknown }
     twins = signs.twins_in_any_group(list, answer, close, name => {
       forgiving.covers(name) or is_close_as_whole(answer, name)
@@ -411,6 +418,38 @@ fn by_spelling(list: Chart, answer: Phrase) -> Verdict? {
 
   if likely.any(id => list.is_entry(id)) { return :unclear }
   ask_which(list, likely + list.ids_where(id => forgiving.could_mean(list, id)))
+}
+
+// "Cuniform" is two slips from "unciform" and one from "cuneiform", and so is that broad answer.
+// Where the two are equally near, it's neither.
+fn by_nearer_broad_answer(
+  list: Chart,
+  answer: Phrase,
+  forgiving: Reading,
+  entry: NodeId,
+) -> Verdict? {
+  claim result is none | some(:too_broad(_)) | some(:unclear)
+
+  var spellings = respelling.word_by_word(list, answer, forgiving, entry)
+  for name in list.nodes[entry].names {
+    if is_close_as_whole(answer, name) { spellings.push(respelling.to_whole(answer, name)) }
+  }
+
+  // Spaces are ignored only if the entry needs that too, or "vitami c" would be a slip for
+  // "vitamin".
+  if not forgiving.names(list, entry) { spellings += respelling.as_whole(list, answer) }
+
+  // There's none if one word has to stand for two of the entry's, and then any other is nearer.
+  to_entry = spellings.filter(meant => meant.names(list, entry)).map(meant => meant.slips).min()
+  for meant in spellings.sorted_by(spelling => spelling.slips) {
+    if to_entry is some(slips) and meant.slips > slips { break }
+    if meant.names(list, entry) { continue }
+    if (by_name(list, meant.answer) else as_spelled(list, meant.answer)) is some(:too_broad(ids)) {
+      return if meant.slips == to_entry { :unclear } else { :too_broad(ids) }
+    }
+  }
+
+  none
 }
 
 // Returns whether an answer that's close to a node has each number in its place.

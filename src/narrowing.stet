@@ -3,6 +3,7 @@
 // Here each word stays with the one that it was said of.
 import ./chart { Chart, NodeId }
 import ./letters
+import ./reading { Reading }
 import ./typos
 import ./words { Phrase }
 
@@ -10,7 +11,7 @@ import ./words { Phrase }
 data Pair { word: Text, next: Text }
 
 // A broad answer, and the entries that it could mean by itself.
-pub type Broad { words: List<Text>, pairs: List<Pair>, candidates: List<NodeId> }
+pub type Broad { text: Text, words: List<Text>, pairs: List<Pair>, candidates: List<NodeId> }
 
 // `parts` are the answers that were joined to make it. A word that was said of another in one of
 // them stays so, whatever it now stands beside.
@@ -18,7 +19,7 @@ pub fn Broad.new(list: Chart, whole: Str, parts: [Text], take candidates: List<N
   said = letters.read(list, whole).words
   firm = parts.flat_map(part => pairs_in(list, letters.read(list, part).words, candidates))
   loose = pairs_in(list, said, candidates).filter(pair => firm.all(own => own.word != pair.word))
-  Broad { words: said, pairs: firm + loose, candidates }
+  Broad { text: whole, words: said, pairs: firm + loose, candidates }
 }
 
 // A word is said of the one after it if a candidate has those two together, or else of the one
@@ -44,10 +45,31 @@ fn pairs_in(list: Chart, typed: [Text], candidates: [NodeId]) -> List<Pair> {
 // `joined` has the entries that the two would mean together.
 pub fn narrows(list: Chart, question: Broad, reply: Broad, joined: [NodeId]) -> Bool {
   said = question.words + reply.words
-  ruled_out = question.rules_out(list, joined, said).union(reply.rules_out(list, joined, said))
+  var ruled_out = question.rules_out(list, joined, said).union(reply.rules_out(list, joined, said))
+
+  // A word such as "four" is misspelled only while it's by itself.
+  if is_misspelled(list, "{question.text} {reply.text}") {
+    ruled_out.extend(question.could_not_mean(list, joined) + reply.could_not_mean(list, joined))
+  }
+
   echoes = echoed_words(list, question, reply)
   joined.any(entry => not ruled_out.has(entry))
     and not joined.any(entry => needs_echo(list.nodes[entry].names, echoes, said))
+}
+
+// An answer isn't respelled to suit the other, so "wrist" can't make "cuniform" Hamate. One that's
+// spelled right may still be a group's word, as "thoracic" is for the ribs.
+fn Broad.could_not_mean(self, list: Chart, entries: [NodeId]) -> List<NodeId> {
+  others = Set.of(entries).difference(Set.of(@candidates)).keys()
+  if is_misspelled(list, @text) { return others }
+  strict = Reading.strict(letters.read(list, @text))
+  others.filter(entry => {
+    not ([entry] + list.groups_around(entry)).any(id => strict.describes(list, id))
+  })
+}
+
+fn is_misspelled(list: Chart, text: Str) -> Bool {
+  Reading.forgiving(letters.read(list, text), list) is not none
 }
 
 // Returns the entries that have a pair's first word apart from its second, and are named like a

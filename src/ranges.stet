@@ -6,11 +6,9 @@ pub data Span { first: Int, last: Int } where first <= last
 // `before` and `after` are the words on each side of the numbers.
 pub data NumberRange { before: List<Text>, spans: List<Span>, after: List<Text> }
 
-// Returns the answer that names just one of the numbers. The numerals are digits by now, so any I,
-// V or X is a letter.
+// Returns the answer that names just one of the numbers.
 pub fn NumberRange.member(self, number: Int) -> Phrase {
-  tokens = @before + ["{number}"] + @after
-  Phrase.with_letters(tokens.join(" "), List.filled_by(tokens.size, at => at))
+  Phrase.of_words(@before + ["{number}"] + @after)
 }
 
 // Returns whether a name has these numbers in it, as "War of 1914-1918" does.

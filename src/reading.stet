@@ -86,6 +86,16 @@ fn with_singulars(answer: Phrase, take choice: List<Text>) -> List<Text> {
   choice + singulars
 }
 
+// Returns the words that the one at this place may be a slip for, or just that word if it's right.
+pub fn Reading.meanings(self, at: Size) -> List<Text> {
+  if @choices[at].has(@typed[at]) { [@typed[at]] } else { @choices[at] }
+}
+
+// The same, without those that are foreign to a node.
+pub fn Reading.meanings_for(self, list: Chart, id: NodeId, at: Size) -> List<Text> {
+  @meanings(at).filter(meant => meant == @typed[at] or belongs(list, id, [meant]))
+}
+
 // Returns whether the answer uses a word of the node's own, and none that's foreign to it.
 pub fn Reading.describes(self, list: Chart, id: NodeId) -> Bool {
   require id < list.nodes.size

@@ -21,6 +21,19 @@ test "it's that answer as a question and as a reply too" {
   expect earned(bones, answers) == ["Medial cuneiform", "Lateral cuneiform"]
   expect after(bones, answers).question is not none
   expect earned(bones, each("wrist;cuniform", "cuniform;wrist", "spine;latral")) == []
+
+  // Together these are two slips from "middle cuneiform".
+  expect earned(bones, "girdle;cunei form") == []
+  expect earned(bones, "ribbs;thoracic;1-12").size == 12
+}
+
+test "a misspelling that's as near to a broad answer as to an entry is refused" {
+  expect judge.verdict(bones, each("uneiform", "frontall")) == :unclear
+}
+
+test "an answer with many slips is judged without trying every mixture of them" {
+  expect earned(bones, "fingr ".repeat(40) + "distal phalanx") == []
+  expect earned(bones, "frontall frontala frontalo ".repeat(12)) == []
 }
 
 test "other misspellings are accepted or refused as before" {

@@ -45,6 +45,13 @@ pub fn is_within(typed: Str, name: Str, slips: Size) -> Bool {
     and can_mend(typed.char_list(), name.char_list(), slips)
 }
 
+// This is only for words that are close, since each further slip takes four times as long.
+pub fn count_slips(typed: Str, name: Str) -> Size {
+  var slips = 0
+  while not is_within(typed, name, slips) { slips += 1 }
+  slips
+}
+
 // Tries each kind of slip at the first place where the two differ.
 fn can_mend(typed: [Char], name: [Char], slips: Size) -> Bool {
   claim result == are_within(typed, name, slips)

@@ -67,6 +67,12 @@ pub type Phrase {
 // an answer.
 pub fn Phrase.new(written: Str) -> Phrase { Phrase.with_letters(written, [0]) }
 
+// Joins words that have been read already. The numerals are digits by now, so any I, V or X is a
+// letter.
+pub fn Phrase.of_words(words: [Text]) -> Phrase {
+  Phrase.with_letters(words.join(" "), List.filled_by(words.size, at => at))
+}
+
 pub fn Phrase.with_letters(written: Str, take letter_places: List<Size>) -> Phrase {
   claim result.written == written
 
@@ -115,7 +121,7 @@ fn joints_in(found: [Piece]) -> List<Int> {
   joints
 }
 
-fn key_of(words: [Text]) -> Key {
+pub fn key_of(words: [Text]) -> Key {
   Key {
     letters: words.filter(word => not is_number(word)).join(""),
     numbers: words.filter(word => is_number(word)),

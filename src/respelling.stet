@@ -1,0 +1,94 @@
+// What a misspelled answer may have been meant as, and how many slips away each of those is.
+import ./chart { Chart, NodeId }
+import ./reading { Reading }
+import ./typos
+import ./words { Phrase }
+
+pub data Respelling { answer: Phrase, slips: Int }
+
+// Returns the nearest spellings for each node that the answer describes, and those that differ from
+// them in one word. Trying every mixture would take too long for an answer with many slips, so ties
+// go either all to the words that name the entry or all to others.
+pub fn word_by_word(
+  list: Chart,
+  answer: Phrase,
+  forgiving: Reading,
+  entry: NodeId,
+) -> List<Respelling> {
+  typed = answer.words
+  given =
+    list.nodes[entry].names.filter(name => forgiving.covers(name)).flat_map(name => name.words)
+
+  // With at most one word in doubt, any node leads to all of the spellings. That saves a search of
+  // the list for each member of a range.
+  in_doubt = List.filled_by(typed.size, at => forgiving.meanings(at).size).count(size => size > 1)
+  described: List<NodeId> = if in_doubt <= 1 and forgiving.describes(list, entry) {
+    [entry]
+  } else {
+    list.ids_where(id => forgiving.describes(list, id))
+  }
+
+  var nearest = Set<List<Text>>()
+  for id in described {
+    for favors_entry in [true, false] {
+      nearest.add(List.filled_by(typed.size, at => {
+        forgiving.meanings_for(list, id, at)
+            .min_by(meant => (slips_between(typed[at], meant), given.has(meant) != favors_entry))
+          else panic("an answer that describes a node has no word that's foreign to it")
+      }))
+    }
+  }
+
+  var spellings = copy nearest
+  for spelling in nearest {
+    for at, word in typed {
+      for meant in forgiving.meanings(at) {
+        spellings.add(List.filled_by(typed.size, place => {
+          if typed[place] == word { meant } else { spelling[place] }
+        }))
+      }
+    }
+  }
+
+  spellings.map(spelling => {
+    var slips = 0
+    for at, word in typed { slips += slips_between(word, spelling[at]) }
+    Respelling { answer: Phrase.of_words(spelling), slips }
+  })
+}
+
+// A number that's spelled out gets just one slip.
+fn slips_between(word: Str, meant: Str) -> Int {
+  if word != meant and words.is_number(meant) { 1 } else { typos.count_slips(word, meant) }
+}
+
+// Returns the parts of names that are close to the answer if spaces are ignored, as "cuneiform" is
+// to "cunei form".
+pub fn as_whole(list: Chart, answer: Phrase) -> List<Respelling> {
+  var runs = Set<List<Text>>()
+  for node in list.nodes {
+    for name in node.names {
+      if not answer.key.numbers.all(number => name.key.numbers.has(number)) { continue }
+      for start in 0..name.words.size {
+        for end in start + 1..=name.words.size {
+          key = words.key_of(name.words[start..end])
+          if key.numbers == answer.key.numbers and typos.is_close(answer.key.letters, key.letters) {
+            runs.add(name.words[start..end])
+          }
+        }
+      }
+    }
+  }
+
+  runs.map(run => to_whole(answer, Phrase.of_words(run)))
+}
+
+pub fn to_whole(answer: Phrase, meant: Phrase) -> Respelling {
+  Respelling { answer: meant, slips: typos.count_slips(answer.key.letters, meant.key.letters) }
+}
+
+pub fn Respelling.names(self, list: Chart, entry: NodeId) -> Bool {
+  strict = Reading.strict(@answer)
+  list.has_name_like(entry, @answer)
+    or (strict.names(list, entry) and strict.places_numbers(list, entry))
+}
