@@ -1,4 +1,4 @@
-import ./playing { after, earned, list_of, places }
+import ./playing { after, earned, last_reply, list_of, places }
 
 const mixed = list_of("X-ray\nFactor X\nChromosome \{1-22}\nX chromosome")
 
@@ -79,4 +79,21 @@ test "a name's first letter isn't forgiven as a slip" {
 
   expect earned(list, "z chromosome") == []
   expect earned(list, "{letter}chromosme") == ["{letter} chromosome"]
+}
+
+const health =
+  list_of("Health\n  Topics\n    Vitamin C\n    Hepatitis B\n    Crohn's disease\n    Iron")
+
+test "the wrong letter isn't a slip, wherever the name has it" {
+  expect earned(list_of("Hepatitis B virus\nIron"), "hepatitis a virus") == []
+  expect earned(list_of("Vitamin A deficiency\nIron"), "vitamin d deficiency") == []
+  expect earned(health, "vitamins") == []
+
+  typed = each("vitamin d", "hepatitis a")
+  expect last_reply(health, typed) == "“{typed}” isn't on the list."
+}
+
+test "a misspelling that keeps the letter is still accepted" {
+  expect earned(health, "vitamn c;hepatitus b;crohn disease")
+    == ["Vitamin C", "Hepatitis B", "Crohn's disease"]
 }
