@@ -97,3 +97,27 @@ test "a misspelling that keeps the letter is still accepted" {
   expect earned(health, "vitamn c;hepatitus b;crohn disease")
     == ["Vitamin C", "Hepatitis B", "Crohn's disease"]
 }
+
+// Each has # for its letter. The words beside it start and end with letters that are tried too.
+const lettered: [Str; 7] = [
+  "# chromosome",
+  "Hepatitis #",
+  "Vitamin # deficiency",
+  "Protein # complex",
+  "Vitamin #12",
+  "Helper #-cell",
+  "Type # or Z strain",
+]
+
+test "a misspelling earns a name just if it has that name's letter" {
+  (form, own) = (each(lettered), each("a", "c", "d", "e", "s"))
+  title = form.replace("#", own.upper_ascii())
+  list = list_of("{title}\nOther")
+  longest = form.words().list().max_by(word => word.size) else panic("it has no words")
+  for word in [longest[..], longest[..2] + "q" + longest[3..], longest[..2] + longest[3..]] {
+    for letter in ["", "a", "b", "c", "d", "e", "n", "s", "y"] {
+      typed = form.replace(longest, word).replace("#", letter)
+      expect earned(list, typed) == if letter == own { [title] } else { [] }
+    }
+  }
+}
