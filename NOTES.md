@@ -34,8 +34,9 @@ A drill is a round, so these rules hold in it too, though only its targets are e
   equally near, it's refused as close to more than one name.
 - A word that the list itself uses is never taken for a misspelling of another, and nor is "and". A
   number in digits is never corrected, and one that's spelled out gets one slip, as in "twelth".
-- If a name's first word is a single letter, a misspelling has to keep it, so "chromosomes" and "z
-  chromosome" aren't X chromosome.
+- A misspelling has to keep any word of the name that's a single letter, so "chromosomes" isn't X
+  chromosome and "vitamin d" isn't Vitamin C. The s after an apostrophe isn't such a word. A name with
+  another letter is still a rival, unless that letter starts it.
 - Beside a number, a plural isn't a misspelling, so "ribs 3" is Rib 3.
 - An answer is a count if its only number comes first and isn't an ordinal or a Roman numeral, a later
   word ends in "s" or "ae", its other words are a broad answer, and no name starts with that number.

@@ -405,7 +405,11 @@ fn by_spelling(list: Chart, answer: Phrase) -> Verdict? {
   prove every id in 0..list.nodes.size { close.has(id) == meaning.is_close_to(list, answer, id) }
 
   // A name whose numbers are out of place isn't what was meant, though it still counts as a rival.
-  likely = close.filter(id => places_numbers(list, id, answer, forgiving))
+  placed = close.filter(id => places_numbers(list, id, answer, forgiving))
+  if close.size > 1 and placed.any(id => list.is_entry(id)) { return :unclear }
+
+  // Nor is one whose letter is wrong.
+  likely = placed.filter(id => keeps_letters(list, id, answer, forgiving))
   if close is [only] and list.is_entry(only) and not likely.is_empty() {
     if by_nearer_broad_answer(list, answer, forgiving, only) is some(broad) { return broad }
     if forgiving.contradicts(list, only) { return :unknown }
@@ -416,7 +420,6 @@ fn by_spelling(list: Chart, answer: Phrase) -> Verdict? {
     return if twins.is_empty() { :corrected(only) } else { ask_which(list, close + twins) }
   }
 
-  if likely.any(id => list.is_entry(id)) { return :unclear }
   ask_which(list, likely + list.ids_where(id => forgiving.could_mean(list, id)))
 }
 
@@ -432,12 +435,15 @@ fn by_nearer_broad_answer(
 
   var spellings = respelling.word_by_word(list, answer, forgiving, entry)
   for name in list.nodes[entry].names {
-    if is_close_as_whole(answer, name) { spellings.push(respelling.to_whole(answer, name)) }
+    if is_slip_as_whole(answer, name) { spellings.push(respelling.to_whole(answer, name)) }
   }
 
   // Spaces are ignored only if the entry needs that too, or "vitami c" would be a slip for
   // "vitamin".
-  if not forgiving.names(list, entry) { spellings += respelling.as_whole(list, answer) }
+  if not forgiving.names(list, entry) {
+    spellings += respelling.as_whole(list, answer)
+      .filter(run => letters.are_kept(answer, run.answer))
+  }
 
   // There's none if one word has to stand for two of the entry's, and then any other is nearer.
   to_entry = spellings.filter(meant => meant.names(list, entry)).map(meant => meant.slips).min()
@@ -458,6 +464,16 @@ fn places_numbers(list: Chart, id: NodeId, answer: Phrase, forgiving: Reading) -
   list.nodes[id].names.any(name => {
     is_close_as_whole(answer, name) and formulas.keeps_places(answer, name)
   })
+}
+
+// Returns whether an answer that's close to a node has each single letter of the name that it
+// gives.
+fn keeps_letters(list: Chart, id: NodeId, answer: Phrase, forgiving: Reading) -> Bool {
+  forgiving.names(list, id) or list.nodes[id].names.any(name => is_slip_as_whole(answer, name))
+}
+
+fn is_slip_as_whole(answer: Phrase, name: Phrase) -> Bool {
+  is_close_as_whole(answer, name) and letters.are_kept(answer, name)
 }
 
 // An answer can be close word by word, or as a whole, which forgives a misplaced space too.

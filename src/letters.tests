@@ -1,3 +1,4 @@
+import ./judge
 import ./playing { after, earned, last_reply, list_of, places }
 
 const mixed = list_of("X-ray\nFactor X\nChromosome \{1-22}\nX chromosome")
@@ -96,6 +97,23 @@ test "the wrong letter isn't a slip, wherever the name has it" {
 test "a misspelling that keeps the letter is still accepted" {
   expect earned(health, "vitamn c;hepatitus b;crohn disease")
     == ["Vitamin C", "Hepatitis B", "Crohn's disease"]
+  expect earned(health, each("vitamnc", "vita mn c", "vitami c")) == ["Vitamin C"]
+}
+
+test "a sign or the s after an apostrophe needn't be kept" {
+  list = list_of("Apollo 11" + each("'s", "’S") + " crew\nHead & neck")
+  expect earned(list, "apollo 11z crew;head n neck").size == 2
+}
+
+test "a letter isn't a slip even if a word beside it has the right one" {
+  list = list_of("Vitamin E deficiency\nProtein S kinase")
+  expect earned(list, each("vitamine d deficiency", "proteins c kinase")) == []
+}
+
+test "a name with another letter is still a rival, but such a group isn't asked about" {
+  expect judge.verdict(list_of("Vitamin C\nVitamin D"), "vitamn c") == :unclear
+  expect earned(list_of("Vitamin C\nVitamins"), "vitamin d") == []
+  expect after(list_of("Vitamin C\n  Ascorbate\nIron"), "vitamin d").question is none
 }
 
 // Each has # for its letter. The words beside it start and end with letters that are tried too.

@@ -217,6 +217,18 @@ pub fn before_minus_signs(text: Str) -> List<Text> {
   found
 }
 
+// Returns the places of the words that are a single letter. The s of "Apollo 11's" isn't one.
+pub fn Phrase.single_letters(self) -> List<Size> {
+  has_own_s = pieces_of(folded(@written).replace("'s", "").replace("’s", "")).has("s")
+  var places = List<Size>()
+  for at, word in @words {
+    is_single = word.char_list() is [char] and unicode.is_letter(char)
+    if is_single and (word != "s" or has_own_s) { places.push(at) }
+  }
+
+  places
+}
+
 // Returns the words that someone would see in a phrase. "Ribs" shows "rib", "Xi and Mu" shows "xi",
 // which is otherwise read as a number, and "X factor" shows the numeral of Factor X.
 pub fn Phrase.words_on_show(self) -> List<Text> {
