@@ -22,3 +22,9 @@ test "numbered groups tell apart the numbered entries in them" {
 test "a group may start with the letter of a formula that it tells apart" {
   _ = parse("A Minor\n  A1\nB Major\n  A1", "Chords")
 }
+
+test "a list opens whatever its title or its file's name says of its groups" {
+  groups = "Radius\n  Head\n  Styloid process\nUlna\n  Head\n  Olecranon"
+  text = each(groups, "Radius and ulna\n  " + groups.replace("\n", "\n  "))
+  expect parse(text, "radius-and-ulna").entries(chart.root).size == 4
+}
