@@ -27,9 +27,9 @@ pub data Line { step: Step, name: Name, synonym: Name? }
 
 pub data Outline { lines: [Line; 7] }
 
-// The list's title is "Quiz", and "left" is an extra word.
-pub fn Outline.list(self) -> Chart {
-  var text = "@extra left\nQuiz\n", depth = 0
+// "Left" is an extra word.
+pub fn Outline.list(self, title: Str = "Quiz") -> Chart {
+  var text = "@extra left\n{title}\n", depth = 0
   for line in @lines {
     depth = match line.step {
       :deeper => depth + 1

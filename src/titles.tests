@@ -1,4 +1,7 @@
 import ./playing { after, earned, last_reply, list_of, places }
+import ./chart { Chart }
+import ./drawn_lists { Outline }
+import ./judge
 import ./outline
 import ./skeleton
 
@@ -24,4 +27,48 @@ test "a group's name means that group, though a title, a file or a region has th
 test "a region's own name, or a word of it that's another region's group, still means the region" {
   expect earned(bones, "rib cage sternum") == ["Sternum"]
   expect earned(bones, "ribs;thoracic;1-12") == List.filled_by(12, at => "Rib {at + 1}")
+}
+
+// Gives each group's name and each of its words, alone and with each entry's name, and some of them
+// misspelled. None of these has the whole of a title that names two groups.
+fn check_same_verdicts(plain: Chart, titled: Chart) {
+  groups = plain.ids_where(id => id != chart.root and not plain.is_entry(id))
+  var subjects = Set<Text>()
+  for name in groups.flat_map(group => plain.nodes[group].names) {
+    subjects.extend([name.written] + name.words)
+  }
+
+  entries = Set.of(plain.entries(chart.root).map(entry => " {plain.title(entry)}")).keys()
+  for subject in subjects {
+    for rest in ["", " left"] + entries {
+      for typed in [subject + rest, rest + " " + subject, subject.replace("u", "uu") + rest] {
+        expect (typed, judge.verdict(titled, typed)) == (typed, judge.verdict(plain, typed))
+      }
+    }
+  }
+}
+
+test "a title that's made of its groups' names changes no verdict" (
+  drawn: Outline,
+  picks: [u8; 2],
+) {
+  plain = drawn.list()
+  groups = plain.ids_where(id => id != chart.root and not plain.is_entry(id))
+  if groups.is_empty() { return }
+  [first, second] = picks.map(pick => plain.title(groups[Int(pick) % groups.size])) else return
+  for title in ["{first} and {second}", "The {first}", "{first}"] {
+    check_same_verdicts(plain, drawn.list(title))
+  }
+}
+
+test "nor does one that has parts of their names, or their numbers" {
+  (title, text) = each(
+    ("Left and right lung", "Left lung\n  Upper lobe\nRight lung\n  Upper lobe\n  Middle lobe"),
+    ("Radius and ulna", forearm.replace("Radius", "Radius bone").replace("Ulna", "Ulna bone")),
+    ("Quadrant 1 and 2", "Quadrant 1\n  Tooth \{1-3}\nQuadrant 2\n  Tooth \{1-4}"),
+    ("Quadrants 1-2", "Quadrant 1\n  Tooth \{1-3}\nQuadrant 2\n  Tooth \{1-4}"),
+    ("Ulna", forearm),
+  )
+
+  check_same_verdicts(outline.parse(text, "Quiz"), outline.parse(text, title))
 }
