@@ -21,6 +21,7 @@
 9. A drill never changes which groups always come last, or whether an entry outside it is weak.
 10. A hint earns nothing, and never changes how an answer is judged.
 11. An entry that I took a hint for is weak once that round or drill is saved.
+12. What a list is called never changes which of its groups I'm taken to mean.
 
 A drill is a round, so these rules hold in it too, though only its targets are earned and counted.
 
@@ -92,6 +93,10 @@ A drill is a round, so these rules hold in it too, though only its targets are e
   concha.
 - A left and a right bone are one entry.
 - Ilium, ischium and pubis all count as the hip bone.
+- A group's name means that group, even if the list's title or a region around it has those words too,
+  so "rib sternum" is refused. The title also gives up a word that's only part of a group's name.
+- A word is still the title's or the region's if I give the rest of that name, as in "rib cage sternum"
+  or "radius and ulna olecranon".
 - "Always" means in each of the last five whole rounds on that list, and there must be at least two.
 - Groups that tie for last all come last, unless every group beside them ties too.
 - A round isn't saved if no target was named, or if Ctrl-C or a signal ends it.
@@ -105,8 +110,8 @@ A drill is a round, so these rules hold in it too, though only its targets are e
   that aren't targets, and a question counts and marks only targets.
 - An answer that isn't in the drill closes the open question only if it's another subject. So in a
   drill of the hand, "phalanges" stays open after the reply "foot", and closes after "vertebra".
-- `--only` takes a group's name or synonym, or the list's title, in any case but otherwise as it's
-  written. Anything else exits with 2, before the history is read.
+- `--only` takes a group's name or synonym, or else the list's title, in any case but otherwise as
+  it's written. Anything else exits with 2, before the history is read.
 - Rounds that were saved before there were drills have no bearing on what's weak.
 - With nothing weak or no history yet, `--weak` prints "Nothing to drill." and exits with 0. If the
   history can't be read, it exits with 2.

@@ -18,7 +18,13 @@ pub type Chart {
   // may be added to any answer, as "left" may in the skeleton
   pub readonly extra_words: List<Text>,
   pub readonly vocabulary: Set<Text>,  // every word that the list uses, apart from numbers
+  // for each node, the groups inside it that have one of its words
+  pub readonly namesakes: List<List<NodeId>>,
 }
+  claim @namesakes.size == @nodes.size and every outer, groups in @namesakes {
+    every inner in groups { is_group_inside(@nodes, inner, outer) }
+  }
+
   claim parents_come_first(@nodes)
   claim every word: Text {
     @vocabulary.has(word)
@@ -30,6 +36,30 @@ fn parents_come_first(nodes: [Node]) -> Bool {
   every id, node in nodes {
     if node.parent is some(group) { group < id } else { true }
   }
+}
+
+pub spec fn is_group_inside(nodes: [Node], inner: NodeId, outer: NodeId) -> Bool {
+  outer < inner < nodes.size - 1
+    and nodes[inner + 1].depth > nodes[inner].depth
+    and every id in outer + 1..=inner { nodes[id].depth > nodes[outer].depth }
+}
+
+fn namesakes_of(nodes: [Node], outer: NodeId) -> List<NodeId> {
+  require outer < nodes.size
+
+  claim every inner in result { is_group_inside(nodes, inner, outer) }
+
+  own = nodes[outer].names.flat_map(name => name.words)
+  var found = List<NodeId>()
+  for inner in outer + 1..nodes.size - 1 {
+    if nodes[inner].depth <= nodes[outer].depth { break }
+    is_group = nodes[inner + 1].depth > nodes[inner].depth
+    if is_group and nodes[inner].names.any(name => name.words.any(word => own.has(word))) {
+      found.push(inner)
+    }
+  }
+
+  found
 }
 
 pub spec fn Node.uses(self, word: Str) -> Bool {
@@ -58,7 +88,8 @@ pub fn Chart.new(take nodes: List<Node>, take extra_words: List<Text>) -> Chart 
   }
 
   vocabulary.retain(word => not words.is_number(word))
-  Chart { nodes, extra_words, vocabulary }
+  namesakes = List.filled_by(nodes.size, outer => namesakes_of(nodes, outer))
+  Chart { nodes, extra_words, vocabulary, namesakes }
 }
 
 pub fn Chart.title(self, id: NodeId) -> Str { @nodes[id].names[0].written }

@@ -371,9 +371,15 @@ fn as_spelled(list: Chart, answer: Phrase) -> Verdict? {
   claim if result is some(given) { is_fair(list, answer, given) }
   claim if is_only_group_name(list, answer) { result is some(:too_broad(_)) }
 
-  groups = list.ids_where(id => list.has_name_like(id, answer))
+  groups = innermost(list, list.ids_where(id => list.has_name_like(id, answer)))
   ask_which(list, groups + signs.twins(list, answer, groups, name => answer.is_like(name)))
     else by_words(list, answer)
+}
+
+// Leaves out a title or a region that has the same name as a group inside it.
+fn innermost(list: Chart, groups: [NodeId]) -> List<NodeId> {
+  outer = Set.of(groups.flat_map(group => list.groups_around(group)))
+  groups.filter(group => not outer.has(group))
 }
 
 fn by_words(list: Chart, answer: Phrase) -> Verdict? {
@@ -386,9 +392,7 @@ fn by_words(list: Chart, answer: Phrase) -> Verdict? {
     reading.names_as_specified(strict, list, answer, :as_typed, id)
   }
 
-  named = list.ids_where(
-    id => list.is_entry(id) and strict.names(list, id) and strict.places_numbers(list, id)
-  )
+  named = list.ids_where(id => list.is_entry(id) and strict.means(list, id))
   if named is [only] and strict.contradicts(list, only) { return :unknown }
 
   meant = if named.is_empty() { list.ids_where(id => strict.could_mean(list, id)) } else { named }
@@ -401,8 +405,9 @@ fn by_spelling(list: Chart, answer: Phrase) -> Verdict? {
   claim if result is some(given) { is_fair(list, answer, given) }
 
   forgiving = try Reading.forgiving(answer, list)
-  close = list.ids_where(id => is_close(list, id, answer, forgiving))
-  prove every id in 0..list.nodes.size { close.has(id) == meaning.is_close_to(list, answer, id) }
+  close = list.ids_where(
+    id => is_close(list, id, answer, forgiving) and not forgiving.gives_other_group(list, id)
+  )
 
   // A name whose numbers are out of place isn't what was meant, though it still counts as a rival.
   placed = close.filter(id => places_numbers(list, id, answer, forgiving))

@@ -155,19 +155,73 @@ fn is_near(list: Chart, id: NodeId, typed: [Text], wrong: Str) -> Bool {
   allowed = around.flat_map(name => name.words) + ["left"]
   has_no_stranger = typed.all(word => allowed.any(meant => could_be(word, meant, wrong)))
   whole = Phrase(typed.join(" ")).key
-  list.nodes[id].names.any(name => {
-    has_each_word = name.words.size <= typed.size and name.words.all(meant => {
-      typed.count(word => could_be(word, meant, wrong)) >= name.words.count(same => same == meant)
-    })
-
-    keeps_numbers = name.key.numbers.size < 2 or typed.join(" ").contains(name.written)
-    (has_each_word and keeps_numbers and has_no_stranger)
+  not gives_other_group(list, id, typed, wrong) and list.nodes[id].names.any(name => {
+    (gives(name, typed, wrong) and has_no_stranger)
       or (name.key.numbers == whole.numbers and typos.is_close(whole.letters, name.key.letters))
   })
 }
 
+fn gives(name: Phrase, typed: [Text], wrong: Str) -> Bool {
+  has_each_word = name.words.size <= typed.size and name.words.all(meant => {
+    typed.count(word => could_be(word, meant, wrong)) >= name.words.count(same => same == meant)
+  })
+
+  has_each_word and (name.key.numbers.size < 2 or typed.join(" ").contains(name.written))
+}
+
 fn could_be(word: Str, meant: Str, wrong: Str) -> Bool {
   if word == wrong { typos.is_close(word, meant) } else { word == meant }
+}
+
+// A word that a node has only from regions isn't its own if the answer gives a group inside each
+// of them that has the word too.
+fn gives_other_group(list: Chart, id: NodeId, typed: [Text], wrong: Str) -> Bool {
+  typed.any(word => {
+    lenders = ([id] + list.groups_around(id)).flat_map(outer => {
+      list.nodes[outer].names.filter(name => uses(name, word, wrong)).map(name => (outer, name))
+    })
+
+    not lenders.is_empty() and lenders.all(((outer, name)) => {
+      is_whole = gives(name, typed, wrong)
+      if is_whole and list.is_entry(id) and list.nodes[id].parent == outer { return false }
+
+      rivals = names_sharing_with(list, outer)
+      rivals.any(rival => {
+        // The region is still meant if the answer has a word of it that nothing else needs.
+        has_mark = typed.any(mark => {
+          not words.is_number(mark)
+            and uses(name, mark, wrong)
+            and not uses(rival, mark, wrong)
+            and (is_whole or not rivals.any(other => uses(other, mark, wrong)))
+            and (not list.is_entry(id)
+              or list.nodes[id].names.all(own => is_spare(mark, own, typed, wrong)))
+        })
+
+        is_region = has_mark
+          and (words.is_number(word) or (is_whole and not is_spare(word, name, typed, wrong)))
+        uses(rival, word, wrong) and gives(rival, typed, wrong) and not is_region
+      })
+    })
+  })
+}
+
+// Returns the names of the groups in a region that have one of its words.
+fn names_sharing_with(list: Chart, region: NodeId) -> List<Phrase> {
+  own = list.nodes[region].names.flat_map(name => name.words)
+  list
+    .ids_where(id => not list.is_entry(id) and list.groups_around(id).has(region))
+    .map(group => list.nodes[group].names)
+    .filter(names => names.any(name => name.words.any(word => own.has(word))))
+    .flat_map(names => names)
+}
+
+fn uses(name: Phrase, word: Str, wrong: Str) -> Bool {
+  name.words.any(meant => could_be(word, meant, wrong))
+}
+
+fn is_spare(word: Str, name: Phrase, typed: [Text], wrong: Str) -> Bool {
+  given = typed.count(other => could_be(other, word, wrong) or could_be(word, other, wrong))
+  given > name.words.count(meant => could_be(word, meant, wrong))
 }
 
 // The rule for a count, for words whose numbers are in digits.

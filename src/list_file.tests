@@ -23,6 +23,17 @@ test "a group may start with the letter of a formula that it tells apart" {
   _ = parse("A Minor\n  A1\nB Major\n  A1", "Chords")
 }
 
+test "a region tells its own entries apart, even if a group in it has the same name" {
+  _ = parse("Hand\n  Tip\n  Hand\n    Palm\nFoot\n  Tip", "Limbs")
+}
+
+test "groups side by side don't tell entries apart if one's name is part of the other's" {
+  expect parse("Biceps\n  Long head\nBiceps femoris\n  Long head", "Muscles") fails Unanswerable {
+    title: "Long head",
+    group: "Biceps",
+  }
+}
+
 test "a list opens whatever its title or its file's name says of its groups" {
   groups = "Radius\n  Head\n  Styloid process\nUlna\n  Head\n  Olecranon"
   text = each(groups, "Radius and ulna\n  " + groups.replace("\n", "\n  "))

@@ -109,14 +109,37 @@ pub spec fn is_close_to(list: Chart, answer: Phrase, id: NodeId) -> Bool {
     })
 }
 
+// Says that a word fits a node only by way of titles or regions that each hold a group with that
+// word too, as "radius" fits the ulna's Head under the title "Radius and ulna".
+pub spec fn may_give_other_group(list: Chart, answer: Phrase, id: NodeId) -> Bool {
+  opaque
+
+  id < list.nodes.size and any word in answer.words {
+    (any outer in [id] + list.groups_around(id) {
+      is_word_of(list, answer, :with_slips, word, outer)
+    })
+      and every outer in [id] + list.groups_around(id) {
+        if is_word_of(list, answer, :with_slips, word, outer) {
+          any inner in 0..list.nodes.size {
+            chart.is_group_inside(list.nodes, inner, outer)
+              and is_word_of(list, answer, :with_slips, word, inner)
+          }
+        }
+      }
+  }
+}
+
 // Says that an answer has a misspelled word, and is close to this entry and to no other entry or
-// group.
+// group, apart from those that it may have ruled out by giving a group.
 pub spec fn is_misspelling_of(list: Chart, answer: Phrase, entry: NodeId) -> Bool {
   opaque
 
   list.is_entry(entry)
     and (any word in answer.words { is_misspelled(list, answer, word) })
-    and every id in 0..list.nodes.size { is_close_to(list, answer, id) == (id == entry) }
+    and is_close_to(list, answer, entry)
+    and every id in 0..list.nodes.size {
+      if id != entry and is_close_to(list, answer, id) { may_give_other_group(list, answer, id) }
+    }
 }
 
 // Says that an answer gives one of an entry's names in full, with no slip in it.

@@ -8,8 +8,13 @@ data Label { word: Text, number: Text }
 
 // Returns the places in the answer of the numbers that go with the groups around a node. Returns
 // none if a number is wrong for its word, or is left over, as the second of "section 2.2" is for
-// Section 2.
-pub fn taken_by_groups(answer: [List<Text>], list: Chart, id: NodeId) -> List<Size>? {
+// Section 2. `yields` says whether a group gives up a number to one inside it.
+pub fn taken_by_groups(
+  answer: [List<Text>],
+  list: Chart,
+  id: NodeId,
+  yields: fn(NodeId, [Text]) -> Bool,
+) -> List<Size>? {
   require id < list.nodes.size
 
   var taken = List<Size>()
@@ -17,10 +22,12 @@ pub fn taken_by_groups(answer: [List<Text>], list: Chart, id: NodeId) -> List<Si
 
   groups = list.groups_around(id)
   inside_out = [id] + groups
-  if has_spare_number(answer, list, inside_out) { return none }
+  if has_spare_number(answer, list, inside_out, yields) { return none }
 
   own = labels_of(list.nodes[id])
-  around = groups.flat_map(group => labels_of(list.nodes[group]))
+  around = groups.flat_map(group => {
+    labels_of(list.nodes[group]).filter(label => not yields(group, [label.number]))
+  })
 
   // A number goes with the word before it, unless that has one already, as in "first tooth second
   // quadrant", and then with the word after it.
@@ -44,7 +51,7 @@ pub fn taken_by_groups(answer: [List<Text>], list: Chart, id: NodeId) -> List<Si
   taken
 }
 
-fn is_number(choice: [Text]) -> Bool { choice.all(word => words.is_number(word)) }
+pub fn is_number(choice: [Text]) -> Bool { choice.all(word => words.is_number(word)) }
 
 fn Label.is_given_by(self, word: [Text], number: [Text]) -> Bool {
   word.has(@word) and number.has(@number)
@@ -77,11 +84,17 @@ fn needs_number(word: [Text], list: Chart, ids: [NodeId]) -> Bool {
 
 // A number may be given more often than the nodes have it only with a word each time, as in "distal
 // phalanx 2 second toe".
-fn has_spare_number(answer: [List<Text>], list: Chart, ids: [NodeId]) -> Bool {
+fn has_spare_number(
+  answer: [List<Text>],
+  list: Chart,
+  ids: [NodeId],
+  yields: fn(NodeId, [Text]) -> Bool,
+) -> Bool {
   any at, choice in answer {
     is_number(choice)
       and beside(answer, at).all(place => is_number(answer[place]))
-      and answer.count(other => other == choice) > ids.sum(id => uses(list.nodes[id], choice))
+      and answer.count(other => other == choice)
+        > ids.filter(id => not yields(id, choice)).sum(id => uses(list.nodes[id], choice))
   }
 }
 

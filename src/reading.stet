@@ -1,6 +1,6 @@
 // Compares an answer with a node word by word, so that the order of the words doesn't matter and a
 // group's name can tell two entries apart, as in "distal phalanx 2 of the foot".
-part proofs/reading
+part titles, proofs/reading
 
 import ./chart { Chart, Node, NodeId }
 import ./formulas
@@ -113,13 +113,20 @@ pub fn Reading.names(self, list: Chart, id: NodeId) -> Bool {
   list.nodes[id].names.any(name => @covers(name)) and @describes(list, id)
 }
 
+// Returns whether the answer names the node, with each number in its place and no other group.
+pub fn Reading.means(self, list: Chart, id: NodeId) -> Bool {
+  require id < list.nodes.size
+
+  @names(list, id) and @places_numbers(list, id) and not @gives_other_group(list, id)
+}
+
 // Returns whether the answer describes the node, and has no number that's wrong for it. "O2H" isn't
 // part of H2O.
 pub fn Reading.could_mean(self, list: Chart, id: NodeId) -> Bool {
   require id < list.nodes.size
 
-  if not @describes(list, id) { return false }
-  taken = numbering.taken_by_groups(@choices, list, id) else return false
+  if not @describes(list, id) or @gives_other_group(list, id) { return false }
+  taken = @taken_by_groups(list, id) else return false
   rest = @without(taken)
   not list.nodes[id].names.any(name => not rest.keeps_order(name) and rest.covers(name))
 }
@@ -129,9 +136,14 @@ pub fn Reading.could_mean(self, list: Chart, id: NodeId) -> Bool {
 pub fn Reading.places_numbers(self, list: Chart, id: NodeId) -> Bool {
   require id < list.nodes.size
 
-  taken = numbering.taken_by_groups(@choices, list, id) else return false
+  taken = @taken_by_groups(list, id) else return false
   rest = @without(taken)
   list.nodes[id].names.any(name => rest.covers(name) and rest.keeps_order(name))
+}
+
+// Under the title "Quadrant 1 and 2", the numbers are the groups' and not the title's.
+fn Reading.taken_by_groups(self, list: Chart, id: NodeId) -> List<Size>? {
+  numbering.taken_by_groups(@choices, list, id, (group, number) => @yields(list, group, number, id))
 }
 
 // The words in these places stand for nothing in the result.
@@ -188,7 +200,8 @@ fn Reading.has_start(self, name: Phrase, at: Size) -> Bool {
 fn Reading.spells_another(self, list: Chart, entry: NodeId) -> Bool {
   own_names = list.nodes[entry].names
   borrowed = @choices.filter(choice => {
-    not is_context(list, entry, choice)
+    not is_extra(list, choice)
+      and not list.groups_around(entry).any(group => @lends(list, group, choice, entry))
       and not own_names.any(name => has_any(name, choice) and @covers(name))
   })
 
@@ -233,9 +246,10 @@ fn is_context(list: Chart, id: NodeId, choice: [Text]) -> Bool {
   claim never panics
   claim terminates
 
-  list.extra_words.any(word => choice.has(word))
-    or list.groups_around(id).any(group => uses_any(list.nodes[group], choice))
+  is_extra(list, choice) or list.groups_around(id).any(group => uses_any(list.nodes[group], choice))
 }
+
+fn is_extra(list: Chart, choice: [Text]) -> Bool { list.extra_words.any(word => choice.has(word)) }
 
 fn uses_any(node: Node, choice: [Text]) -> Bool { node.names.any(name => has_any(name, choice)) }
 

@@ -88,7 +88,5 @@ pub fn to_whole(answer: Phrase, meant: Phrase) -> Respelling {
 }
 
 pub fn Respelling.names(self, list: Chart, entry: NodeId) -> Bool {
-  strict = Reading.strict(@answer)
-  list.has_name_like(entry, @answer)
-    or (strict.names(list, entry) and strict.places_numbers(list, entry))
+  list.has_name_like(entry, @answer) or Reading.strict(@answer).means(list, entry)
 }

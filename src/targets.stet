@@ -17,7 +17,11 @@ pub fn within(list: Chart, group_names: [Text]) -> Set<NodeId> {
     wanted = Phrase(name)
     groups = list.ids_where(id => not list.is_entry(id) and list.has_name_in_any_case(id, wanted))
     if groups.is_empty() { fail NoSuchGroup { name } }
-    for group in groups { entries.extend(list.entries(group)) }
+
+    // The list's title yields to a group of the same name.
+    for group in groups {
+      if group != chart.root or groups.size == 1 { entries.extend(list.entries(group)) }
+    }
   }
 
   entries

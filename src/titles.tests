@@ -29,6 +29,26 @@ test "a region's own name, or a word of it that's another region's group, still 
   expect earned(bones, "ribs;thoracic;1-12") == List.filled_by(12, at => "Rib {at + 1}")
 }
 
+test "a title or a region may still be given in full, and a group after it" {
+  text = under("Radius and ulna", forearm)
+  list = list_of(each("", "@extra and of the\n") + each(text, text + "\nShoulder\n  Scapula"))
+  expect earned(list, "radius and ulna olecranon") == ["Olecranon"]
+  expect places(list, "radius and ulna;head;ulna") == ["Ulna: Head"]
+  expect places(list, "raduis head;olecranon of the radius") == ["Radius: Head"]
+}
+
+test "a region keeps a word that's only part of a group's name, or a number beside its own word" {
+  hand = list_of("Hand\n  Hand muscles\n    Lumbrical\n  Wrist\n    Scaphoid\nFoot\n  Talus")
+  expect earned(hand, "hand scaphoid") == ["Scaphoid"]
+
+  room = under("Reading room 1", "Shelf 1\n  Book \{1-3}\nShelf 2\n  Book \{1-3}")
+  expect places(list_of(room + "\nHall"), "room 1 shelf 2 book 3") == ["Shelf 2: Book 3"]
+
+  // It keeps its other numbers even where it gives one up.
+  odd = list_of("4 4 | 3 3\n  3\n    Fibula\n  Radius | 3 Fibula\nOther")
+  expect judge.verdict(odd, "3 zibula 4 4") == :unclear
+}
+
 // Gives each group's name and each of its words, alone and with each entry's name, and some of them
 // misspelled. None of these has the whole of a title that names two groups.
 fn check_same_verdicts(plain: Chart, titled: Chart) {

@@ -1,0 +1,69 @@
+// A title or a region may have the same word as a group inside it, as "Radius and ulna" has. In an
+// answer, that word is the group's.
+part of reading
+
+// Returns whether a word fits a node only by way of a title or a region that yields it to a group.
+pub fn Reading.gives_other_group(self, list: Chart, id: NodeId) -> Bool {
+  require id < list.nodes.size
+
+  inside_out = [id] + list.groups_around(id)
+  @choices.any(choice => {
+    not is_extra(list, choice)
+      and inside_out.any(node => uses_any(list.nodes[node], choice))
+      and not inside_out.any(node => @lends(list, node, choice, id))
+  })
+}
+
+fn Reading.lends(self, list: Chart, outer: NodeId, choice: [Text], id: NodeId) -> Bool {
+  uses_any(list.nodes[outer], choice) and not @yields(list, outer, choice, id)
+}
+
+// Returns whether a word of `outer`'s is taken for that of a group inside it, in an answer that's
+// being compared with the node `id`.
+fn Reading.yields(self, list: Chart, outer: NodeId, choice: [Text], id: NodeId) -> Bool {
+  rivals = list.namesakes[outer].filter(inner => uses_any(list.nodes[inner], choice))
+  not rivals.is_empty()
+    and uses_any(list.nodes[outer], choice)
+    and list.nodes[outer].names.all(name => {
+      not has_any(name, choice) or rivals.any(inner => list.nodes[inner].names.any(rival => {
+        has_any(rival, choice) and not @prefers(list, outer, name, rival, choice, id)
+      }))
+    })
+}
+
+// Returns whether a word that's in `outer`'s name and in a group's is meant as part of the first.
+// The "rib" of "rib cage sternum" is, and so is "radius" just once in "radius and ulna head
+// radius".
+fn Reading.prefers(
+  self,
+  list: Chart,
+  outer: NodeId,
+  name: Phrase,
+  rival: Phrase,
+  choice: [Text],
+  id: NodeId,
+) -> Bool {
+  // The list's title yields to any word of a group's name, and a region only to the whole of one.
+  // Even so, the entries that are directly in a region have no other group to be given by.
+  is_whole = @covers(name)
+  is_direct = list.is_entry(id) and list.nodes[id].parent == outer
+  if outer != chart.root and (not @covers(rival) or (is_whole and is_direct)) { return true }
+
+  has_own_word = @choices.any(other => {
+    has_any(name, other)
+      and not (has_any(rival, other) or is_extra(list, other) or numbering.is_number(other))
+      and (is_whole or not list.namesakes[outer].any(inner => uses_any(list.nodes[inner], other)))
+      and (not list.is_entry(id)
+        or list.nodes[id].names.all(own => @has_more_often(other, than: own)))
+  })
+
+  has_own_word
+    and (not @covers(rival)
+      or numbering.is_number(choice)
+      or (is_whole and not @has_more_often(choice, than: name)))
+}
+
+fn Reading.has_more_often(self, choice: [Text], than: Phrase) -> Bool {
+  given = @choices.count(other => other.any(word => choice.has(word)))
+  given > than.words.count(word => choice.has(word))
+}
