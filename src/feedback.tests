@@ -1,3 +1,4 @@
+import ./drawn_lists { Name, Outline }
 import ./playing { drilled, earned, last_reply, list_of, places }
 import ./skeleton
 
@@ -26,4 +27,36 @@ test "it asks for a group if the answer could be in several, named or not and ta
 
   expect last_reply(teeth, "tooth 3") == "“tooth 3” in which group? 2 still to name."
   expect places(teeth, "tooth 3;quadrant 2") == ["Quadrant 2: Tooth 3"]
+}
+
+// Checks the question that each answer leaves open.
+fn check_questions(list: Chart, answers: [Text]) {
+  var current = Round(Frozen.of(list))
+  for typed in answers {
+    outcome = current.answer(typed)
+    if not on(outcome, current).text.contains("in which group?") { continue }
+    open = current.question else panic("it asked with no question open")
+    expect Set.of(open.candidates.map(entry => list.groups_around(entry)[0])).size > 1
+  }
+}
+
+test "it never asks for a group when all that could be meant is in one" (
+  drawn: Outline,
+  answers: [Name; 4],
+) {
+  check_questions(drawn.list(), answers.map(answer => answer.text()))
+}
+
+test "nor does it after a group, a word and any numbers, in any order" {
+  (list, group, word) = each(
+    (bones, "toes", "distal"),
+    (bones, "hand", "proximal"),
+    (teeth, "quadrant 2", "tooth"),
+    (list_of("Part 1\n  Code \{1-5}.1\n  Code \{1-5}.2\nPart 2\n  Code 1.1"), "part 1", "code"),
+  )
+
+  numbers = each("3", "1-5", "2 and 4", "5 to 3")
+  for answers in [[group, word, numbers], [word, numbers, group], [numbers, group, word]] {
+    check_questions(list, answers.map(typed => "{typed}"))
+  }
 }
