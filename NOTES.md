@@ -22,6 +22,7 @@
 10. A hint earns nothing, and never changes how an answer is judged.
 11. An entry that I took a hint for is weak once that round or drill is saved.
 12. What a list is called never changes which of its groups I'm taken to mean.
+13. The quiz never asks for a group when all that I could mean, named or not and target or not, is in one.
 
 A drill is a round, so these rules hold in it too, though only its targets are earned and counted.
 
@@ -67,6 +68,9 @@ A drill is a round, so these rules hold in it too, though only its targets are e
 - A broad answer is another subject if it would fit the question only by parting a word from the one
   that it was said of, or by counting a repeated word twice. So after "middle phalanx of the finger",
   "distal" and "middle phalanx" bring their own questions, while "middle" and "middle finger" are replies.
+- The quiz asks which kind if what I could mean have different names, apart from their numbers.
+  Otherwise it asks for a number if that's missing, then for a group if they're in several, and
+  failing that, which kind.
 - A group's name is a reply if it can be. So while "ribs" is open, "thoracic" and then "1-12" earn the
   ribs and not the vertebrae. The prompt shows "ribs thoracic".
 - A range may run backward. It's all or nothing, and entries in it that are already named are skipped.

@@ -1,8 +1,11 @@
 // What the quiz says to an answer. It only ever names entries that the answer earned.
 import extra/tui { Run, Style }
 import ./chart { Chart, NodeId }
+import ./judge
 import ./letters
+import ./ranges
 import ./round { Outcome, Round }
+import ./words { Key }
 
 const good = Style { color: :green }
 const asking = Style { color: :yellow }
@@ -53,11 +56,34 @@ fn refuse_count(current: Round) -> (Text, Style) {
 // Asks for whatever sets the candidates apart.
 fn question(typed: Str, candidates: [NodeId], list: Chart) -> Text {
   keys = candidates.map(entry => list.nodes[entry].names[0].key)
-  if keys.size == 1 or keys.any(key => key.letters != keys[0].letters) {
-    "Which kind of “{typed}”?"
-  } else if letters.read(list, typed).key.numbers.size < keys[0].numbers.size {
+  is_one_kind = keys.all(key => key.letters == keys[0].letters)
+  is_one_group =
+    candidates.all(entry => list.nodes[entry].parent == list.nodes[candidates[0]].parent)
+  if is_one_kind and lacks_number(list, typed, keys, is_one_group) {
     "Which “{typed}”? Give a number or a range."
-  } else {
+  } else if is_one_kind and not is_one_group {
     "“{typed}” in which group?"
+  } else {
+    "Which kind of “{typed}”?"
   }
+}
+
+// `keys` are those of the candidates' titles.
+fn lacks_number(list: Chart, typed: Str, keys: [Key], is_one_group: Bool) -> Bool {
+  if keys is [only] {
+    return not judge.verdict(list, ([copy typed] + only.numbers).join(" ")).earned().is_empty()
+  }
+
+  answer = letters.read(list, typed)
+  if answer.key.numbers.size < keys[0].numbers.size { return true }
+
+  // A number may be the group's, as in "quadrant 1 tooth". So one is still missing if the answer,
+  // or a member of its range, fits entries with different numbers.
+  given: i128 = if ranges.parse(answer) is some(range) {
+    range.spans.sum(span => i128(span.last) - span.first + 1)
+  } else {
+    1
+  }
+
+  is_one_group and Set.of(keys).size > given
 }
