@@ -378,7 +378,18 @@ fn as_spelled(list: Chart, answer: Phrase) -> Verdict? {
 
 // Leaves out a title or a region that has the same name as a group inside it.
 fn innermost(list: Chart, groups: [NodeId]) -> List<NodeId> {
-  outer = Set.of(groups.flat_map(group => list.groups_around(group)))
+  claim result.is_empty() == groups.is_empty()
+
+  var outer = Set<NodeId>()
+  for group in groups {
+    invariant every id in outer {
+      any inner in groups { id < inner }
+    }
+
+    outer.extend(list.groups_around(group))
+  }
+
+  prove if groups.max() is some(last) { not outer.has(last) }
   groups.filter(group => not outer.has(group))
 }
 
@@ -405,9 +416,7 @@ fn by_spelling(list: Chart, answer: Phrase) -> Verdict? {
   claim if result is some(given) { is_fair(list, answer, given) }
 
   forgiving = try Reading.forgiving(answer, list)
-  close = list.ids_where(
-    id => is_close(list, id, answer, forgiving) and not forgiving.gives_other_group(list, id)
-  )
+  close = close_nodes(list, answer, forgiving)
 
   // A name whose numbers are out of place isn't what was meant, though it still counts as a rival.
   placed = close.filter(id => places_numbers(list, id, answer, forgiving))
@@ -426,6 +435,31 @@ fn by_spelling(list: Chart, answer: Phrase) -> Verdict? {
   }
 
   ask_which(list, likely + list.ids_where(id => forgiving.could_mean(list, id)))
+}
+
+// Returns the nodes that an answer is close to, without those that a group in it rules out.
+fn close_nodes(list: Chart, answer: Phrase, forgiving: Reading) -> List<NodeId> {
+  proved require forgiving.is_of(list, answer, :with_slips)
+
+  claim every id in result {
+    id < list.nodes.size and meaning.is_close_to(list, answer, id)
+  }
+
+  claim every id in 0..list.nodes.size {
+    if meaning.is_close_to(list, answer, id) {
+      result.has(id) or meaning.may_give_other_group(list, answer, id)
+    }
+  }
+
+  prove every id in 0..list.nodes.size {
+    if forgiving.gives_other_group(list, id) { meaning.may_give_other_group(list, answer, id) }
+  } by {
+    reading.gives_group_as_specified(forgiving, list, answer, id)
+  }
+
+  list.ids_where(
+    id => is_close(list, id, answer, forgiving) and not forgiving.gives_other_group(list, id)
+  )
 }
 
 // "Cuniform" is two slips from "unciform" and one from "cuneiform", and so is that broad answer.

@@ -21,6 +21,12 @@ fn Reading.lends(self, list: Chart, outer: NodeId, choice: [Text], id: NodeId) -
 // Returns whether a word of `outer`'s is taken for that of a group inside it, in an answer that's
 // being compared with the node `id`.
 fn Reading.yields(self, list: Chart, outer: NodeId, choice: [Text], id: NodeId) -> Bool {
+  claim if result {
+    any inner in 0..list.nodes.size {
+      chart.is_group_inside(list.nodes, inner, outer) and uses_any(list.nodes[inner], choice)
+    }
+  }
+
   rivals = list.namesakes[outer].filter(inner => uses_any(list.nodes[inner], choice))
   not rivals.is_empty()
     and uses_any(list.nodes[outer], choice)

@@ -62,3 +62,15 @@ proof fn belongs_as_specified(
   claim uses_any(list.nodes[id], choice) == meaning.is_word_of(list, answer, spelling, word, id)
   claim belongs(list, id, choice) == meaning.fits(list, answer, spelling, word, id)
 }
+
+pub proof fn gives_group_as_specified(reading: Reading, list: Chart, answer: Phrase, id: NodeId) {
+  require id < list.nodes.size and reading.is_of(list, answer, :with_slips)
+  claim if reading.gives_other_group(list, id) { meaning.may_give_other_group(list, answer, id) }
+
+  prove every at in 0..answer.words.size {
+    every node in 0..list.nodes.size {
+      uses_any(list.nodes[node], reading.choices[at])
+        == meaning.is_word_of(list, answer, :with_slips, answer.words[at], node)
+    }
+  }
+}
