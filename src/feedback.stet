@@ -59,7 +59,13 @@ fn question(typed: Str, candidates: [NodeId], list: Chart) -> Text {
   is_one_kind = keys.all(key => key.letters == keys[0].letters)
   is_one_group =
     candidates.all(entry => list.nodes[entry].parent == list.nodes[candidates[0]].parent)
-  if is_one_kind and lacks_number(list, typed, keys, is_one_group) {
+  wants_number = if candidates is [only] {
+    needs_only_number(list, typed, only)
+  } else {
+    is_one_kind and lacks_number(list, typed, keys, is_one_group)
+  }
+
+  if wants_number {
     "Which “{typed}”? Give a number or a range."
   } else if is_one_kind and not is_one_group {
     "“{typed}” in which group?"
@@ -68,12 +74,17 @@ fn question(typed: Str, candidates: [NodeId], list: Chart) -> Text {
   }
 }
 
-// `keys` are those of the candidates' titles.
-fn lacks_number(list: Chart, typed: Str, keys: [Key], is_one_group: Bool) -> Bool {
-  if keys is [only] {
-    return not judge.verdict(list, ([copy typed] + only.numbers).join(" ")).earned().is_empty()
-  }
+// An answer that only one entry fits lacks a number if all of its names have one, and that would
+// do.
+fn needs_only_number(list: Chart, typed: Str, entry: NodeId) -> Bool {
+  names = list.nodes[entry].names
+  numbered = ([copy typed] + names[0].key.numbers).join(" ")
+  names.all(name => not name.key.numbers.is_empty())
+    and judge.verdict(list, numbered).earned() == [entry]
+}
 
+// `keys` are those of the titles of several candidates.
+fn lacks_number(list: Chart, typed: Str, keys: [Key], is_one_group: Bool) -> Bool {
   answer = letters.read(list, typed)
   if answer.key.numbers.size < keys[0].numbers.size { return true }
 

@@ -18,7 +18,8 @@ test "it asks for a number just if one is missing" {
   list = list_of("Apollo 11\nLevel 1 item 2\nCode \{1-3}.1\nCode \{1-3}.2\nCo\nCO")
   expect last_reply(list, each("apollo", "code 1", "code 1-3")).contains("Give a number")
   expect last_reply(list, each("item 2", "co")).starts_with("Which kind")
-  expect last_reply(bones, each("toes;distal;3", "thumb distal")).starts_with("Which kind")
+  expect last_reply(bones, each("toes;distal;3", "thumb distal", "thumb metacarpals"))
+    .starts_with("Which kind")
 }
 
 test "it asks for a group if the answer could be in several, named or not and targets or not" {
