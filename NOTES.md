@@ -98,7 +98,8 @@ A drill is a round, so these rules hold in it too, though only its targets are e
 - A left and a right bone are one entry.
 - Ilium, ischium and pubis all count as the hip bone.
 - A group's name means that group, even if the list's title or a region around it has those words too,
-  so "rib sternum" is refused. The title also gives up a word that's only part of a group's name.
+  so "rib sternum" is refused. The title also gives up a word that's only part of a group's name, or
+  is close to a word of one, as in "Arms and legs".
 - A word is still the title's or the region's if I give the rest of that name, as in "rib cage sternum"
   or "radius and ulna olecranon".
 - "Always" means in each of the last five whole rounds on that list, and there must be at least two.

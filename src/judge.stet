@@ -397,6 +397,8 @@ fn by_words(list: Chart, answer: Phrase) -> Verdict? {
   claim if result is some(given) { is_fair(list, answer, given) }
 
   strict = Reading.strict(answer)
+  if strict.misspells_group(list) { return none }
+
   prove every id in 0..list.nodes.size {
     if strict.names(list, id) { meaning.reads_as(list, answer, :as_typed, id) }
   } by {

@@ -14,6 +14,15 @@ pub fn Reading.gives_other_group(self, list: Chart, id: NodeId) -> Bool {
   })
 }
 
+// Returns whether the answer has a word of the title that passes for a group's, without the rest.
+pub fn Reading.misspells_group(self, list: Chart) -> Bool {
+  title = list.nodes[chart.root]
+  not title.names.any(name => @covers(name)) and @choices.any(choice => {
+    uses_any(title, choice)
+      and not choice.any(word => words.is_number(word) or list.vocabulary.has(word))
+  })
+}
+
 fn Reading.lends(self, list: Chart, outer: NodeId, choice: [Text], id: NodeId) -> Bool {
   uses_any(list.nodes[outer], choice) and not @yields(list, outer, choice, id)
 }

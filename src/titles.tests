@@ -49,6 +49,14 @@ test "a region keeps a word that's only part of a group's name, or a number besi
   expect judge.verdict(odd, "3 zibula 4 4") == :unclear
 }
 
+test "a title's word that's a slip from a group's is taken for the group's" {
+  limbs = "Arm\n  Tip\n  Humerus\n  Joint \{1-3}\nLeg\n  Tip\n  Joint \{1-2}"
+  list = outline.parse(limbs, each("Quiz", "Arms and legs"))
+  expect earned(list, each("legs humerus", "legs joint 3")) == []
+  expect places(list, "tip legs;joint 1 arms;tip;arms") == ["Leg: Tip", "Arm: Joint 1", "Arm: Tip"]
+  expect earned(list, "{list.title(chart.root)} humerus") == ["Humerus"]
+}
+
 // Gives each group's name and each of its words, alone and with each entry's name, and some of them
 // misspelled. None of these has the whole of a title that names two groups.
 fn check_same_verdicts(plain: Chart, titled: Chart) {
