@@ -38,6 +38,7 @@ try:
     press("bok ccccc shelf 42\r", "though you typed")
     press("500 books\r", "count isn't enough")
     press("item\r", "10000 still to name")
+    press("numbered\r", "numbered”?")
     press("0-4999\r", "5000 more")
     press("\t", "Ite…")
     press("itemm 0-9999\r", "10001/11000")
