@@ -1,11 +1,11 @@
 # Notes
 
 ## Open questions
-- **May a hint spell out a whole name?** No, since rule 6 outranks the three characters, and covers
-  synonyms as it does for titles. So C1's hint is "C…", Hip bone's is "Hi…" since "hip" earns it, and
-  T10's is "T…", or "T1…" if I'd already typed T1. A name of one letter gets just "…", and is still weak.
-- **Is "the chart's order" that of the screen, or of the list's file?** The screen's. They differ only
-  where a group has an entry written after one of its subgroups, and that entry is hinted before theirs.
+- **Should a tie refuse a misspelling even if the broad answer could only mean the same entry?** It does.
+  "frontall" is one slip from Frontal and one from "frontale", which is part of its synonym "os
+  frontale", so it's refused. So is "thumb distal phalane", which is as near to "phalange".
+- **Should "vitamn c" earn Vitamin C on a list that has Vitamin D too?** It doesn't, since what was
+  refused as close to more than one name stays refused. "x chromosme" does earn X chromosome beside Y.
 
 ## Rules that must always hold
 1. A name that only one entry has always wins, when I type it as the list writes it, in any case.
@@ -34,8 +34,9 @@ A drill is a round, so these rules hold in it too, though only its targets are e
 - A misspelling that's close to one entry earns it only if every broad answer takes more slips. If one
   takes fewer, it's that answer, and no question or reply turns it back into the entry. If the two are
   equally near, it's refused as close to more than one name.
-- A word that the list itself uses is never taken for a misspelling of another, and nor is "and". A
-  number in digits is never corrected, and one that's spelled out gets one slip, as in "twelth".
+- A word of a group or an entry is never taken for a misspelling of another, and nor is "and". Nor is
+  one of the title, unless it's close to a group's. A number in digits is never corrected, and one
+  that's spelled out gets one slip, as in "twelth".
 - A misspelling has to keep any word of the name that's a single letter, so "chromosomes" isn't X
   chromosome and "vitamin d" isn't Vitamin C. The s after an apostrophe isn't such a word. A name with
   another letter is still a rival, unless that letter starts it.
@@ -126,3 +127,7 @@ A drill is a round, so these rules hold in it too, though only its targets are e
 - A hint's characters are those that I see, so a letter with its accent is one, and so is a space.
 - A hint leaves the reply to my last answer on the screen. "No more hints." takes that reply's place
   until my next answer or Esc.
+- Rule 6 outranks a hint's three characters, and covers synonyms. So T10's hint is "T…", or "T1…" if I'd
+  already typed T1. A name of one letter gets just "…", and is still weak.
+- Hints go in the order of the screen, and not of the list's file. So an entry that's written after one of
+  its group's subgroups is hinted before theirs.

@@ -1,4 +1,6 @@
 # Reviews
+Since these were written, the first review's bug 1 and all four of the second's have been fixed, except
+that a list with Biceps beside Biceps femoris is still refused, as README.md says. The rest are open.
 
 ## 2027-01-07, at 939a602
 I played the built program on screens from 3 by 3 to 80 by 24: hints under questions, dialogs and
