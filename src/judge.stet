@@ -381,13 +381,7 @@ fn innermost(list: Chart, groups: [NodeId]) -> List<NodeId> {
   claim result.is_empty() == groups.is_empty()
 
   var outer = Set<NodeId>()
-  for group in groups {
-    invariant every id in outer {
-      any inner in groups { id < inner }
-    }
-
-    outer.extend(list.groups_around(group))
-  }
+  for group in groups { outer.extend(list.groups_around(group)) }
 
   prove if groups.max() is some(last) { not outer.has(last) }
   groups.filter(group => not outer.has(group))

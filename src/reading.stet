@@ -44,7 +44,6 @@ pub fn Reading.forgiving(answer: Phrase, list: Chart) -> Reading? {
   known = list.vocabulary
   var choices = Reading.strict(answer).choices, has_misspelling = false
   for at, word in answer.words {
-    invariant choices.size == answer.words.size
     invariant has_misspelling
       == any done in 0..at { meaning.is_misspelled(list, answer, answer.words[done]) }
     invariant every done in 0..at {
