@@ -35,7 +35,8 @@ test "groups side by side don't tell entries apart if one's name is part of the 
 }
 
 test "a list opens whatever its title or its file's name says of its groups" {
-  groups = "Radius\n  Head\n  Styloid process\nUlna\n  Head\n  Olecranon"
+  kind = each("", " bone")
+  groups = "Radius{kind}\n  Head\n  Styloid process\nUlna{kind}\n  Head\n  Olecranon"
   text = each(groups, "Radius and ulna\n  " + groups.replace("\n", "\n  "))
   expect parse(text, "radius-and-ulna").entries(chart.root).size == 4
 }

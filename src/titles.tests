@@ -1,4 +1,4 @@
-import ./playing { after, earned, last_reply, list_of, places }
+import ./playing { after, drilled, earned, last_reply, list_of, places }
 import ./chart { Chart }
 import ./drawn_lists { Outline }
 import ./judge
@@ -55,6 +55,61 @@ test "a title's word that's a slip from a group's is taken for the group's" {
   expect earned(list, each("legs humerus", "legs joint 3")) == []
   expect places(list, "tip legs;joint 1 arms;tip;arms") == ["Leg: Tip", "Arm: Joint 1", "Arm: Tip"]
   expect earned(list, "{list.title(chart.root)} humerus") == ["Humerus"]
+}
+
+const skull = "Cranium\n  Frontal\n  Parietal\nFacial bones\n  Maxilla\n  Nasal"
+
+test "a title keeps a word that's only part of a group's name, and so does a file's name" {
+  list =
+    each(list_of(under("Bones of the skull", skull)), outline.parse(skull, "bones-of-the-skull"))
+  expect earned(list, "frontal bone;parietal bones;nasal bone") == ["Frontal", "Parietal", "Nasal"]
+  expect drilled(list, ["Cranium"], "frontal bone").named.size == 1
+  expect last_reply(list, "bones") == "Which kind of “bones”? 4 still to name."
+
+  group = each("cranium bones", "facial bones")
+  expect last_reply(list, group) == "Which kind of “{group}”? 2 still to name."
+
+  wrong = each("frontal facial bones", "frontal facial")
+  expect last_reply(list, wrong) == "“{wrong}” isn't on the list."
+}
+
+fn upper_limb(title: Str, group: Str) -> Chart {
+  list_of(under(title, "Arm\n  Biceps\n  Triceps\n{group}\n  Opponens pollicis"))
+}
+
+test "it keeps the word whether the group has it in the plural or not" {
+  title = each("Muscles of the upper limb", "Muscles")
+  expect earned(upper_limb(title, "Thenar muscles"), "triceps muscle") == ["Triceps"]
+
+  list = upper_limb(title, each("Thenar muscles", "Thenar muscle"))
+  expect earned(list, each("triceps muscles", "tricpes muscles", "triceps musles")) == ["Triceps"]
+  expect last_reply(list, "triceps muscles;arm muscles")
+    == "Which kind of “arm muscles”? 1 still to name."
+  expect last_reply(list, "muscles") == "Which kind of “muscles”? 3 still to name."
+  expect last_reply(list, "triceps thenar muscles") == "“triceps thenar muscles” isn't on the list."
+}
+
+test "it keeps its words even if a group's name has all of them" {
+  heart = "Chambers\n  Left atrium\n  Right atrium\nWall of the heart\n  Myocardium"
+  list = list_of(under("The heart", heart))
+  expect earned(list, "the left atrium;the myocardium") == ["Left atrium", "Myocardium"]
+  expect last_reply(list, "the left atrium;the myocardium;heart chambers")
+    == "Which kind of “heart chambers”? 1 still to name."
+}
+
+test "a title gives up the words of a group's name that it has in full" {
+  lobes =
+    "Left lung\n  Upper lobe\n  Lower lobe\nRight lung\n  Upper lobe\n  Middle lobe\n  Lower lobe"
+  list = list_of(under(each("Left and right lung", "Left and right lungs"), lobes))
+  expect last_reply(list, "left middle lobe") == "“left middle lobe” isn't on the list."
+  expect places(list, "left upper lobe") == ["Left lung: Upper lobe"]
+}
+
+test "it gives up those of one that the answer has in full" {
+  text = forearm.replace("Radius", "Radius bone").replace("Ulna", "Ulna bone")
+  list = list_of(under("Radius and ulna", text))
+  expect last_reply(list, "olecranon radius bone") == "“olecranon radius bone” isn't on the list."
+  expect places(list, "head radius bone") == ["Radius bone: Head"]
 }
 
 // Gives each group's name and each of its words, alone and with each entry's name, and some of them
