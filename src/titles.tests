@@ -1,9 +1,11 @@
 import ./playing { after, drilled, earned, last_reply, list_of, places }
 import ./chart { Chart }
-import ./drawn_lists { Outline }
+import ./drawn_lists { Outline, Word }
 import ./judge
 import ./outline
 import ./skeleton
+import ./typos
+import ./words { Phrase }
 
 const bones = skeleton.load()
 const forearm = "Radius\n  Head\n  Styloid process\nUlna\n  Head\n  Olecranon"
@@ -154,4 +156,62 @@ test "nor does one that has parts of their names, or their numbers" {
   )
 
   check_same_verdicts(outline.parse(text, "Quiz"), outline.parse(text, title))
+}
+
+fn group_names(list: Chart) -> List<Phrase> {
+  list
+    .ids_where(id => id != chart.root and not list.is_entry(id))
+    .flat_map(group => list.nodes[group].names)
+}
+
+// Returns whether a group's name has a word, and is all in the answer or in the title. Any close
+// word is taken for a slip.
+fn may_give_up(list: Chart, word: Str, typed: Str) -> Bool {
+  group_names(list).any(name => {
+    name.words.any(own => typos.is_close(word, own))
+      and [typed, list.title(chart.root)].any(text => {
+        name.words.all(own => Phrase(text).words.any(said => typos.is_close(said, own)))
+      })
+  })
+}
+
+test "a word that the title keeps may be added to any answer, as an extra word may" (
+  drawn: Outline,
+  kept: Word,
+  other: Word,
+) {
+  if words.is_number(kept.text) { return }
+  titled = drawn.list("Quiz {other.text} {kept.text}")
+  with_extra = drawn.list("@extra {kept.text}\nQuiz {other.text}")
+  for name in titled.entries(chart.root).flat_map(entry => titled.nodes[entry].names) {
+    for added in [kept.text, "{kept.text}s"] {
+      typed = "{name.written} {added}"
+      if may_give_up(titled, kept.name, typed) { continue }
+      expect (typed, judge.verdict(titled, typed).earned())
+        == (typed, judge.verdict(with_extra, typed).earned())
+    }
+  }
+}
+
+test "by itself it's about the whole list, unless it's a name" (drawn: Outline, kept: Word) {
+  list = drawn.list("Quiz {kept.text}")
+  is_name = list.nodes.any(node => node.names.any(name => name.written == kept.text))
+  if is_name or may_give_up(list, Phrase(kept.text).words[0], kept.text) { return }
+  expect judge.verdict(list, kept.text) == :too_broad(list.entries(chart.root))
+}
+
+test "no title lets a group's whole name earn an entry that it otherwise wouldn't fit" (
+  drawn: Outline,
+  title: [Word; 3],
+) {
+  plain = drawn.list()
+  titled = drawn.list("Quiz " + title.map(word => word.text).join(" "))
+  for group in group_names(plain) {
+    for entry in plain.entries(chart.root) {
+      typed = "{plain.title(entry)} {group.written}"
+      if judge.verdict(titled, typed).earned() == [entry] {
+        expect (typed, judge.verdict(plain, typed)) is not (_, :unknown)
+      }
+    }
+  }
 }
