@@ -6,6 +6,9 @@
   frontale", so it's refused. So is "thumb distal phalane", which is as near to "phalange".
 - **Should "vitamn c" earn Vitamin C on a list that has Vitamin D too?** It doesn't, since what was
   refused as close to more than one name stays refused. "x chromosme" does earn X chromosome beside Y.
+- **Should a group's own word pass for a slip in the title's?** It doesn't, since a word that a group or
+  an entry has is never a misspelling. So under "Muscles of the upper limb", if another group is called
+  Thenar muscle, "triceps muscles" earns Triceps but "triceps muscle" is refused.
 
 ## Rules that must always hold
 1. A name that only one entry has always wins, when I type it as the list writes it, in any case.
@@ -21,8 +24,10 @@
 9. A drill never changes which groups always come last, or whether an entry outside it is weak.
 10. A hint earns nothing, and never changes how an answer is judged.
 11. An entry that I took a hint for is weak once that round or drill is saved.
-12. What a list is called never changes which of its groups I'm taken to mean.
+12. When I give a group's whole name I mean that group, whatever the list is called.
 13. The quiz never asks for a group when all that I could mean, named or not and target or not, is in one.
+14. A word of the title never gets a right answer refused just because it's part of a group's name that
+    neither I nor the title gave in full.
 
 A drill is a round, so these rules hold in it too, though only its targets are earned and counted.
 
@@ -35,8 +40,8 @@ A drill is a round, so these rules hold in it too, though only its targets are e
   takes fewer, it's that answer, and no question or reply turns it back into the entry. If the two are
   equally near, it's refused as close to more than one name.
 - A word of a group or an entry is never taken for a misspelling of another, and nor is "and". Nor is
-  one of the title, unless it's close to a group's. A number in digits is never corrected, and one
-  that's spelled out gets one slip, as in "twelth".
+  one of the title, unless it's close to one in a group's name that's given in full. A number in digits
+  is never corrected, and one that's spelled out gets one slip, as in "twelth".
 - A misspelling has to keep any word of the name that's a single letter, so "chromosomes" isn't X
   chromosome and "vitamin d" isn't Vitamin C. The s after an apostrophe isn't such a word. A name with
   another letter is still a rival, unless that letter starts it.
@@ -98,11 +103,17 @@ A drill is a round, so these rules hold in it too, though only its targets are e
   concha.
 - A left and a right bone are one entry.
 - Ilium, ischium and pubis all count as the hip bone.
-- A group's name means that group, even if the list's title or a region around it has those words too,
-  so "rib sternum" is refused. The title also gives up a word that's only part of a group's name, or
-  is close to a word of one, as in "Arms and legs".
+- A region gives up a word to a group inside it only if I give the whole of that group's name, so "rib
+  sternum" is refused.
+- The title gives up only the words of the name or synonym that's whole, and not those of the group's
+  other names. A synonym of the title counts as the title.
+- The plurals that count toward a whole name are those in -s, -es and -ies, and any that's close enough
+  to be a slip. A number has to be exact.
 - A word is still the title's or the region's if I give the rest of that name, as in "rib cage sternum"
-  or "radius and ulna olecranon".
+  or "radius and ulna olecranon". For the title, any word that it keeps will do, as in "deltoid shoulder
+  muscles", unless I give the group's whole name too.
+- Rule 14 holds even if I give the whole title, so "triceps muscles" earns Triceps on a list called
+  Muscles that has the group Thenar muscles.
 - "Always" means in each of the last five whole rounds on that list, and there must be at least two.
 - Groups that tie for last all come last, unless every group beside them ties too.
 - A round isn't saved if no target was named, or if Ctrl-C or a signal ends it.

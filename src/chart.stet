@@ -1,6 +1,6 @@
 // A nested list. Its nodes are stored in reading order, so a group is followed by all that it
 // holds.
-import ./typos
+import ./title_words { TitleWords }
 import ./words { Phrase }
 
 // A position in `Chart.nodes`.
@@ -20,8 +20,9 @@ pub type Chart {
   pub readonly extra_words: List<Text>,
   // every word that the list uses, apart from numbers and those that pass for a group's
   pub readonly vocabulary: Set<Text>,
-  // for each node, the groups inside it that have one of its words, or for the title a close one
+  // for each node, the groups inside it that have one of its words, or for the title one like it
   pub readonly namesakes: List<List<NodeId>>,
+  pub readonly title_words: TitleWords,
 }
   claim @namesakes.size == @nodes.size and every outer, groups in @namesakes {
     every inner in groups { is_group_inside(@nodes, inner, outer) }
@@ -31,7 +32,7 @@ pub type Chart {
   claim every word: Text {
     @vocabulary.has(word)
       == (not words.is_number(word)
-        and not passes_for_group(@nodes, @extra_words, word)
+        and not @title_words.passes_for_group(word)
         and (@extra_words.has(word) or any node in @nodes { node.uses(word) }))
   }
 
@@ -58,7 +59,7 @@ fn namesakes_of(nodes: [Node], outer: NodeId) -> List<NodeId> {
     if nodes[inner].depth <= nodes[outer].depth { break }
     is_group = nodes[inner + 1].depth > nodes[inner].depth
     if is_group and nodes[inner].names.any(name => name.words.any(word => {
-      own.any(same => same == word or (outer == root and typos.is_close(same, word)))
+      own.any(same => same == word or (outer == root and title_words.are_alike(same, word)))
     })) {
       found.push(inner)
     }
@@ -66,20 +67,6 @@ fn namesakes_of(nodes: [Node], outer: NodeId) -> List<NodeId> {
 
   found
 }
-
-// Returns whether only the list's title has a word, and it's close to a group's, as the "legs" of
-// "Arms and legs" is to Leg. It would be a misspelling under another title, so it's one here too.
-fn passes_for_group(nodes: [Node], extra_words: [Text], word: Str) -> Bool {
-  [title, ..] = nodes else return false
-  has_word(title, word)
-    and not extra_words.has(word)
-    and not nodes[1..].any(node => has_word(node, word))
-    and namesakes_of(nodes, root).any(group => {
-      nodes[group].names.any(name => name.words.any(own => typos.is_close(word, own)))
-    })
-}
-
-fn has_word(node: Node, word: Str) -> Bool { node.names.any(name => name.words.has(word)) }
 
 pub spec fn Node.uses(self, word: Str) -> Bool {
   any name in @names { name.words.has(word) }
@@ -106,11 +93,10 @@ pub fn Chart.new(take nodes: List<Node>, take extra_words: List<Text>) -> Chart 
     }
   }
 
-  vocabulary.retain(
-    word => not words.is_number(word) and not passes_for_group(nodes, extra_words, word)
-  )
+  title = TitleWords(nodes, extra_words)
+  vocabulary.retain(word => not words.is_number(word) and not title.passes_for_group(word))
   namesakes = List.filled_by(nodes.size, outer => namesakes_of(nodes, outer))
-  Chart { nodes, extra_words, vocabulary, namesakes }
+  Chart { nodes, extra_words, vocabulary, namesakes, title_words: title }
 }
 
 pub fn Chart.title(self, id: NodeId) -> Str { @nodes[id].names[0].written }

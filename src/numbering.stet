@@ -51,6 +51,15 @@ pub fn taken_by_groups(
   taken
 }
 
+// Numbers that stand side by side are parts of one, so "code 1.3" isn't Code 3.1.
+pub fn keeps_together(answer: [List<Text>], name: Phrase) -> Bool {
+  every at in 1..name.words.size {
+    (first, second) = (name.words[at - 1], name.words[at])
+    not (words.is_number(first) and words.is_number(second))
+      or any place in 1..answer.size { answer[place - 1].has(first) and answer[place].has(second) }
+  }
+}
+
 pub fn is_number(choice: [Text]) -> Bool { choice.all(word => words.is_number(word)) }
 
 fn Label.is_given_by(self, word: [Text], number: [Text]) -> Bool {

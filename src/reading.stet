@@ -220,17 +220,7 @@ pub fn Reading.covers(self, name: Phrase) -> Bool {
     and name.words.all(word => {
       @choices.count(choice => choice.has(word)) >= name.words.count(other => other == word)
     })
-    and @keeps_numbers_together(name)
-}
-
-// Numbers that stand side by side are parts of one, so "code 1.3" isn't Code 3.1.
-fn Reading.keeps_numbers_together(self, name: Phrase) -> Bool {
-  every at in 1..name.words.size {
-    (first, second) = (name.words[at - 1], name.words[at])
-    not (words.is_number(first) and words.is_number(second)) or any place in 1..@choices.size {
-      @choices[place - 1].has(first) and @choices[place].has(second)
-    }
-  }
+    and numbering.keeps_together(@choices, name)
 }
 
 fn belongs(list: Chart, id: NodeId, choice: [Text]) -> Bool {

@@ -1,5 +1,5 @@
 // A title or a region may have the same word as a group inside it, as "Radius and ulna" has. In an
-// answer, that word is the group's.
+// answer, that word is the group's if all of the group's name is there too, or is in the title.
 part of reading
 
 // Returns whether a word fits a node only by way of a title or a region that yields it to a group.
@@ -16,11 +16,14 @@ pub fn Reading.gives_other_group(self, list: Chart, id: NodeId) -> Bool {
 
 // Returns whether the answer has a word of the title that passes for a group's, without the rest.
 pub fn Reading.misspells_group(self, list: Chart) -> Bool {
-  title = list.nodes[chart.root]
-  not title.names.any(name => @covers(name)) and @choices.any(choice => {
-    uses_any(title, choice)
+  not @gives_title(list) and @choices.any(choice => {
+    uses_any(list.nodes[chart.root], choice)
       and not choice.any(word => words.is_number(word) or list.vocabulary.has(word))
   })
+}
+
+fn Reading.gives_title(self, list: Chart) -> Bool {
+  list.nodes[chart.root].names.any(name => @covers(name))
 }
 
 fn Reading.lends(self, list: Chart, outer: NodeId, choice: [Text], id: NodeId) -> Bool {
@@ -36,14 +39,39 @@ fn Reading.yields(self, list: Chart, outer: NodeId, choice: [Text], id: NodeId) 
     }
   }
 
-  rivals = list.namesakes[outer].filter(inner => uses_any(list.nodes[inner], choice))
-  not rivals.is_empty()
-    and uses_any(list.nodes[outer], choice)
-    and list.nodes[outer].names.all(name => {
-      not has_any(name, choice) or rivals.any(inner => list.nodes[inner].names.any(rival => {
-        has_any(rival, choice) and not @prefers(list, outer, name, rival, choice, id)
-      }))
+  uses_any(list.nodes[outer], choice) and list.nodes[outer].names.all(name => {
+    not has_any(name, choice) or list.namesakes[outer].any(inner => {
+      list.nodes[inner].names.any(rival => {
+        @may_take(list, outer, rival, choice)
+          and (has_any(rival, choice) or not needs_title_for(list, id, choice))
+          and not @prefers(list, outer, name, rival, choice, id)
+      })
     })
+  })
+}
+
+// Returns whether a group's name could take a word from the title or the region around it.
+fn Reading.may_take(self, list: Chart, outer: NodeId, rival: Phrase, choice: [Text]) -> Bool {
+  if outer != chart.root { return has_any(rival, choice) }
+  (has_any(rival, choice) or (has_form_of(list, rival, choice) and not @gives_title(list)))
+    and (list.title_words.has_whole(rival) or @gives_group(list, rival))
+}
+
+// Where the whole title is given, its words are taken just as they are.
+fn Reading.gives_group(self, list: Chart, name: Phrase) -> Bool {
+  @covers(name) or (list.title_words.is_whole_in(@choices, name) and not @gives_title(list))
+}
+
+fn has_form_of(list: Chart, name: Phrase, choice: [Text]) -> Bool {
+  name.words.any(meant => list.title_words.counts_for(choice, meant))
+}
+
+// The "legs" of a title reaches Leg bone, and what's in that group, only by way of the title. So
+// it's kept for those, and for the list as a whole.
+fn needs_title_for(list: Chart, id: NodeId, choice: [Text]) -> Bool {
+  id == chart.root or ([id] + list.groups_around(id)).any(node => {
+    node != chart.root and list.nodes[node].names.any(name => has_form_of(list, name, choice))
+  })
 }
 
 // Returns whether a word that's in `outer`'s name and in a group's is meant as part of the first.
@@ -58,22 +86,26 @@ fn Reading.prefers(
   choice: [Text],
   id: NodeId,
 ) -> Bool {
-  // The list's title yields to any word of a group's name, and a region only to the whole of one.
-  // Even so, the entries that are directly in a region have no other group to be given by.
+  // A region yields only if the answer has the whole of the group's name. Even so, the entries that
+  // are directly in a region have no other group to be given by.
   is_whole = @covers(name)
   is_direct = list.is_entry(id) and list.nodes[id].parent == outer
   if outer != chart.root and (not @covers(rival) or (is_whole and is_direct)) { return true }
 
   has_own_word = @choices.any(other => {
     has_any(name, other)
-      and not (has_any(rival, other) or is_extra(list, other) or numbering.is_number(other))
-      and (is_whole or not list.namesakes[outer].any(inner => uses_any(list.nodes[inner], other)))
+      and not (@may_take(list, outer, rival, other)
+        or is_extra(list, other)
+        or numbering.is_number(other))
+      and (is_whole or not list.namesakes[outer].any(inner => {
+        list.nodes[inner].names.any(another => @may_take(list, outer, another, other))
+      }))
       and (not list.is_entry(id)
         or list.nodes[id].names.all(own => @has_more_often(other, than: own)))
   })
 
   has_own_word
-    and (not @covers(rival)
+    and (not @gives_group(list, rival)
       or numbering.is_number(choice)
       or (is_whole and not @has_more_often(choice, than: name)))
 }

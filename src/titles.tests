@@ -114,13 +114,60 @@ test "it gives up those of one that the answer has in full" {
   expect places(list, "head radius bone") == ["Radius bone: Head"]
 }
 
-// Gives each group's name and each of its words, alone and with each entry's name, and some of them
-// misspelled. None of these has the whole of a title that names two groups.
-fn check_same_verdicts(plain: Chart, titled: Chart) {
-  groups = plain.ids_where(id => id != chart.root and not plain.is_entry(id))
+test "a plural or a slip counts toward the whole name in an answer" {
+  text = "Arm bone\n  Tip\n  Humerus\nLeg bone\n  Tip"
+  list = outline.parse(each("", "@extra bones\n") + text, each("Arm and leg", "Arms and legs"))
+  group = list.title(chart.root).cut_last(' ').1 else panic("the title has three words")
+  whole = "{group} " + each("bone", "bones", "bnoe")
+  expect earned(list, "humerus {whole}") == []
+  expect places(list, each("tip {whole}", "tipp {whole}")) == ["Leg bone: Tip"]
+
+  // README.md gives this limit.
+  expect earned(list, "humerus {group}") == ["Humerus"]
+}
+
+test "a plural in the title counts even if it's no slip, or an entry has it too" {
+  vessels = outline.parse("Artery\n  Aorta\nVein\n  Jugular", "Arteries and veins")
+  expect earned(vessels, "jugular arteries;aorta arteries") == ["Aorta"]
+
+  lobes = "Left lung\n  Upper lobe\nRight lung\n  Upper lobe\n  Middle lobe\nRoots of lungs"
+  list = outline.parse(lobes, "Left and right lungs")
+  expect places(list, "left middle lobe;left lungs middle lobe;left lungs upper lobe")
+    == ["Left lung: Upper lobe"]
+}
+
+test "a title doesn't have a group's name by way of and, another entry's word or a wrong number" {
+  (title, group) = each(
+    ("Muscles of the shoulder and arm", "Hand muscles"),
+    ("Muscles with an opponens", "Opponent muscles"),
+    ("Muscles of 1914", "1918 muscles"),
+    ("Muscles of 1.3", "3.1 muscles"),
+    ("Muscles of the palm", "Thenar muscles | palm"),
+  )
+
+  expect earned(upper_limb(title, group), "triceps muscles") == ["Triceps"]
+}
+
+test "a title that has all of a group's name gives it up unless I give more of the title" {
+  text = "Shoulder girdle\n  Deltoid\nHand muscles\n  Lumbrical"
+  list = outline.parse(text, "Muscles of the shoulder and hand")
+  expect earned(list, "deltoid muscles") == []
+  expect earned(list, "deltoid shoulder muscles") == ["Deltoid"]
+}
+
+fn group_names(list: Chart) -> List<Phrase> {
+  list
+    .ids_where(id => id != chart.root and not list.is_entry(id))
+    .flat_map(group => list.nodes[group].names)
+}
+
+// Gives each group's name, and with `has_parts` each of its words, alone and with each entry's
+// name, and some of them misspelled. None of these has the whole of a title that names two groups.
+fn check_same_verdicts(plain: Chart, titled: Chart, has_parts: Bool = true) {
   var subjects = Set<Text>()
-  for name in groups.flat_map(group => plain.nodes[group].names) {
-    subjects.extend([name.written] + name.words)
+  for name in group_names(plain) {
+    subjects.add(name.written)
+    if has_parts { subjects.extend(name.words) }
   }
 
   entries = Set.of(plain.entries(chart.root).map(entry => " {plain.title(entry)}")).keys()
@@ -146,10 +193,11 @@ test "a title that's made of its groups' names changes no verdict" (
   }
 }
 
-test "nor does one that has parts of their names, or their numbers" {
+test "nor does one that has their names in pieces, or in the plural" {
   (title, text) = each(
     ("Left and right lung", "Left lung\n  Upper lobe\nRight lung\n  Upper lobe\n  Middle lobe"),
-    ("Radius and ulna", forearm.replace("Radius", "Radius bone").replace("Ulna", "Ulna bone")),
+    ("Left and right lungs", "Left lung\n  Upper lobe\nRight lung\n  Upper lobe\n  Middle lobe"),
+    ("Left and right arteries", "Left artery\n  Circumflex\nRight artery\n  Marginal"),
     ("Quadrant 1 and 2", "Quadrant 1\n  Tooth \{1-3}\nQuadrant 2\n  Tooth \{1-4}"),
     ("Quadrants 1-2", "Quadrant 1\n  Tooth \{1-3}\nQuadrant 2\n  Tooth \{1-4}"),
     ("Ulna", forearm),
@@ -158,10 +206,9 @@ test "nor does one that has parts of their names, or their numbers" {
   check_same_verdicts(outline.parse(text, "Quiz"), outline.parse(text, title))
 }
 
-fn group_names(list: Chart) -> List<Phrase> {
-  list
-    .ids_where(id => id != chart.root and not list.is_entry(id))
-    .flat_map(group => list.nodes[group].names)
+test "one that has only parts of their names changes none for a name that's given in full" {
+  text = forearm.replace("Radius", "Radius bone").replace("Ulna", "Ulna bone")
+  check_same_verdicts(list_of(text), outline.parse(text, "Radius and ulna"), has_parts: false)
 }
 
 // Returns whether a group's name has a word, and is all in the answer or in the title. Any close
@@ -184,6 +231,15 @@ test "a word that the title keeps may be added to any answer, as an extra word m
   titled = drawn.list("Quiz {other.text} {kept.text}")
   with_extra = drawn.list("@extra {kept.text}\nQuiz {other.text}")
   for name in titled.entries(chart.root).flat_map(entry => titled.nodes[entry].names) {
+    // A slip doesn't win back a word that's given up. And beside one that is, a word of the title's
+    // own does more than an extra word would, as "cage" does in "rib cage sternum".
+    right = "{name.written} {kept.text}"
+    if Phrase(right).words.any(word => {
+      titled.nodes[chart.root].names[0].words.has(word) and may_give_up(titled, word, right)
+    }) {
+      continue
+    }
+
     for added in [kept.text, "{kept.text}s"] {
       typed = "{name.written} {added}"
       if may_give_up(titled, kept.name, typed) { continue }
@@ -200,18 +256,19 @@ test "by itself it's about the whole list, unless it's a name" (drawn: Outline, 
   expect judge.verdict(list, kept.text) == :too_broad(list.entries(chart.root))
 }
 
-test "no title lets a group's whole name earn an entry that it otherwise wouldn't fit" (
+test "no title lets a group's whole name earn an entry that a word of it is foreign to" (
   drawn: Outline,
   title: [Word; 3],
 ) {
-  plain = drawn.list()
-  titled = drawn.list("Quiz " + title.map(word => word.text).join(" "))
-  for group in group_names(plain) {
-    for entry in plain.entries(chart.root) {
-      typed = "{plain.title(entry)} {group.written}"
-      if judge.verdict(titled, typed).earned() == [entry] {
-        expect (typed, judge.verdict(plain, typed)) is not (_, :unknown)
-      }
+  list = drawn.list("Quiz " + title.map(word => word.text).join(" "))
+  for entry in list.entries(chart.root) {
+    fitting = ([entry] + list.groups_around(entry))
+      .filter(id => id != chart.root)
+      .flat_map(id => list.nodes[id].names)
+      .flat_map(name => name.words)
+    for group in group_names(list).filter(name => name.words.any(word => not fitting.has(word))) {
+      typed = "{list.title(entry)} {group.written}"
+      expect (typed, judge.verdict(list, typed).earned()) != (typed, [entry])
     }
   }
 }

@@ -151,6 +151,19 @@ pub fn is_mark(token: Str) -> Bool { token is "-" | "," }
 
 pub fn is_lone_letter(piece: Str) -> Bool { lone_letters.has(piece) }
 
+// This goes by the regular endings, in either order. Other plurals are mostly close, as "atria" is.
+pub fn are_singular_and_plural(word: Str, other: Str) -> Bool {
+  is_plural_of(word, other) or is_plural_of(other, word)
+}
+
+fn is_plural_of(plural: Str, singular: Str) -> Bool {
+  if singular.strip_suffix("y") is some(stem) and plural.strip_prefix(stem) is some("ies") {
+    return true
+  }
+
+  plural.strip_prefix(singular) is some("s" | "es") and singular.char_count() > 1
+}
+
 // Returns the words in lower case, the numbers as digits, and the marks that a range may need.
 pub fn tokens(text: Str, letter_places: [Size] = []) -> List<Text> {
   read_tokens(text, letter_places).map(token => token.text)
