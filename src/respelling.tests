@@ -1,7 +1,7 @@
 import ./chart { Chart }
 import ./drawn_lists { Outline }
 import ./judge
-import ./playing { after, drilled, earned, last_reply, list_of }
+import ./playing { after, drilled, earned, last_reply, list_of, places }
 import ./skeleton
 import ./words
 
@@ -27,8 +27,34 @@ test "it's that answer as a question and as a reply too" {
   expect earned(bones, "ribbs;thoracic;1-12").size == 12
 }
 
-test "a misspelling that's as near to a broad answer as to an entry is refused" {
-  expect judge.verdict(bones, each("uneiform", "frontall")) == :unclear
+test "a misspelling is refused if a broad answer that could mean another entry is as near" {
+  refusal = "“uneiform” is close to more than one name. Check the spelling."
+  expect last_reply(bones, "uneiform") == refusal
+  expect last_reply(bones, "cuneiform 1-3;uneiform") == refusal
+
+  var wrist = drilled(bones, ["Carpals"], "")
+  expect wrist.answer("uneiform").verdict == :unclear
+}
+
+test "it earns the entry if the broad answers that are as near could mean no other" {
+  expect places(bones, "frontall;occipitals;nasall;palatinu;thumb distal phalane") == [
+    "Cranium: Frontal",
+    "Cranium: Occipital",
+    "Face: Nasal",
+    "Face: Palatine",
+    "Fingers: Distal phalanx 1",
+  ]
+}
+
+test "that broad answer may be the name of a group that holds just the entry" {
+  expect earned(bones, each("pelvi", "pelvs")) == ["Hip bone"]
+  expect earned(list_of("Thumbs\n  Thumb\nOther"), "thumbz") == ["Thumb"]
+  expect judge.verdict(list_of("Thumbs\n  Thumb\n  Nail\nOther"), "thumbz") == :unclear
+}
+
+test "one that's nearer brings its question, even if it could mean just that entry" {
+  expect last_reply(bones, "temporalle") == "Which kind of “temporalle”? 1 still to name."
+  expect judge.verdict(list_of("Knee cap\n  Kneecaps\nOther"), "kneecaq").earned() == []
 }
 
 test "an answer with many slips is judged without trying every mixture of them" {
