@@ -1,3 +1,4 @@
+import arrays
 import ./chart { Chart }
 import ./drawn_lists { Outline }
 import ./judge
@@ -125,6 +126,74 @@ test "before or after a group's name, a misspelled broad answer still earns noth
     for at in 0..broad.size {
       typed = with_slip(broad, slip, at) else continue
       expect earned(bones, "{group};{typed}") == [] and earned(bones, "{typed};{group}") == []
+    }
+  }
+}
+
+// A word that's a known number of slips from six of one letter. Three are too many.
+data Near { slips: Slips, letter: Stray }
+type Slips = Int where 1 <= it <= 3
+type Stray = a | b | c
+
+fn Near.to(self, letter: Str) -> Text { @letter.name.repeat(@slips) + letter.repeat(6 - @slips) }
+
+// Two groups, of one entry and of two. Each entry has a name, and a synonym that has it in part.
+fn near_list(names: [Text; 8]) -> Chart {
+  list_of("""
+    {names[0]}
+      {names[1]} | os {names[2]}
+    {names[3]}
+      {names[4]} | os {names[5]}
+      {names[6]} | os {names[7]}
+    """)
+}
+
+test "a misspelling of one entry earns it just if no broad answer is nearer or leaves a doubt" (
+  drawn: [Near; 8],
+) {
+  list = near_list(arrays.map(drawn, word => word.to("m")))
+  close = drawn.filter(word => word.slips <= 2)
+  called = list.ids_where(id => close.any(word => list.has_name(id, word.to("m"))))
+  given = judge.verdict(list, "mmmmmm")
+  [entry] = Set.of(called.flat_map(id => list.entries(id))).keys() else {
+    expect given.earned() == []
+    return
+  }
+
+  name = close.first_where(word => list.has_name(entry, word.to("m"))) else {
+    expect given.earned() == []
+    return
+  }
+
+  broad = close.filter(word => judge.verdict(list, word.to("m")) is :too_broad(_))
+  as_near = broad.filter(word => word.slips == name.slips)
+  if broad.any(word => word.slips < name.slips) {
+    expect given is :too_broad(_)
+  } else if as_near.all(word => judge.verdict(list, word.to("m")) == :too_broad([entry])) {
+    expect given == :corrected(entry)
+  } else {
+    expect given == :unclear
+  }
+}
+
+test "with two misspelled words, no mixture of what they may mean is broad, as near and in doubt" (
+  drawn: [(Near, Near); 8],
+) {
+  list = near_list(arrays.map(drawn, ((first, second)) => first.to("m") + " " + second.to("n")))
+  :corrected(entry) = judge.verdict(list, "mmmmmm nnnnnn") else return
+  mixtures = drawn.flat_map(((first, _)) => drawn.filter_map(((_, second)) => {
+    if first.slips > 2 or second.slips > 2 { return none }
+    (first.slips + second.slips, judge.verdict(list, first.to("m") + " " + second.to("n")))
+  }))
+
+  to_entry = mixtures
+      .filter(((_, given)) => given == :named(entry))
+      .map(((slips, _)) => slips)
+      .min()
+    else panic("it earned an entry that no mixture names")
+  for (slips, given) in mixtures {
+    if given is :too_broad(candidates) {
+      expect slips > to_entry or (slips == to_entry and candidates == [entry])
     }
   }
 }
