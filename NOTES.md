@@ -1,11 +1,6 @@
 # Notes
 
 ## Open questions
-- **Should a tie refuse a misspelling even if the broad answer could only mean the same entry?** It does.
-  "frontall" is one slip from Frontal and one from "frontale", which is part of its synonym "os
-  frontale", so it's refused. So is "thumb distal phalane", which is as near to "phalange".
-- **Should "vitamn c" earn Vitamin C on a list that has Vitamin D too?** It doesn't, since what was
-  refused as close to more than one name stays refused. "x chromosme" does earn X chromosome beside Y.
 - **Should a group's own word pass for a slip in the title's?** It doesn't, since a word that a group or
   an entry has is never a misspelling. So under "Muscles of the upper limb", if another group is called
   Thenar muscle, "triceps muscles" earns Triceps but "triceps muscle" is refused.
@@ -16,7 +11,8 @@
 3. Each entry counts once, however many of its synonyms I type, and I never lose one.
 4. Every group's total equals the sum of its parts.
 5. A broad answer or a count earns nothing, and a range earns just the numbers that I gave. That holds
-   even if I misspell the broad answer, or type it after another that it doesn't narrow.
+   even if I misspell the broad answer, or type it after another that it doesn't narrow. The one
+   exception is a misspelling that's just as near to the only entry that the broad answer could mean.
 6. No entry's name is shown to me before I've recalled it or ended the round.
 7. A round that was saved is never lost or overwritten.
 8. A drill never makes an answer easier. It earns just the targets that it would earn in a whole round
@@ -28,6 +24,7 @@
 13. The quiz never asks for a group when all that I could mean, named or not and target or not, is in one.
 14. A word of the title never gets a right answer refused just because it's part of a group's name that
     neither I nor the title gave in full.
+15. A misspelling earns nothing if a broad answer that could mean another entry is as near.
 
 A drill is a round, so these rules hold in it too, though only its targets are earned and counted.
 
@@ -35,16 +32,19 @@ A drill is a round, so these rules hold in it too, though only its targets are e
 - If two entries have exactly the same name, as the phalanges of the hand and the foot do, neither
   wins, and the quiz asks which is meant.
 - A misspelling is refused if it's close to a group's name as well as an entry's, as "tarus" is to
-  Tarsus and Talus. Entries that are already named still count as rivals.
-- A misspelling that's close to one entry earns it only if every broad answer takes more slips. If one
-  takes fewer, it's that answer, and no question or reply turns it back into the entry. If the two are
-  equally near, it's refused as close to more than one name.
+  Tarsus and Talus, unless the group holds just that entry, as Pelvis does Hip bone. Entries that are
+  already named still count as rivals.
+- A misspelling that's close to one entry is a broad answer if that takes fewer slips, and no question
+  or reply turns it back into the entry. If they're equally near, it earns the entry when every such
+  broad answer could mean only that one, as with "frontall" and "frontale". If one could mean another,
+  named or not and target or not, it's refused as close to more than one name.
 - A word of a group or an entry is never taken for a misspelling of another, and nor is "and". Nor is
   one of the title, unless it's close to one in a group's name that's given in full. A number in digits
   is never corrected, and one that's spelled out gets one slip, as in "twelth".
 - A misspelling has to keep any word of the name that's a single letter, so "chromosomes" isn't X
   chromosome and "vitamin d" isn't Vitamin C. The s after an apostrophe isn't such a word. A name with
-  another letter is still a rival, unless that letter starts it.
+  another letter is still a rival, unless that letter starts it. So "vitamn c" is refused on a list that
+  has Vitamin D too, while "x chromosme" earns X chromosome beside Y.
 - Beside a number, a plural isn't a misspelling, so "ribs 3" is Rib 3.
 - An answer is a count if its only number comes first and isn't an ordinal or a Roman numeral, a later
   word ends in "s" or "ae", its other words are a broad answer, and no name starts with that number.

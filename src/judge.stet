@@ -416,12 +416,14 @@ fn by_spelling(list: Chart, answer: Phrase) -> Verdict? {
 
   // A name whose numbers are out of place isn't what was meant, though it still counts as a rival.
   placed = close.filter(id => places_numbers(list, id, answer, forgiving))
-  if close.size > 1 and placed.any(id => list.is_entry(id)) { return :unclear }
 
   // Nor is one whose letter is wrong.
   likely = placed.filter(id => keeps_letters(list, id, answer, forgiving))
-  if close is [only] and list.is_entry(only) and not likely.is_empty() {
-    if by_nearer_broad_answer(list, answer, forgiving, only) is some(broad) { return broad }
+
+  // A group that holds just the entry is no rival to it.
+  if likely.first_where(id => list.is_entry(id)) is some(only)
+      and close.all(id => list.entries(id) == [only]) {
+    if by_nearer_broad_answer(list, answer, forgiving, only, close) is some(broad) { return broad }
     if forgiving.contradicts(list, only) { return :unknown }
     twins = signs.twins_in_any_group(list, answer, close, name => {
       forgiving.covers(name) or is_close_as_whole(answer, name)
@@ -430,6 +432,7 @@ fn by_spelling(list: Chart, answer: Phrase) -> Verdict? {
     return if twins.is_empty() { :corrected(only) } else { ask_which(list, close + twins) }
   }
 
+  if close.size > 1 and placed.any(id => list.is_entry(id)) { return :unclear }
   ask_which(list, likely + list.ids_where(id => forgiving.could_mean(list, id)))
 }
 
@@ -459,17 +462,18 @@ fn close_nodes(list: Chart, answer: Phrase, forgiving: Reading) -> List<NodeId> 
 }
 
 // "Cuniform" is two slips from "unciform" and one from "cuneiform", and so is that broad answer.
-// Where the two are equally near, it's neither.
+// Where the two are equally near, it's neither, unless the broad answer could mean only the entry.
 fn by_nearer_broad_answer(
   list: Chart,
   answer: Phrase,
   forgiving: Reading,
   entry: NodeId,
+  close: [NodeId],
 ) -> Verdict? {
   claim result is none | some(:too_broad(_)) | some(:unclear)
 
   var spellings = respelling.word_by_word(list, answer, forgiving, entry)
-  for name in list.nodes[entry].names {
+  for name in close.flat_map(id => list.nodes[id].names) {
     if is_slip_as_whole(answer, name) { spellings.push(respelling.to_whole(answer, name)) }
   }
 
@@ -486,7 +490,8 @@ fn by_nearer_broad_answer(
     if to_entry is some(slips) and meant.slips > slips { break }
     if meant.names(list, entry) { continue }
     if (by_name(list, meant.answer) else as_spelled(list, meant.answer)) is some(:too_broad(ids)) {
-      return if meant.slips == to_entry { :unclear } else { :too_broad(ids) }
+      if meant.slips != to_entry { return :too_broad(ids) }
+      if ids != [entry] { return :unclear }
     }
   }
 

@@ -234,6 +234,17 @@ fn is_recited(list: Chart, typed: [Text]) -> Bool {
     and not list.nodes.any(node => node.names.any(name => name.words[0] == typed[0]))
 }
 
+// A slip in the name of the entry's own group is that broad answer.
+fn without_rival(list: Chart, entry: NodeId, typed: [Text], wrong: Str, right: Str) -> Verdict {
+  meant = Phrase(typed.join(" ").replace(wrong, right))
+  is_group = list.groups_around(entry).any(group => list.has_name_like(group, meant))
+  if is_group and not list.has_name_like(entry, meant) {
+    :too_broad([entry])
+  } else {
+    :corrected(entry)
+  }
+}
+
 type Addition = nothing | extra_word | its_group
 
 test "a slip in any name or synonym earns its entry just if no other name is close" (
@@ -248,6 +259,7 @@ test "a slip in any name or synonym earns its entry just if no other name is clo
       var typed = copy name.words
       at = typed.find_where(word => not words.is_number(word)) else continue
       letter = Int(place) % typed[at].size
+      right = typed[at]
       wrong = typed[at][..letter] + "z" + typed[at][letter + 1..]
       typed[at] = wrong
       if is_reversed { typed.reverse() }
@@ -263,7 +275,9 @@ test "a slip in any name or synonym earns its entry just if no other name is clo
       if is_recited(list, typed) {
         expect given is :count(_, _)
       } else {
-        expect given == if near.size == 1 { :corrected(entry) } else { :unclear }
+        has_rival = near.any(id => list.entries(id) != [entry])
+        expect given
+          == if has_rival { :unclear } else { without_rival(list, entry, typed, wrong, right) }
       }
     }
   }

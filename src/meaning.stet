@@ -130,7 +130,8 @@ pub spec fn may_give_other_group(list: Chart, answer: Phrase, id: NodeId) -> Boo
 }
 
 // Says that an answer has a misspelled word, and is close to this entry and to no other entry or
-// group, apart from those that it may have ruled out by giving a group.
+// group, apart from a group that holds just this entry, and those that it may have ruled out by
+// giving a group.
 pub spec fn is_misspelling_of(list: Chart, answer: Phrase, entry: NodeId) -> Bool {
   opaque
 
@@ -138,8 +139,16 @@ pub spec fn is_misspelling_of(list: Chart, answer: Phrase, entry: NodeId) -> Boo
     and (any word in answer.words { is_misspelled(list, answer, word) })
     and is_close_to(list, answer, entry)
     and every id in 0..list.nodes.size {
-      if id != entry and is_close_to(list, answer, id) { may_give_other_group(list, answer, id) }
+      if is_close_to(list, answer, id) {
+        holds_only(list, id, entry) or may_give_other_group(list, answer, id)
+      }
     }
+}
+
+// Says that a node is this entry, or a group that has it and no other.
+pub spec fn holds_only(list: Chart, id: NodeId, entry: NodeId) -> Bool {
+  id <= entry < list.end_of(id)
+    and every inner in id..list.end_of(id) { list.is_entry(inner) == (inner == entry) }
 }
 
 // Says that an answer gives one of an entry's names in full, with no slip in it.

@@ -87,6 +87,10 @@ pub fn to_whole(answer: Phrase, meant: Phrase) -> Respelling {
   Respelling { answer: meant, slips: typos.count_slips(answer.key.letters, meant.key.letters) }
 }
 
+// A group's name is a broad answer, even if it has all the words of an entry's.
 pub fn Respelling.names(self, list: Chart, entry: NodeId) -> Bool {
-  list.has_name_like(entry, @answer) or Reading.strict(@answer).means(list, entry)
+  if list.has_name_like(entry, @answer) { return true }
+  Reading.strict(@answer).means(list, entry) and not any id in 0..list.nodes.size {
+    not list.is_entry(id) and list.has_name_like(id, @answer)
+  }
 }

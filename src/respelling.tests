@@ -58,9 +58,17 @@ test "one that's nearer brings its question, even if it could mean just that ent
   expect judge.verdict(list_of("Knee cap\n  Kneecaps\nOther"), "kneecaq").earned() == []
 }
 
+test "a group's name that has an entry's in it earns no more for being misspelled" {
+  thumb = list_of("Thumb nail\n  Nail\nOther")
+  expect judge.verdict(thumb, "thumb naill") == judge.verdict(thumb, "thumb nail")
+
+  odd = list_of("Talus fibula\n  Fibula | fibula tarsus\n    Fibula\n  Tarsus\n    Tibia\nOther")
+  expect earned(odd, "taus fibula") == []
+}
+
 test "an answer with many slips is judged without trying every mixture of them" {
   expect earned(bones, "fingr ".repeat(40) + "distal phalanx") == []
-  expect earned(bones, "frontall frontala frontalo ".repeat(12)) == []
+  expect earned(bones, "frontall frontala frontalo ".repeat(12)) == ["Frontal"]
 }
 
 test "other misspellings are accepted or refused as before" {
@@ -101,15 +109,18 @@ fn with_slip(text: Str, slip: Slip, at: Size) -> Text? {
   }
 }
 
-// No entry is nearer than one slip, unless the slip happens to spell its name.
+// No entry is nearer than one slip, unless the slip happens to spell its name. So one may be earned
+// only on a tie, and if the broad answer could mean no other.
 fn check_slips_in(list: Chart, broad: Str, slip: Slip) {
   for at in 0..broad.size {
     typed = with_slip(broad, slip, at) else continue
-    expect judge.verdict(list, typed) is not :corrected(_)
+    if judge.verdict(list, typed) is :corrected(entry) {
+      expect (typed, judge.verdict(list, broad)) == (typed, :too_broad([entry]))
+    }
   }
 }
 
-test "one slip in any of the skeleton's broad answers earns nothing" {
+test "one slip in any of the skeleton's broad answers earns nothing that it leaves in doubt" {
   slip = each(Slip.dropped, :swapped, :split, :added(:s), :changed(:e), :changed(:u))
   for broad in vague { check_slips_in(bones, broad, slip) }
 }
