@@ -180,6 +180,9 @@ pub fn Chart.entries(self, id: NodeId) -> List<NodeId> {
   require id < @nodes.size
 
   claim not result.is_empty()
+  claim every inner: NodeId {
+    result.has(inner) == (id <= inner < @end_of(id) and @is_entry(inner))
+  }
 
   var entries = List<NodeId>()
   for inner in id..@end_of(id) {

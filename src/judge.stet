@@ -422,7 +422,7 @@ fn by_spelling(list: Chart, answer: Phrase) -> Verdict? {
 
   // A group that holds just the entry is no rival to it.
   if likely.first_where(id => list.is_entry(id)) is some(only)
-      and close.all(id => list.entries(id) == [only]) {
+      and close.all(id => holds_only(list, id, only)) {
     if by_nearer_broad_answer(list, answer, forgiving, only, close) is some(broad) { return broad }
     if forgiving.contradicts(list, only) { return :unknown }
     twins = signs.twins_in_any_group(list, answer, close, name => {
@@ -434,6 +434,14 @@ fn by_spelling(list: Chart, answer: Phrase) -> Verdict? {
 
   if close.size > 1 and placed.any(id => list.is_entry(id)) { return :unclear }
   ask_which(list, likely + list.ids_where(id => forgiving.could_mean(list, id)))
+}
+
+fn holds_only(list: Chart, id: NodeId, entry: NodeId) -> Bool {
+  require id < list.nodes.size
+
+  claim if result { meaning.holds_only(list, id, entry) }
+
+  list.entries(id) == [entry]
 }
 
 // Returns the nodes that an answer is close to, without those that a group in it rules out.

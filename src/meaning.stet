@@ -109,8 +109,16 @@ pub spec fn is_close_to(list: Chart, answer: Phrase, id: NodeId) -> Bool {
     })
 }
 
+// Says that a name has a word, its singular or plural, or one that's close to it.
+pub spec fn has_word_like(name: Phrase, word: Str) -> Bool {
+  any own in name.words {
+    word == own or words.are_singular_and_plural(word, own) or typos.are_close(word, own)
+  }
+}
+
 // Says that a word fits a node only by way of titles or regions that each hold a group with that
-// word too, as "radius" fits the ulna's Head under the title "Radius and ulna".
+// word too, as "radius" fits the ulna's Head under the title "Radius and ulna". For the title, a
+// word like it will do.
 pub spec fn may_give_other_group(list: Chart, answer: Phrase, id: NodeId) -> Bool {
   opaque
 
@@ -122,7 +130,11 @@ pub spec fn may_give_other_group(list: Chart, answer: Phrase, id: NodeId) -> Boo
         if is_word_of(list, answer, :with_slips, word, outer) {
           any inner in 0..list.nodes.size {
             chart.is_group_inside(list.nodes, inner, outer)
-              and is_word_of(list, answer, :with_slips, word, inner)
+              and (is_word_of(list, answer, :with_slips, word, inner)
+                or (outer == chart.root and any meant: Text {
+                  may_mean(list, answer, :with_slips, word, meant)
+                    and any name in list.nodes[inner].names { has_word_like(name, meant) }
+                }))
           }
         }
       }

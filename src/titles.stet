@@ -35,7 +35,11 @@ fn Reading.lends(self, list: Chart, outer: NodeId, choice: [Text], id: NodeId) -
 fn Reading.yields(self, list: Chart, outer: NodeId, choice: [Text], id: NodeId) -> Bool {
   claim if result {
     any inner in 0..list.nodes.size {
-      chart.is_group_inside(list.nodes, inner, outer) and uses_any(list.nodes[inner], choice)
+      chart.is_group_inside(list.nodes, inner, outer)
+        and (uses_any(list.nodes[inner], choice)
+          or (outer == chart.root and any word in choice {
+            any name in list.nodes[inner].names { meaning.has_word_like(name, word) }
+          }))
     }
   }
 
@@ -52,6 +56,11 @@ fn Reading.yields(self, list: Chart, outer: NodeId, choice: [Text], id: NodeId) 
 
 // Returns whether a group's name could take a word from the title or the region around it.
 fn Reading.may_take(self, list: Chart, outer: NodeId, rival: Phrase, choice: [Text]) -> Bool {
+  claim if result {
+    has_any(rival, choice)
+      or (outer == chart.root and any word in choice { meaning.has_word_like(rival, word) })
+  }
+
   if outer != chart.root { return has_any(rival, choice) }
   (has_any(rival, choice) or (has_form_of(list, rival, choice) and not @gives_title(list)))
     and (list.title_words.has_whole(rival) or @gives_group(list, rival))
@@ -63,6 +72,10 @@ fn Reading.gives_group(self, list: Chart, name: Phrase) -> Bool {
 }
 
 fn has_form_of(list: Chart, name: Phrase, choice: [Text]) -> Bool {
+  claim if result {
+    any word in choice { meaning.has_word_like(name, word) }
+  }
+
   name.words.any(meant => list.title_words.counts_for(choice, meant))
 }
 
