@@ -114,9 +114,8 @@ fn with_slip(text: Str, slip: Slip, at: Size) -> Text? {
 fn check_slips_in(list: Chart, broad: Str, slip: Slip) {
   for at in 0..broad.size {
     typed = with_slip(broad, slip, at) else continue
-    if judge.verdict(list, typed) is :corrected(entry) {
-      expect (typed, judge.verdict(list, broad)) == (typed, :too_broad([entry]))
-    }
+    given = judge.verdict(list, typed)
+    expect given is not :corrected(_) or judge.verdict(list, broad) == :too_broad(given.earned())
   }
 }
 
