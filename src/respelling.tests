@@ -1,4 +1,3 @@
-import arrays
 import ./chart { Chart }
 import ./drawn_lists { Outline }
 import ./judge
@@ -148,7 +147,7 @@ type Stray = a | b | c
 fn Near.to(self, letter: Str) -> Text { @letter.name.repeat(@slips) + letter.repeat(6 - @slips) }
 
 // Two groups, of one entry and of two. Each entry has a name, and a synonym that has it in part.
-fn near_list(names: [Text; 8]) -> Chart {
+fn near_list(names: [Text]) -> Chart {
   list_of("""
     {names[0]}
       {names[1]} | os {names[2]}
@@ -161,7 +160,7 @@ fn near_list(names: [Text; 8]) -> Chart {
 test "a misspelling of one entry earns it just if no broad answer is nearer or leaves a doubt" (
   drawn: [Near; 8],
 ) {
-  list = near_list(arrays.map(drawn, word => word.to("m")))
+  list = near_list(drawn.map(word => word.to("m")))
   close = drawn.filter(word => word.slips <= 2)
   called = list.ids_where(id => close.any(word => list.has_name(id, word.to("m"))))
   given = judge.verdict(list, "mmmmmm")
@@ -189,7 +188,7 @@ test "a misspelling of one entry earns it just if no broad answer is nearer or l
 test "with two misspelled words, no mixture of what they may mean is broad, as near and in doubt" (
   drawn: [(Near, Near); 8],
 ) {
-  list = near_list(arrays.map(drawn, ((first, second)) => first.to("m") + " " + second.to("n")))
+  list = near_list(drawn.map(((first, second)) => first.to("m") + " " + second.to("n")))
   :corrected(entry) = judge.verdict(list, "mmmmmm nnnnnn") else return
   mixtures = drawn.flat_map(((first, _)) => drawn.filter_map(((_, second)) => {
     if first.slips > 2 or second.slips > 2 { return none }
