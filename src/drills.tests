@@ -1,11 +1,8 @@
 // Drills through the real main, on a simulated machine whose disk lasts from one run to the next.
 import json
-import server/scenarios {
-  CommandResult, HostProcess, read_file, run_command, start_command, write_file,
-}
+import server/scenarios { CommandResult, HostProcess, read_file, run_command, write_file }
 import ./history { History }
-import ./main
-import ./terminals { press, screen }
+import ./terminals { on_machine, press, screen, shows, start, top_line }
 
 const body = """
   Body
@@ -24,38 +21,18 @@ const body = """
 const body_history = "state/name-every-bone/ae70bc7adcfb1fc5.json"
 const skeleton_history = "state/name-every-bone/e2e115f69d55c1e9.json"
 
-fn on_machine(scene: fn()) {
-  scenarios.run(
-    main.main,
-    autostart: false,
-    settings: ["XDG_STATE_HOME=state"],
-    files: [("body.txt", body)],
-    scene,
-  )
-}
-
-// Starts the program, and waits for the screen to show the score.
-fn start(arguments: Str, score: Str) -> HostProcess {
-  program = start_command(arguments, has_terminal: true)
-  press(program, "", score)
-  expect top_line(program).ends_with(" {score}")
-  program
-}
-
-fn top_line(program: HostProcess) -> Text { screen(program).lines()[0].trim() }
-
 test "--only drills the groups that it names" with scenarios {
-  on_machine(() => {
+  on_machine(body, () => {
     expect top_line(start("--only WRIST", "0/8")).contains("drill")
     expect top_line(start("--only hand --only carpals", "0/27")).contains("drill")
-    expect top_line(start("--only leg body.txt", "0/3")).contains("drill")
+    expect top_line(start("--only leg list.txt", "0/3")).contains("drill")
     expect not top_line(start("--only skeleton", "0/120")).contains("drill")
   })
 }
 
 test "--only reports anything that isn't a group" with scenarios {
   name = each("femur", "carpels")
-  on_machine(() => {
+  on_machine(body, () => {
     stderr = "name-every-bone: the list has no group called {name}\n"
     expect run_command("--only {name}") == CommandResult { exit_code: 2, stderr }
   })
@@ -68,21 +45,16 @@ fn give_up(program: HostProcess, answers: [Str], expected: Str) {
   press(program, "y", expected)
 }
 
-// Returns whether a line has just this text, apart from its spacing.
-fn has_line(program: HostProcess, text: Str) -> Bool {
-  screen(program).lines().any(line => line.words().list().join(" ") == text)
-}
-
-// The ticket's case 3.
 fn forget_three_and_drill_them() {
-  program = start("body.txt", "0/10")
+  program = start("list.txt", "0/10")
   give_up(program, ["humerus", "radius", "ulna", "femur", "fibula", "ribs 1-2"], "3 are weak")
   final = screen(program)
   expect top_line(program).ends_with("7/10") and final.contains("--weak")
   expect final.count("✗") == 3 and final.contains("✗Tibia") and final.contains("Rib 1 2 ✗3 ✗4")
 
   press(program, "d", "0/3")
-  expect has_line(program, "Leg 0/1 ··") and has_line(program, "Ribs 0/2 ·· ··")
+  expect shows(screen(program), "Leg 0/1 ··", alone: true)
+    and shows(screen(program), "Ribs 0/2 ·· ··", alone: true)
   expect not screen(program).contains("Arm")
   press(program, "fibia\r", "is close to more than one name")
   press(program, "fibula\r", "isn't in this drill")
@@ -96,31 +68,29 @@ fn forget_three_and_drill_them() {
 
 const nothing_to_drill = CommandResult { stdout: "Nothing to drill.\n" }
 
-// Cases 4 and 5.
 fn drill_the_weak_and_play_a_whole_round() {
-  expect run_command("--weak --only arm body.txt") == nothing_to_drill
+  expect run_command("--weak --only arm list.txt") == nothing_to_drill
 
-  before = read_file(body_history) else panic("case 3 saved nothing")
-  leg = start("--weak --only leg body.txt", "0/1")
+  before = read_file(body_history) else panic("the first round wasn't saved")
+  leg = start("--weak --only leg list.txt", "0/1")
   give_up(leg, ["femur"], "1 forgotten")
   leg.type_text("q")
   expect leg.wait_for_exit(1m) == 0 and read_file(body_history) == before
 
-  program = start("--weak body.txt", "0/3")
+  program = start("--weak list.txt", "0/3")
   give_up(program, ["tibia"], "2 are weak")
   press(program, "r", "0/3")
   give_up(program, [], "3 forgotten")
   press(program, "a", "0/10")
   give_up(program, ["humerus", "femur"], "8 are weak")
-  expect has_line(program, "Recent scores: 7 → 2")
-  expect has_line(program, "▼ Always last (2 rounds): Ribs")
+  expect shows(screen(program), "Recent scores: 7 → 2", alone: true)
+  expect shows(screen(program), "▼ Always last (2 rounds): Ribs", alone: true)
 }
 
-// Case 6.
 fn drill_the_arm_twice() {
-  program = start("--only arm body.txt", "0/3")
+  program = start("--only arm list.txt", "0/3")
   give_up(program, ["radius", "ulna"], "9 are weak")
-  press(start("--weak body.txt", "0/9"), "femur\r", "isn't in this drill")
+  press(start("--weak list.txt", "0/9"), "femur\r", "isn't in this drill")
 
   press(program, "r", "0/3")
   give_up(program, ["radius", "ulna"], "7 are weak")
@@ -129,8 +99,8 @@ fn drill_the_arm_twice() {
 }
 
 test "what's weak follows the rounds and drills from one run to the next" with scenarios {
-  on_machine(() => {
-    expect run_command("--weak body.txt") == nothing_to_drill
+  on_machine(body, () => {
+    expect run_command("--weak list.txt") == nothing_to_drill
     forget_three_and_drill_them()
     drill_the_weak_and_play_a_whole_round()
     drill_the_arm_twice()
@@ -138,18 +108,18 @@ test "what's weak follows the rounds and drills from one run to the next" with s
 }
 
 test "a history from before drills keeps its rounds, and makes nothing weak" with scenarios {
-  on_machine(() => {
+  on_machine(body, () => {
     write_file(skeleton_history, `{"rounds":[{"named":105,"last_groups":[1,24]}]}`)
     expect run_command("--weak") == nothing_to_drill
 
     program = start("", "0/120")
     give_up(program, ["femur"], "119 are weak")
-    expect has_line(program, "Recent scores: 105 → 1")
+    expect shows(screen(program), "Recent scores: 105 → 1", alone: true)
   })
 }
 
 test "a damaged history stops --weak but not --only, and is left alone" with scenarios {
-  on_machine(() => {
+  on_machine(body, () => {
     write_file(skeleton_history, "oops")
     refused = run_command("--weak")
     expect refused.exit_code == 2 and refused.stderr.contains("is damaged")
@@ -163,7 +133,7 @@ test "a damaged history stops --weak but not --only, and is left alone" with sce
 }
 
 test "a history that can't be opened isn't taken for an empty one" with scenarios {
-  on_machine(() => {
+  on_machine(body, () => {
     write_file("{skeleton_history}/inside", "")
     refused = run_command("--weak")
     expect refused.exit_code == 2 and refused.stderr.contains("can't read the history")
@@ -171,16 +141,16 @@ test "a history that can't be opened isn't taken for an empty one" with scenario
 }
 
 test "--weak starts a whole round if every entry is weak" with scenarios {
-  on_machine(() => {
-    give_up(start("body.txt", "0/10"), ["ulna"], "9 are weak")
-    give_up(start("body.txt", "0/10"), ["femur"], "10 are weak")
-    expect not top_line(start("--weak body.txt", "0/10")).contains("drill")
+  on_machine(body, () => {
+    give_up(start("list.txt", "0/10"), ["ulna"], "9 are weak")
+    give_up(start("list.txt", "0/10"), ["femur"], "10 are weak")
+    expect not top_line(start("--weak list.txt", "0/10")).contains("drill")
   })
 }
 
 test "a drill neither shows nor counts toward the recent rounds" with scenarios {
-  on_machine(() => {
-    program = start("body.txt", "0/10")
+  on_machine(body, () => {
+    program = start("list.txt", "0/10")
     give_up(program, ["ulna", "femur"], "8 are weak")
     press(program, "r", "0/10")
     give_up(program, ["ulna", "femur"], "▼ Always last (2 rounds): Ribs")
@@ -190,13 +160,13 @@ test "a drill neither shows nor counts toward the recent rounds" with scenarios 
 
     press(program, "a", "0/10")
     give_up(program, ["ulna", "femur"], "▼ Always last (3 rounds): Ribs")
-    expect has_line(program, "Recent scores: 2 → 2 → 2")
+    expect shows(screen(program), "Recent scores: 2 → 2 → 2", alone: true)
   })
 }
 
 test "a final chart mentions weak entries only if there are some" with scenarios {
-  on_machine(() => {
-    program = start("--only ribs body.txt", "0/4")
+  on_machine(body, () => {
+    program = start("--only ribs list.txt", "0/4")
     press(program, "ribs 1-4\r", "You named all 4!")
     press(program, "r", "0/4")
     expect not program.terminal_output().contains("weak")
@@ -205,7 +175,7 @@ test "a final chart mentions weak entries only if there are some" with scenarios
 }
 
 test "drills and a round that end at the same time are all kept" with scenarios {
-  on_machine(() => {
+  on_machine(body, () => {
     programs = [
       start("", "0/120"),
       start("--only arm", "0/3"),
@@ -222,7 +192,7 @@ test "drills and a round that end at the same time are all kept" with scenarios 
 }
 
 test "a hinted entry is judged and scored like any other, but it's weak" with scenarios {
-  on_machine(() => {
+  on_machine(body, () => {
     program = start("--only leg", "0/4")
     press(program, "femur\rpatella\r\t\t", "Tib…  Fib…")
     press(program, "\t", "No more hints.")
@@ -234,45 +204,46 @@ test "a hinted entry is judged and scored like any other, but it's weak" with sc
 }
 
 test "d leaves out a hinted entry that was named, and --weak takes it" with scenarios {
-  on_machine(() => {
+  on_machine(body, () => {
     program = start("--only arm", "0/3")
     press(program, "humerus\r\t", "Rad…")
     give_up(program, ["radius"], "2 are weak")
     expect top_line(program).ends_with("2/3")
-    expect has_line(program, "└ Arm 2/3 Humerus Radius ✗Ulna")
+    expect shows(screen(program), "└ Arm 2/3 Humerus Radius ✗Ulna", alone: true)
 
     press(program, "d", "0/1")
-    expect has_line(program, "└ Arm 0/1 ··")
+    expect shows(screen(program), "└ Arm 0/1 ··", alone: true)
     press(start("--weak", "0/2"), "radius\rulna\r", "You named all 2!")
   })
 }
 
 test "a drill with hints but no target named isn't saved" with scenarios {
-  on_machine(() => {
+  on_machine(body, () => {
     program = start("--only arm", "0/3")
     press(program, "\t", "Hum…")
     give_up(program, [], "✗Humerus")
     press(program, "r", "Tab hint")
-    expect has_line(program, "└ Arm 0/3 ·· ·· ··")
+    expect shows(screen(program), "└ Arm 0/3 ·· ·· ··", alone: true)
     expect read_file(skeleton_history) is none and run_command("--weak") == nothing_to_drill
   })
 }
 
 test "hints in a whole round change nothing on its final chart but what's weak" with scenarios {
   (hints, weak) = each(("", "7 are weak"), ("\t\t\t\t", "9 are weak"))
-  on_machine(() => {
-    program = start("body.txt", "0/10")
+  on_machine(body, () => {
+    program = start("list.txt", "0/10")
     give_up(program, ["ulna", "femur", "tibia"], "7 are weak")
     press(program, "r{hints}", "0/10")
     give_up(program, ["ulna", "femur", "tibia"], weak)
-    expect screen(program).count("✗") == 7 and has_line(program, "3 named, 7 forgotten")
-    expect has_line(program, "Recent scores: 3 → 3")
-    expect has_line(program, "▼ Always last (2 rounds): Ribs")
+    expect screen(program).count("✗") == 7
+      and shows(screen(program), "3 named, 7 forgotten", alone: true)
+    expect shows(screen(program), "Recent scores: 3 → 3", alone: true)
+    expect shows(screen(program), "▼ Always last (2 rounds): Ribs", alone: true)
   })
 }
 
 test "a hinted entry stays weak until it's been named twice unaided" with scenarios {
-  on_machine(() => {
+  on_machine(body, () => {
     program = start("--only arm", "0/3")
     press(program, "\t", "Hum…")
     for weak in ["2 are weak", "2 are weak", "1 is weak"] {

@@ -1,7 +1,6 @@
 import server/scenarios { HostProcess, read_file, start_command, write_file }
-import ./main
 import ./outline
-import ./terminals { press, screen }
+import ./terminals { on_machine, press, screen }
 
 fn name_for(text: Str, title: Str) -> Text { file_name(outline.parse(text, title)) }
 
@@ -10,23 +9,13 @@ test "a history follows a list's entries, and not its synonyms or its file" {
   expect name_for("Red\nBlue", "colors") != name_for(each("Blue\nRed", "Red\nBlue\nTan"), "colors")
 }
 
+const limbs = "Arm\n  Ulna\nLeg\n  Femur"
 const limbs_history = "state/name-every-bone/5ae819bc93204036.json"
 
-// Runs a scene on a simulated machine, whose disk lasts from one run of the program to the next.
-fn on_machine(scene: fn()) {
-  scenarios.run(
-    main.main,
-    autostart: false,
-    settings: ["XDG_STATE_HOME=state"],
-    files: [("limbs.txt", "Arm\n  Ulna\nLeg\n  Femur")],
-    scene,
-  )
-}
-
-fn start_limbs() -> HostProcess { start_command("limbs.txt", has_terminal: true) }
+fn start_limbs() -> HostProcess { start_command("list.txt", has_terminal: true) }
 
 test "a group that comes last in each run is always last, even if a run is killed" with scenarios {
-  on_machine(() => {
+  on_machine(limbs, () => {
     first = start_limbs()
     press(first, "ulna\rfemur\r", "Play again to see")
     first.signal(:kill)
@@ -42,7 +31,7 @@ test "a group that comes last in each run is always last, even if a run is kille
 }
 
 test "rounds that end at the same time are all kept, each once" with scenarios {
-  on_machine(() => {
+  on_machine(limbs, () => {
     programs = [start_limbs(), start_limbs(), start_limbs()]
     for program in programs { program.type_text("ulna\rfemur\rq") }
     for program in programs { expect program.wait_for_exit(1m) == 0 }
@@ -51,7 +40,7 @@ test "rounds that end at the same time are all kept, each once" with scenarios {
 }
 
 test "a round with nothing named, or that's interrupted, isn't kept" with scenarios {
-  on_machine(() => {
+  on_machine(limbs, () => {
     program = start_limbs()
     press(program, "\x1b", "Give up and")
     press(program, "y", "2 forgotten")
@@ -61,7 +50,7 @@ test "a round with nothing named, or that's interrupted, isn't kept" with scenar
 }
 
 test "a damaged history is reported and left alone" with scenarios {
-  on_machine(() => {
+  on_machine(limbs, () => {
     write_file(limbs_history, "oops")
     program = start_limbs()
     press(program, "ulna\rfemur\r", "This round wasn't saved")
@@ -72,7 +61,7 @@ test "a damaged history is reported and left alone" with scenarios {
 
 test "a history that's empty, cut short or from a later version is left alone" with scenarios {
   contents = each("", `{"rounds":[{"named":2,"last_gr`, `{"rounds":[],"best":2}`)
-  on_machine(() => {
+  on_machine(limbs, () => {
     write_file(limbs_history, contents)
     program = start_limbs()
     program.type_text("ulna\rfemur\rq")
@@ -81,7 +70,7 @@ test "a history that's empty, cut short or from a later version is left alone" w
 }
 
 test "rounds too old to be shown are still kept" with scenarios {
-  on_machine(() => {
+  on_machine(limbs, () => {
     earlier = History { rounds: List.filled_by(50, named => Played { named, last_groups: [1] }) }
     write_file(limbs_history, json.encode(earlier))
     program = start_limbs()

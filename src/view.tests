@@ -3,6 +3,7 @@ import ./drawn_lists { Name, Outline }
 import ./outline
 import ./playing
 import ./skeleton
+import ./terminals { shows }
 
 const bones = skeleton.load()
 const escape = "\x1b"
@@ -247,11 +248,6 @@ test "a long title leaves room for the rest of a drill's top line" {
   list = outline.parse("Red\nBlue", "Colors ".repeat(20))
   top = play(App(list, playing.entries_of(list, ["Red"])), []).text().lines()[0] + ""
   expect top.contains("drill") and top.contains("0/1")
-}
-
-// Returns whether a line has this text, apart from its spacing.
-fn shows(screen: Str, text: Str) -> Bool {
-  screen.lines().any(line => line.words().list().join(" ").contains(text))
 }
 
 test "Tab hints at the first target that's neither named nor hinted, and earns nothing" {
