@@ -18,7 +18,7 @@ pub type Chart {
   pub readonly nodes: List<Node>,
   // may be added to any answer, as "left" may in the skeleton
   pub readonly extra_words: List<Text>,
-  // every word that the list uses, apart from numbers and those that pass for a group's
+  // every word that the list uses, apart from numbers and the title's misspellings of a group's
   pub readonly vocabulary: Set<Text>,
   // for each node, the groups inside it that have one of its words, or for the title one like it
   pub readonly namesakes: List<List<NodeId>>,
@@ -32,7 +32,7 @@ pub type Chart {
   claim every word: Text {
     @vocabulary.has(word)
       == (not words.is_number(word)
-        and not @title_words.passes_for_group(word)
+        and not @title_words.misspellings.has(word)
         and (@extra_words.has(word) or any node in @nodes { node.uses(word) }))
   }
 
@@ -59,7 +59,10 @@ fn namesakes_of(nodes: [Node], outer: NodeId) -> List<NodeId> {
     if nodes[inner].depth <= nodes[outer].depth { break }
     is_group = nodes[inner + 1].depth > nodes[inner].depth
     if is_group and nodes[inner].names.any(name => name.words.any(word => {
-      own.any(same => same == word or (outer == root and title_words.are_alike(same, word)))
+      own.any(
+        same => same == word
+          or (outer == root and title_words.is_form_of(same, word, may_slip: true))
+      )
     })) {
       found.push(inner)
     }
@@ -71,6 +74,9 @@ fn namesakes_of(nodes: [Node], outer: NodeId) -> List<NodeId> {
 pub spec fn Node.uses(self, word: Str) -> Bool {
   any name in @names { name.words.has(word) }
 }
+
+// Returns whether any of the node's names has one of these words.
+pub fn Node.has_any(self, wanted: [Text]) -> Bool { @names.any(name => name.has_any(wanted)) }
 
 pub fn Chart.new(take nodes: List<Node>, take extra_words: List<Text>) -> Chart {
   require parents_come_first(nodes)
@@ -94,7 +100,7 @@ pub fn Chart.new(take nodes: List<Node>, take extra_words: List<Text>) -> Chart 
   }
 
   title = TitleWords(nodes, extra_words)
-  vocabulary.retain(word => not words.is_number(word) and not title.passes_for_group(word))
+  vocabulary.retain(word => not words.is_number(word) and not title.misspellings.has(word))
   namesakes = List.filled_by(nodes.size, outer => namesakes_of(nodes, outer))
   Chart { nodes, extra_words, vocabulary, namesakes, title_words: title }
 }
@@ -112,6 +118,9 @@ pub fn Chart.has_name_in_any_case(self, id: NodeId, answer: Phrase) -> Bool {
 pub fn Chart.has_name_like(self, id: NodeId, answer: Phrase) -> Bool {
   @nodes[id].names.any(name => answer.is_like(name))
 }
+
+// Returns whether one of these words may be added to any answer.
+pub fn Chart.is_extra(self, choice: [Text]) -> Bool { @extra_words.any(word => choice.has(word)) }
 
 pub fn Chart.ids_where(self, is_wanted: fn(NodeId) -> Bool) -> List<NodeId> {
   claim every id in result { id < @nodes.size }

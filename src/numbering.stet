@@ -87,7 +87,7 @@ fn labels_in(name: Phrase) -> List<Label> {
 fn needs_number(word: [Text], list: Chart, ids: [NodeId]) -> Bool {
   nearest = ids.first_where(id => uses(list.nodes[id], word) > 0) else return false
   list.nodes[nearest].names.all(name => {
-    not name.words.any(own => word.has(own)) or labels_in(name).any(label => word.has(label.word))
+    not name.has_any(word) or labels_in(name).any(label => word.has(label.word))
   })
 }
 

@@ -99,7 +99,7 @@ pub fn Reading.meanings_for(self, list: Chart, id: NodeId, at: Size) -> List<Tex
 pub fn Reading.describes(self, list: Chart, id: NodeId) -> Bool {
   require id < list.nodes.size
 
-  @choices.any(choice => uses_any(list.nodes[id], choice))
+  @choices.any(choice => list.nodes[id].has_any(choice))
     and @choices.all(choice => belongs(list, id, choice))
 }
 
@@ -166,7 +166,7 @@ pub fn Reading.contradicts(self, list: Chart, entry: NodeId) -> Bool {
 fn Reading.starts_another(self, list: Chart, entry: NodeId, at: Size) -> Bool {
   own_names = list.nodes[entry].names
   given = own_names.filter(name => @covers(name))
-  if given.any(name => has_any(name, @choices[at + 1])) { return false }
+  if given.any(name => name.has_any(@choices[at + 1])) { return false }
 
   // The two may be added from a synonym, as they are in "middle phalanges 3 middle finger".
   if own_names.any(name => @has_start(name, at))
@@ -199,34 +199,44 @@ fn Reading.has_start(self, name: Phrase, at: Size) -> Bool {
 fn Reading.spells_another(self, list: Chart, entry: NodeId) -> Bool {
   own_names = list.nodes[entry].names
   borrowed = @choices.filter(choice => {
-    not is_extra(list, choice)
+    not list.is_extra(choice)
       and not list.groups_around(entry).any(group => @lends(list, group, choice, entry))
-      and not own_names.any(name => has_any(name, choice) and @covers(name))
+      and not own_names.any(name => name.has_any(choice) and @covers(name))
   })
 
   // A name that's part of the entry's own, as Nasal is of Inferior nasal concha, is no rival.
   not borrowed.is_empty() and list.entries(chart.root).any(other => {
     list.nodes[other].names.any(rival => {
-      borrowed.any(choice => has_any(rival, choice))
+      borrowed.any(choice => rival.has_any(choice))
         and @covers(rival)
         and not own_names.any(name => rival.words.all(word => name.words.has(word)))
     })
   })
 }
 
-// A word that a name has twice is needed twice, as in "middle finger middle phalanx".
+// Returns whether the answer has the whole of a name.
 pub fn Reading.covers(self, name: Phrase) -> Bool {
-  name.words.size <= @choices.size
-    and name.words.all(word => {
-      @choices.count(choice => choice.has(word)) >= name.words.count(other => other == word)
+  has_whole_name(@choices, name, (choice, meant) => choice.has(meant))
+}
+
+// Returns whether each word of a name has one in `said` that counts for it. A word that the name
+// has twice is needed twice, as in "middle finger middle phalanx".
+pub fn has_whole_name(
+  said: [List<Text>],
+  name: Phrase,
+  counts_for: fn([Text], Str) -> Bool,
+) -> Bool {
+  name.words.size <= said.size
+    and name.words.all(meant => {
+      said.count(choice => counts_for(choice, meant)) >= name.words.count(same => same == meant)
     })
-    and numbering.keeps_together(@choices, name)
+    and numbering.keeps_together(said, name)
 }
 
 fn belongs(list: Chart, id: NodeId, choice: [Text]) -> Bool {
   require id < list.nodes.size
 
-  uses_any(list.nodes[id], choice) or is_context(list, id, choice)
+  list.nodes[id].has_any(choice) or is_context(list, id, choice)
 }
 
 fn is_context(list: Chart, id: NodeId, choice: [Text]) -> Bool {
@@ -235,11 +245,5 @@ fn is_context(list: Chart, id: NodeId, choice: [Text]) -> Bool {
   claim never panics
   claim terminates
 
-  is_extra(list, choice) or list.groups_around(id).any(group => uses_any(list.nodes[group], choice))
+  list.is_extra(choice) or list.groups_around(id).any(group => list.nodes[group].has_any(choice))
 }
-
-fn is_extra(list: Chart, choice: [Text]) -> Bool { list.extra_words.any(word => choice.has(word)) }
-
-fn uses_any(node: Node, choice: [Text]) -> Bool { node.names.any(name => has_any(name, choice)) }
-
-fn has_any(name: Phrase, choice: [Text]) -> Bool { name.words.any(word => choice.has(word)) }

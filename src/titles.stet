@@ -8,8 +8,8 @@ pub fn Reading.gives_other_group(self, list: Chart, id: NodeId) -> Bool {
 
   inside_out = [id] + list.groups_around(id)
   @choices.any(choice => {
-    not is_extra(list, choice)
-      and inside_out.any(node => uses_any(list.nodes[node], choice))
+    not list.is_extra(choice)
+      and inside_out.any(node => list.nodes[node].has_any(choice))
       and not inside_out.any(node => @lends(list, node, choice, id))
   })
 }
@@ -17,7 +17,7 @@ pub fn Reading.gives_other_group(self, list: Chart, id: NodeId) -> Bool {
 // Returns whether the answer has a word of the title that passes for a group's, without the rest.
 pub fn Reading.misspells_group(self, list: Chart) -> Bool {
   not @gives_title(list) and @choices.any(choice => {
-    uses_any(list.nodes[chart.root], choice)
+    list.nodes[chart.root].has_any(choice)
       and not choice.any(word => words.is_number(word) or list.vocabulary.has(word))
   })
 }
@@ -27,7 +27,7 @@ fn Reading.gives_title(self, list: Chart) -> Bool {
 }
 
 fn Reading.lends(self, list: Chart, outer: NodeId, choice: [Text], id: NodeId) -> Bool {
-  uses_any(list.nodes[outer], choice) and not @yields(list, outer, choice, id)
+  list.nodes[outer].has_any(choice) and not @yields(list, outer, choice, id)
 }
 
 // Returns whether a word of `outer`'s is taken for that of a group inside it, in an answer that's
@@ -36,18 +36,18 @@ fn Reading.yields(self, list: Chart, outer: NodeId, choice: [Text], id: NodeId) 
   claim if result {
     any inner in 0..list.nodes.size {
       chart.is_group_inside(list.nodes, inner, outer)
-        and (uses_any(list.nodes[inner], choice)
+        and (list.nodes[inner].has_any(choice)
           or (outer == chart.root and any word in choice {
             any name in list.nodes[inner].names { meaning.has_word_like(name, word) }
           }))
     }
   }
 
-  uses_any(list.nodes[outer], choice) and list.nodes[outer].names.all(name => {
-    not has_any(name, choice) or list.namesakes[outer].any(inner => {
+  list.nodes[outer].has_any(choice) and list.nodes[outer].names.all(name => {
+    not name.has_any(choice) or list.namesakes[outer].any(inner => {
       list.nodes[inner].names.any(rival => {
         @may_take(list, outer, rival, choice)
-          and (has_any(rival, choice) or not needs_title_for(list, id, choice))
+          and (rival.has_any(choice) or not needs_title_for(list, id, choice))
           and not @prefers(list, outer, name, rival, choice, id)
       })
     })
@@ -57,18 +57,22 @@ fn Reading.yields(self, list: Chart, outer: NodeId, choice: [Text], id: NodeId) 
 // Returns whether a group's name could take a word from the title or the region around it.
 fn Reading.may_take(self, list: Chart, outer: NodeId, rival: Phrase, choice: [Text]) -> Bool {
   claim if result {
-    has_any(rival, choice)
+    rival.has_any(choice)
       or (outer == chart.root and any word in choice { meaning.has_word_like(rival, word) })
   }
 
-  if outer != chart.root { return has_any(rival, choice) }
-  (has_any(rival, choice) or (has_form_of(list, rival, choice) and not @gives_title(list)))
-    and (list.title_words.has_whole(rival) or @gives_group(list, rival))
+  if outer != chart.root { return rival.has_any(choice) }
+  rival.words.any(meant => @counts_for(list, choice, meant))
+    and (list.title_words.has_whole(rival) or @has_name_of_group(list, rival))
+}
+
+fn Reading.has_name_of_group(self, list: Chart, name: Phrase) -> Bool {
+  has_whole_name(@choices, name, (choice, meant) => @counts_for(list, choice, meant))
 }
 
 // Where the whole title is given, its words are taken just as they are.
-fn Reading.gives_group(self, list: Chart, name: Phrase) -> Bool {
-  @covers(name) or (list.title_words.is_whole_in(@choices, name) and not @gives_title(list))
+fn Reading.counts_for(self, list: Chart, choice: [Text], meant: Str) -> Bool {
+  choice.has(meant) or (list.title_words.has_form_of(choice, meant) and not @gives_title(list))
 }
 
 fn has_form_of(list: Chart, name: Phrase, choice: [Text]) -> Bool {
@@ -76,7 +80,7 @@ fn has_form_of(list: Chart, name: Phrase, choice: [Text]) -> Bool {
     any word in choice { meaning.has_word_like(name, word) }
   }
 
-  name.words.any(meant => list.title_words.counts_for(choice, meant))
+  name.words.any(meant => list.title_words.has_form_of(choice, meant))
 }
 
 // The "legs" of a title reaches Leg bone, and what's in that group, only by way of the title. So
@@ -106,9 +110,9 @@ fn Reading.prefers(
   if outer != chart.root and (not @covers(rival) or (is_whole and is_direct)) { return true }
 
   has_own_word = @choices.any(other => {
-    has_any(name, other)
+    name.has_any(other)
       and not (@may_take(list, outer, rival, other)
-        or is_extra(list, other)
+        or list.is_extra(other)
         or numbering.is_number(other))
       and (is_whole or not list.namesakes[outer].any(inner => {
         list.nodes[inner].names.any(another => @may_take(list, outer, another, other))
@@ -118,7 +122,7 @@ fn Reading.prefers(
   })
 
   has_own_word
-    and (not @gives_group(list, rival)
+    and (not @has_name_of_group(list, rival)
       or numbering.is_number(choice)
       or (is_whole and not @has_more_often(choice, than: name)))
 }

@@ -96,6 +96,8 @@ pub fn Phrase.is_like(self, name: Phrase) -> Bool {
   @key == name.key and (@key.numbers.is_empty() or formulas.keeps_places(self, name))
 }
 
+pub fn Phrase.has_any(self, wanted: [Text]) -> Bool { @words.any(word => wanted.has(word)) }
+
 fn words_of(text: Str, letter_places: [Size]) -> List<Text> {
   words_in(read_tokens(text, letter_places))
 }

@@ -21,7 +21,7 @@ pub proof fn names_as_specified(
   }
 
   prove every at in 0..answer.words.size {
-    uses_any(list.nodes[id], reading.choices[at])
+    list.nodes[id].has_any(reading.choices[at])
         == meaning.is_word_of(list, answer, spelling, answer.words[at], id)
       and belongs(list, id, reading.choices[at])
         == meaning.fits(list, answer, spelling, answer.words[at], id)
@@ -59,7 +59,7 @@ proof fn belongs_as_specified(
     choice.has(meant) == meaning.may_mean(list, answer, spelling, word, meant)
   }
 
-  claim uses_any(list.nodes[id], choice) == meaning.is_word_of(list, answer, spelling, word, id)
+  claim list.nodes[id].has_any(choice) == meaning.is_word_of(list, answer, spelling, word, id)
   claim belongs(list, id, choice) == meaning.fits(list, answer, spelling, word, id)
 }
 
@@ -69,7 +69,7 @@ pub proof fn gives_group_as_specified(reading: Reading, list: Chart, answer: Phr
 
   prove every at in 0..answer.words.size {
     every node in 0..list.nodes.size {
-      uses_any(list.nodes[node], reading.choices[at])
+      list.nodes[node].has_any(reading.choices[at])
         == meaning.is_word_of(list, answer, :with_slips, answer.words[at], node)
     }
   }
