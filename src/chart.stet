@@ -1,6 +1,6 @@
 // A nested list. Its nodes are stored in reading order, so a group is followed by all that it
 // holds.
-import ./title_words { TitleWords }
+import ./shared_words { TitleWords }
 import ./words { Phrase }
 
 // A position in `Chart.nodes`.
@@ -48,29 +48,6 @@ pub spec fn is_group_inside(nodes: [Node], inner: NodeId, outer: NodeId) -> Bool
     and every id in outer + 1..=inner { nodes[id].depth > nodes[outer].depth }
 }
 
-fn namesakes_of(nodes: [Node], outer: NodeId) -> List<NodeId> {
-  require outer < nodes.size
-
-  claim every inner in result { is_group_inside(nodes, inner, outer) }
-
-  own = nodes[outer].names.flat_map(name => name.words)
-  var found = List<NodeId>()
-  for inner in outer + 1..nodes.size - 1 {
-    if nodes[inner].depth <= nodes[outer].depth { break }
-    is_group = nodes[inner + 1].depth > nodes[inner].depth
-    if is_group and nodes[inner].names.any(name => name.words.any(word => {
-      own.any(
-        same => same == word
-          or (outer == root and title_words.is_form_of(same, word, may_slip: true))
-      )
-    })) {
-      found.push(inner)
-    }
-  }
-
-  found
-}
-
 pub spec fn Node.uses(self, word: Str) -> Bool {
   any name in @names { name.words.has(word) }
 }
@@ -101,7 +78,7 @@ pub fn Chart.new(take nodes: List<Node>, take extra_words: List<Text>) -> Chart 
 
   title = TitleWords(nodes, extra_words)
   vocabulary.retain(word => not words.is_number(word) and not title.misspellings.has(word))
-  namesakes = List.filled_by(nodes.size, outer => namesakes_of(nodes, outer))
+  namesakes = List.filled_by(nodes.size, outer => shared_words.namesakes_of(nodes, outer))
   Chart { nodes, extra_words, vocabulary, namesakes, title_words: title }
 }
 

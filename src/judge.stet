@@ -8,6 +8,7 @@ import ./meaning
 import ./ranges { NumberRange }
 import ./reading { Reading }
 import ./respelling
+import ./shared_words
 import ./signs
 import ./typos
 import ./words { Phrase }
@@ -391,7 +392,7 @@ fn by_words(list: Chart, answer: Phrase) -> Verdict? {
   claim if result is some(given) { is_fair(list, answer, given) }
 
   strict = Reading.strict(answer)
-  if strict.misspells_group(list) { return none }
+  if shared_words.misspells_group(list, strict) { return none }
 
   prove every id in 0..list.nodes.size {
     if strict.names(list, id) { meaning.reads_as(list, answer, :as_typed, id) }
@@ -459,13 +460,16 @@ fn close_nodes(list: Chart, answer: Phrase, forgiving: Reading) -> List<NodeId> 
   }
 
   prove every id in 0..list.nodes.size {
-    if forgiving.gives_other_group(list, id) { meaning.may_give_other_group(list, answer, id) }
+    if shared_words.gives_other_group(list, forgiving, id) {
+      meaning.may_give_other_group(list, answer, id)
+    }
   } by {
-    reading.gives_group_as_specified(forgiving, list, answer, id)
+    reading.other_group_as_specified(forgiving, list, answer, id)
   }
 
   list.ids_where(
-    id => is_close(list, id, answer, forgiving) and not forgiving.gives_other_group(list, id)
+    id => is_close(list, id, answer, forgiving)
+      and not shared_words.gives_other_group(list, forgiving, id)
   )
 }
 

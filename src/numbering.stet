@@ -1,6 +1,8 @@
 // Which word each number in an answer goes with, so that "quadrant 1 tooth 2" isn't tooth 1 of
 // quadrant 2. An answer is given as the words that each of its own may stand for.
 import ./chart { Chart, Node, NodeId }
+import ./reading { Reading }
+import ./shared_words
 import ./words { Phrase }
 
 // A number in a name, and the word that it goes with.
@@ -8,25 +10,23 @@ data Label { word: Text, number: Text }
 
 // Returns the places in the answer of the numbers that go with the groups around a node. Returns
 // none if a number is wrong for its word, or is left over, as the second of "section 2.2" is for
-// Section 2. `yields` says whether a group gives up a number to one inside it.
-pub fn taken_by_groups(
-  answer: [List<Text>],
-  list: Chart,
-  id: NodeId,
-  yields: fn(NodeId, [Text]) -> Bool,
-) -> List<Size>? {
+// Section 2.
+pub fn taken_by_groups(list: Chart, said: Reading, id: NodeId) -> List<Size>? {
   require id < list.nodes.size
 
+  answer = said.choices
   var taken = List<Size>()
   if not answer.any(choice => is_number(choice)) { return taken }
 
   groups = list.groups_around(id)
   inside_out = [id] + groups
-  if has_spare_number(answer, list, inside_out, yields) { return none }
+  if has_spare_number(list, said, inside_out) { return none }
 
+  // Under the title "Quadrant 1 and 2", the numbers are the groups' and not the title's.
   own = labels_of(list.nodes[id])
   around = groups.flat_map(group => {
-    labels_of(list.nodes[group]).filter(label => not yields(group, [label.number]))
+    labels_of(list.nodes[group])
+      .filter(label => shared_words.keeps(list, group, [label.number], said, id))
   })
 
   // A number goes with the word before it, unless that has one already, as in "first tooth second
@@ -93,17 +93,16 @@ fn needs_number(word: [Text], list: Chart, ids: [NodeId]) -> Bool {
 
 // A number may be given more often than the nodes have it only with a word each time, as in "distal
 // phalanx 2 second toe".
-fn has_spare_number(
-  answer: [List<Text>],
-  list: Chart,
-  ids: [NodeId],
-  yields: fn(NodeId, [Text]) -> Bool,
-) -> Bool {
+fn has_spare_number(list: Chart, said: Reading, inside_out: [NodeId]) -> Bool {
+  answer = said.choices
+  id = inside_out[0]
   any at, choice in answer {
     is_number(choice)
       and beside(answer, at).all(place => is_number(answer[place]))
       and answer.count(other => other == choice)
-        > ids.filter(id => not yields(id, choice)).sum(id => uses(list.nodes[id], choice))
+        > inside_out
+          .filter(node => shared_words.keeps(list, node, choice, said, id))
+          .sum(node => uses(list.nodes[node], choice))
   }
 }
 

@@ -1,16 +1,17 @@
 // Compares an answer with a node word by word, so that the order of the words doesn't matter and a
 // group's name can tell two entries apart, as in "distal phalanx 2 of the foot".
-part titles, proofs/reading
+part proofs/reading
 
 import ./chart { Chart, Node, NodeId }
 import ./formulas
 import ./meaning { Spelling }
 import ./numbering
+import ./shared_words
 import ./typos
 import ./words { Phrase }
 
 // An answer's words, and for each of them the words that it may stand for.
-pub type Reading { typed: List<Text>, choices: List<List<Text>> }
+pub type Reading { typed: List<Text>, pub readonly choices: List<List<Text>> }
 
 // Says that the choices are just what each of the answer's words may mean.
 pub spec fn Reading.is_of(self, list: Chart, answer: Phrase, spelling: Spelling) -> Bool {
@@ -116,7 +117,9 @@ pub fn Reading.names(self, list: Chart, id: NodeId) -> Bool {
 pub fn Reading.means(self, list: Chart, id: NodeId) -> Bool {
   require id < list.nodes.size
 
-  @names(list, id) and @places_numbers(list, id) and not @gives_other_group(list, id)
+  @names(list, id)
+    and @places_numbers(list, id)
+    and not shared_words.gives_other_group(list, self, id)
 }
 
 // Returns whether the answer describes the node, and has no number that's wrong for it. "O2H" isn't
@@ -124,8 +127,8 @@ pub fn Reading.means(self, list: Chart, id: NodeId) -> Bool {
 pub fn Reading.could_mean(self, list: Chart, id: NodeId) -> Bool {
   require id < list.nodes.size
 
-  if not @describes(list, id) or @gives_other_group(list, id) { return false }
-  taken = @taken_by_groups(list, id) else return false
+  if not @describes(list, id) or shared_words.gives_other_group(list, self, id) { return false }
+  taken = numbering.taken_by_groups(list, self, id) else return false
   rest = @without(taken)
   not list.nodes[id].names.any(name => not rest.keeps_order(name) and rest.covers(name))
 }
@@ -135,14 +138,9 @@ pub fn Reading.could_mean(self, list: Chart, id: NodeId) -> Bool {
 pub fn Reading.places_numbers(self, list: Chart, id: NodeId) -> Bool {
   require id < list.nodes.size
 
-  taken = @taken_by_groups(list, id) else return false
+  taken = numbering.taken_by_groups(list, self, id) else return false
   rest = @without(taken)
   list.nodes[id].names.any(name => rest.covers(name) and rest.keeps_order(name))
-}
-
-// Under the title "Quadrant 1 and 2", the numbers are the groups' and not the title's.
-fn Reading.taken_by_groups(self, list: Chart, id: NodeId) -> List<Size>? {
-  numbering.taken_by_groups(@choices, list, id, (group, number) => @yields(list, group, number, id))
 }
 
 // The words in these places stand for nothing in the result.
@@ -200,7 +198,8 @@ fn Reading.spells_another(self, list: Chart, entry: NodeId) -> Bool {
   own_names = list.nodes[entry].names
   borrowed = @choices.filter(choice => {
     not list.is_extra(choice)
-      and not list.groups_around(entry).any(group => @lends(list, group, choice, entry))
+      and not list.groups_around(entry)
+        .any(group => shared_words.keeps(list, group, choice, self, entry))
       and not own_names.any(name => name.has_any(choice) and @covers(name))
   })
 

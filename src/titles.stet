@@ -1,133 +1,116 @@
-// A title or a region may have the same word as a group inside it, as "Radius and ulna" has. In an
-// answer, that word is the group's if all of the group's name is there too, or is in the title.
-part of reading
+// Which words the list's title gives up to a group. A plural or a slip may match here.
+part of shared_words
 
-// Returns whether a word fits a node only by way of a title or a region that yields it to a group.
-pub fn Reading.gives_other_group(self, list: Chart, id: NodeId) -> Bool {
-  require id < list.nodes.size
+// The title gives up a word of a group's name if all of that name is in the answer or in the title.
+// It keeps the word after all if the answer has another that it keeps, as in "deltoid shoulder
+// muscles". Where the answer has the group's whole name too, that takes the rest of the title.
+fn Contest.title_gives_up(self) -> Bool {
+  claim if result {
+    any word in @choice { meaning.has_word_like(@group_name, word) }
+  }
 
-  inside_out = [id] + list.groups_around(id)
-  @choices.any(choice => {
-    not list.is_extra(choice)
-      and inside_out.any(node => list.nodes[node].has_any(choice))
-      and not inside_out.any(node => @lends(list, node, choice, id))
+  if not @can_take_from_title(@group_name, @choice) { return false }
+  if not @group_name.has_any(@choice) and @reaches_node_only_by_title() { return false }
+
+  is_kept = @has_more_of_outer_name((name, other) => @can_take_from_title(name, other))
+    and (not @is_in_answer(@group_name) or @completes_outer_name())
+  not is_kept
+}
+
+fn Contest.can_take_from_title(self, group_name: Phrase, choice: [Text]) -> Bool {
+  claim if result {
+    any word in choice { meaning.has_word_like(group_name, word) }
+  }
+
+  group_name.words.any(meant => @counts_for(choice, meant))
+    and (@list.title_words.whole_names.has(group_name.words) or @is_in_answer(group_name))
+}
+
+fn Contest.is_in_answer(self, group_name: Phrase) -> Bool {
+  reading.has_whole_name(@answer.choices, group_name, (choice, meant) => @counts_for(choice, meant))
+}
+
+// Where the whole title is given, the answer's words are taken just as they are.
+fn Contest.counts_for(self, choice: [Text], meant: Str) -> Bool {
+  choice.has(meant)
+    or (@list.title_words.has_form_of(choice, meant) and not has_whole_title(@list, @answer))
+}
+
+// The "legs" of a title reaches Leg bone, and what's in that group, only by way of the title. So
+// it's kept for those, and for the list as a whole.
+fn Contest.reaches_node_only_by_title(self) -> Bool {
+  @id == chart.root or ([@id] + @list.groups_around(@id)).any(node => {
+    node != chart.root and @list.nodes[node].names.any(name => {
+      name.words.any(meant => @list.title_words.has_form_of(@choice, meant))
+    })
   })
 }
 
-// Returns whether the answer has a word of the title that passes for a group's, without the rest.
-pub fn Reading.misspells_group(self, list: Chart) -> Bool {
-  not @gives_title(list) and @choices.any(choice => {
+// Returns whether the answer has one of the title's misspellings, without the rest of the title.
+pub fn misspells_group(list: Chart, answer: Reading) -> Bool {
+  not has_whole_title(list, answer) and answer.choices.any(choice => {
     list.nodes[chart.root].has_any(choice)
       and not choice.any(word => words.is_number(word) or list.vocabulary.has(word))
   })
 }
 
-fn Reading.gives_title(self, list: Chart) -> Bool {
-  list.nodes[chart.root].names.any(name => @covers(name))
+fn has_whole_title(list: Chart, answer: Reading) -> Bool {
+  list.nodes[chart.root].names.any(name => answer.covers(name))
 }
 
-fn Reading.lends(self, list: Chart, outer: NodeId, choice: [Text], id: NodeId) -> Bool {
-  list.nodes[outer].has_any(choice) and not @yields(list, outer, choice, id)
+// What a list's title says of its groups' names. It's found once, when the list is read.
+pub type TitleWords {
+  // the words that only the title has, apart from numbers and "and", which may be slips
+  own: Set<Text> = Set(),
+  // the words of each group's name or synonym that the title has in full
+  whole_names: Set<List<Text>> = Set(),
+  // those of its own words that are close to one in such a name, as the "legs" of "Arms and legs"
+  // is to Leg. They would be misspellings under another title, so they are here too.
+  pub readonly misspellings: Set<Text> = Set(),
 }
 
-// Returns whether a word of `outer`'s is taken for that of a group inside it, in an answer that's
-// being compared with the node `id`.
-fn Reading.yields(self, list: Chart, outer: NodeId, choice: [Text], id: NodeId) -> Bool {
-  claim if result {
-    any inner in 0..list.nodes.size {
-      chart.is_group_inside(list.nodes, inner, outer)
-        and (list.nodes[inner].has_any(choice)
-          or (outer == chart.root and any word in choice {
-            any name in list.nodes[inner].names { meaning.has_word_like(name, word) }
-          }))
+pub fn TitleWords.new(nodes: [Node], extra_words: [Text]) -> TitleWords {
+  [title, ..] = nodes else return TitleWords {}
+  own = title.names.flat_map(name => name.words).filter(word => {
+    not (words.is_number(word) or word == "and" or extra_words.has(word))
+      and not nodes[1..].any(node => node.names.any(name => name.words.has(word)))
+  })
+
+  var found = TitleWords { own: Set.of(own) }
+  titles = title.names.map(name => name.words.map(word => List.filled(1, word)))
+  for id in 1..nodes.size - 1 {
+    if nodes[id + 1].depth <= nodes[id].depth { continue }
+    for name in nodes[id].names {
+      is_in_title = titles.any(said => {
+        reading.has_whole_name(said, name, (choice, meant) => found.has_form_of(choice, meant))
+      })
+
+      if is_in_title { found.whole_names.add(name.words) }
     }
   }
 
-  list.nodes[outer].has_any(choice) and list.nodes[outer].names.all(name => {
-    not name.has_any(choice) or list.namesakes[outer].any(inner => {
-      list.nodes[inner].names.any(rival => {
-        @may_take(list, outer, rival, choice)
-          and (rival.has_any(choice) or not needs_title_for(list, id, choice))
-          and not @prefers(list, outer, name, rival, choice, id)
-      })
-    })
-  })
+  found.misspellings = Set.of(own.filter(word => {
+    found.whole_names.any(name => name.any(meant => typos.is_close(word, meant)))
+  }))
+
+  found
 }
 
-// Returns whether a group's name could take a word from the title or the region around it.
-fn Reading.may_take(self, list: Chart, outer: NodeId, rival: Phrase, choice: [Text]) -> Bool {
-  claim if result {
-    rival.has_any(choice)
-      or (outer == chart.root and any word in choice { meaning.has_word_like(rival, word) })
-  }
-
-  if outer != chart.root { return rival.has_any(choice) }
-  rival.words.any(meant => @counts_for(list, choice, meant))
-    and (list.title_words.has_whole(rival) or @has_name_of_group(list, rival))
+// A word counts toward a group's name in the singular or the plural, or with a slip if only the
+// title has it.
+fn TitleWords.has_form_of(self, choice: [Text], meant: Str) -> Bool {
+  choice.any(word => is_form_of(word, meant, may_slip: @own.has(word)))
 }
 
-fn Reading.has_name_of_group(self, list: Chart, name: Phrase) -> Bool {
-  has_whole_name(@choices, name, (choice, meant) => @counts_for(list, choice, meant))
+// Any slip will do here, since a misspelling in an answer may be close to both words.
+fn namesakes_of_title(nodes: [Node]) -> List<NodeId> {
+  require chart.root < nodes.size
+
+  groups_with_word_of(nodes, chart.root, (word, meant) => is_form_of(word, meant, may_slip: true))
 }
 
-// Where the whole title is given, its words are taken just as they are.
-fn Reading.counts_for(self, list: Chart, choice: [Text], meant: Str) -> Bool {
-  choice.has(meant) or (list.title_words.has_form_of(choice, meant) and not @gives_title(list))
-}
-
-fn has_form_of(list: Chart, name: Phrase, choice: [Text]) -> Bool {
-  claim if result {
-    any word in choice { meaning.has_word_like(name, word) }
-  }
-
-  name.words.any(meant => list.title_words.has_form_of(choice, meant))
-}
-
-// The "legs" of a title reaches Leg bone, and what's in that group, only by way of the title. So
-// it's kept for those, and for the list as a whole.
-fn needs_title_for(list: Chart, id: NodeId, choice: [Text]) -> Bool {
-  id == chart.root or ([id] + list.groups_around(id)).any(node => {
-    node != chart.root and list.nodes[node].names.any(name => has_form_of(list, name, choice))
-  })
-}
-
-// Returns whether a word that's in `outer`'s name and in a group's is meant as part of the first.
-// The "rib" of "rib cage sternum" is, and so is "radius" just once in "radius and ulna head
-// radius".
-fn Reading.prefers(
-  self,
-  list: Chart,
-  outer: NodeId,
-  name: Phrase,
-  rival: Phrase,
-  choice: [Text],
-  id: NodeId,
-) -> Bool {
-  // A region yields only if the answer has the whole of the group's name. Even so, the entries that
-  // are directly in a region have no other group to be given by.
-  is_whole = @covers(name)
-  is_direct = list.is_entry(id) and list.nodes[id].parent == outer
-  if outer != chart.root and (not @covers(rival) or (is_whole and is_direct)) { return true }
-
-  has_own_word = @choices.any(other => {
-    name.has_any(other)
-      and not (@may_take(list, outer, rival, other)
-        or list.is_extra(other)
-        or numbering.is_number(other))
-      and (is_whole or not list.namesakes[outer].any(inner => {
-        list.nodes[inner].names.any(another => @may_take(list, outer, another, other))
-      }))
-      and (not list.is_entry(id)
-        or list.nodes[id].names.all(own => @has_more_often(other, than: own)))
-  })
-
-  has_own_word
-    and (not @has_name_of_group(list, rival)
-      or numbering.is_number(choice)
-      or (is_whole and not @has_more_often(choice, than: name)))
-}
-
-fn Reading.has_more_often(self, choice: [Text], than: Phrase) -> Bool {
-  given = @choices.count(other => other.any(word => choice.has(word)))
-  given > than.words.count(word => choice.has(word))
+fn is_form_of(word: Str, meant: Str, may_slip: Bool) -> Bool {
+  word == meant
+    or words.are_singular_and_plural(word, meant)
+    or (may_slip and typos.is_close(word, meant))
 }

@@ -63,9 +63,11 @@ proof fn belongs_as_specified(
   claim belongs(list, id, choice) == meaning.fits(list, answer, spelling, word, id)
 }
 
-pub proof fn gives_group_as_specified(reading: Reading, list: Chart, answer: Phrase, id: NodeId) {
+pub proof fn other_group_as_specified(reading: Reading, list: Chart, answer: Phrase, id: NodeId) {
   require id < list.nodes.size and reading.is_of(list, answer, :with_slips)
-  claim if reading.gives_other_group(list, id) { meaning.may_give_other_group(list, answer, id) }
+  claim if shared_words.gives_other_group(list, reading, id) {
+    meaning.may_give_other_group(list, answer, id)
+  }
 
   prove every at in 0..answer.words.size {
     every node in 0..list.nodes.size {
