@@ -12,6 +12,7 @@ import ./reading { Reading }
 import ./respelling
 import ./shared_words
 import ./signs
+import ./single_letters
 import ./typos
 import ./words { Phrase }
 

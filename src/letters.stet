@@ -1,6 +1,5 @@
-// Words that are a single letter. In a name, an I, V or X is a letter only if it comes first, and
-// otherwise a numeral. An answer's words may come in any order, so there the list decides.
-import unicode
+// Reads a lone I, V or X as a letter or a numeral. In a name it's a letter only if it comes first.
+// An answer's words may come in any order, so there the list decides.
 import ./chart { Chart, NodeId }
 import ./typos
 import ./words { Phrase }
@@ -78,26 +77,4 @@ fn words_numbered_by(list: Chart, letter: Str) -> List<Text> {
 
 fn word_before(pieces: [Text], at: Size) -> Text? {
   pieces[..at].last_where(piece => not words.is_mark(piece))
-}
-
-// Returns whether an answer that's close to a name as a whole has each of its single letters, since
-// "vitamin d" isn't Vitamin C. One may be run into the next word, if no other letter stands alone.
-pub fn are_kept(answer: Phrase, name: Phrase) -> Bool {
-  has_other = answer.single_letters().any(at => not name.words.has(answer.words[at]))
-  name.single_letters().all(at => {
-    (answer.words.has(name.words[at]) or not has_other) and is_in_place(answer, name, at)
-  })
-}
-
-// A letter is in its place if the letters on each side of it account for all of the slips.
-fn is_in_place(answer: Phrase, name: Phrase, at: Size) -> Bool {
-  (typed, letter) = (answer.key.letters, name.words[at])
-  before = words.key_of(name.words[..at]).letters
-  after = words.key_of(name.words[at + 1..]).letters
-  slips = typos.count_slips(typed, name.key.letters)
-  unicode.char_indices(typed).any(((start, _)) => {
-    typed[start..].strip_prefix(letter) is some(rest) and any early in 0..=slips {
-      typos.is_within(typed[..start], before, early) and typos.is_within(rest, after, slips - early)
-    }
-  })
 }

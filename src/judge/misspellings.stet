@@ -86,7 +86,7 @@ fn by_nearer_broad_answer(
   // "vitamin".
   if not forgiving.names(list, entry) {
     spellings += respelling.as_whole(list, answer)
-      .filter(run => letters.are_kept(answer, run.answer))
+      .filter(run => single_letters.keeps_all(answer, run.answer))
   }
 
   // There's none if one word has to stand for two of the entry's, and then any other is nearer.
@@ -118,7 +118,7 @@ fn keeps_letters(list: Chart, id: NodeId, answer: Phrase, forgiving: Reading) ->
 }
 
 fn is_slip_as_whole(answer: Phrase, name: Phrase) -> Bool {
-  is_close_as_whole(answer, name) and letters.are_kept(answer, name)
+  is_close_as_whole(answer, name) and single_letters.keeps_all(answer, name)
 }
 
 // An answer can be close word by word, or as a whole, which forgives a misplaced space too.
@@ -138,13 +138,5 @@ fn is_close_as_whole(answer: Phrase, name: Phrase) -> Bool {
   name.key.numbers == answer.key.numbers
     and typos.is_close(answer.key.letters, name.key.letters)
     and answer.words.count(word => word == "and") <= name.words.count(word => word == "and")
-    and not drops_initial(answer, name)
-}
-
-// A name's first letter may be all that sets it apart, so "chromosomes" isn't X chromosome.
-fn drops_initial(answer: Phrase, name: Phrase) -> Bool {
-  first = name.words.first() else return false
-  first.char_count() == 1
-    and not words.is_number(first)
-    and not answer.key.letters.starts_with(first)
+    and single_letters.keeps_first(answer, name)
 }
