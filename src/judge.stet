@@ -9,11 +9,10 @@ import ./letters
 import ./meaning
 import ./ranges { NumberRange }
 import ./reading { Reading }
-import ./respelling
+import ./respelling { Respelling }
 import ./shared_words
 import ./signs
 import ./single_letters
-import ./typos
 import ./words { Phrase }
 
 pub type Verdict =

@@ -2,6 +2,7 @@ import unicode
 import ./drawn_lists { Outline }
 import ./outline
 import ./skeleton
+import ./typos
 
 const bones = skeleton.load()
 

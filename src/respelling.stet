@@ -1,15 +1,48 @@
 // What a misspelled answer may have been meant as, and how many slips away each of those is.
 import ./chart { Chart, NodeId }
 import ./reading { Reading }
+import ./single_letters
 import ./typos
 import ./words { Phrase }
 
 pub data Respelling { answer: Phrase, slips: Int }
 
+// Returns the spellings to weigh against each other, for an answer that's close to just this entry.
+// `close` has the entry, and any of its groups that the answer is close to.
+pub fn all(
+  list: Chart,
+  answer: Phrase,
+  forgiving: Reading,
+  entry: NodeId,
+  close: [NodeId],
+) -> List<Respelling> {
+  var unspaced =
+    close.flat_map(id => list.nodes[id].names).filter(name => is_close_without_spaces(answer, name))
+
+  // Parts of names are tried without spaces only if the entry needs that too, or "vitami c" would
+  // be a slip for "vitamin".
+  if not forgiving.names(list, entry) { unspaced += close_parts_of_names(list, answer) }
+
+  word_by_word(list, answer, forgiving, entry)
+    + unspaced.filter(meant => single_letters.keeps_all(answer, meant)).map(meant => Respelling {
+      answer: meant,
+      slips: typos.count_slips(answer.key.letters, meant.key.letters),
+    })
+}
+
+// Returns whether an answer is close to a name once the letters of each are run together. An "and"
+// that the name lacks would be a slip for something else, as in "and bonez".
+pub fn is_close_without_spaces(answer: Phrase, name: Phrase) -> Bool {
+  name.key.numbers == answer.key.numbers
+    and typos.is_close(answer.key.letters, name.key.letters)
+    and answer.words.count(word => word == "and") <= name.words.count(word => word == "and")
+    and single_letters.keeps_first(answer, name)
+}
+
 // Returns the nearest spellings for each node that the answer describes, and those that differ from
 // them in one word. Trying every mixture would take too long for an answer with many slips, so ties
 // go either all to the words that name the entry or all to others.
-pub fn word_by_word(
+fn word_by_word(
   list: Chart,
   answer: Phrase,
   forgiving: Reading,
@@ -64,7 +97,7 @@ fn slips_between(word: Str, meant: Str) -> Int {
 
 // Returns the parts of names that are close to the answer if spaces are ignored, as "cuneiform" is
 // to "cunei form".
-pub fn as_whole(list: Chart, answer: Phrase) -> List<Respelling> {
+fn close_parts_of_names(list: Chart, answer: Phrase) -> List<Phrase> {
   var runs = Set<List<Text>>()
   for node in list.nodes {
     for name in node.names {
@@ -80,11 +113,7 @@ pub fn as_whole(list: Chart, answer: Phrase) -> List<Respelling> {
     }
   }
 
-  runs.map(run => to_whole(answer, Phrase.of_words(run)))
-}
-
-pub fn to_whole(answer: Phrase, meant: Phrase) -> Respelling {
-  Respelling { answer: meant, slips: typos.count_slips(answer.key.letters, meant.key.letters) }
+  runs.map(run => Phrase.of_words(run))
 }
 
 // A group's name is a broad answer, even if it has all the words of an entry's.

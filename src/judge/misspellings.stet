@@ -1,41 +1,35 @@
 // Judges an answer that has a word that the list doesn't use.
 part of judge
 
+// How well an answer fits a node that it's close to. The node is a rival whatever the fit, but only
+// a good one can be what was meant.
+type Fit = good | wrong_letter | misplaced_number
+
 // The nearer of two close entries doesn't win, or "fibia" would earn a bone.
 fn by_spelling(list: Chart, answer: Phrase) -> Verdict? {
   claim if result is some(given) { is_fair(list, answer, given) }
 
   forgiving = try Reading.forgiving(answer, list)
   close = close_nodes(list, answer, forgiving)
-
-  // A name whose numbers are out of place isn't what was meant, though it still counts as a rival.
-  placed = close.filter(id => places_numbers(list, id, answer, forgiving))
-
-  // Nor is one whose letter is wrong.
-  likely = placed.filter(id => keeps_letters(list, id, answer, forgiving))
-
-  // A group that holds just the entry is no rival to it.
-  if likely.first_where(id => list.is_entry(id)) is some(only)
-      and close.all(id => holds_only(list, id, only)) {
-    if by_nearer_broad_answer(list, answer, forgiving, only, close) is some(broad) { return broad }
-    if forgiving.contradicts(list, only) { return :unknown }
-    twins = signs.twins_in_any_group(list, answer, close, name => {
-      forgiving.covers(name) or is_close_as_whole(answer, name)
-    })
-
-    return if twins.is_empty() { :corrected(only) } else { ask_which(list, close + twins) }
+  if unrivaled_entry(list, close) is some(entry)
+      and fit_of(list, entry, answer, forgiving) is :good {
+    return by_nearer_broad_answer(
+      list,
+      entry,
+      respelling.all(list, answer, forgiving, entry, close),
+    ) else correct_to(list, entry, answer, forgiving, close)
   }
 
-  if close.size > 1 and placed.any(id => list.is_entry(id)) { return :unclear }
-  ask_which(list, likely + list.ids_where(id => forgiving.could_mean(list, id)))
-}
+  is_unclear = close.size > 1 and close.any(id => {
+    list.is_entry(id) and fit_of(list, id, answer, forgiving) is not :misplaced_number
+  })
 
-fn holds_only(list: Chart, id: NodeId, entry: NodeId) -> Bool {
-  require id < list.nodes.size
+  if is_unclear { return :unclear }
 
-  claim if result { meaning.holds_only(list, id, entry) }
-
-  list.entries(id) == [entry]
+  // It's a misspelling of no entry, but may be one of a group's name or of part of any name.
+  groups =
+    close.filter(id => not list.is_entry(id) and fit_of(list, id, answer, forgiving) is :good)
+  ask_which(list, groups + list.ids_where(id => forgiving.could_mean(list, id)))
 }
 
 // Returns the nodes that an answer is close to, without those that a group in it rules out.
@@ -61,33 +55,60 @@ fn close_nodes(list: Chart, answer: Phrase, forgiving: Reading) -> List<NodeId> 
   }
 
   list.ids_where(
-    id => is_close(list, id, answer, forgiving)
+    id => is_close_either_way(list, id, answer, forgiving)
       and not shared_words.gives_other_group(list, forgiving, id)
   )
 }
 
+// An answer can be close word by word, or without its spaces, which forgives a misplaced one too.
+fn is_close_either_way(list: Chart, id: NodeId, answer: Phrase, forgiving: Reading) -> Bool {
+  require id < list.nodes.size
+
+  claim if forgiving.is_of(list, answer, :with_slips) {
+    result == meaning.is_close_to(list, answer, id)
+  }
+
+  proof reading.names_as_specified(forgiving, list, answer, :with_slips, id)
+  forgiving.names(list, id)
+    or list.nodes[id].names.any(name => respelling.is_close_without_spaces(answer, name))
+}
+
+// Returns the entry among these nodes, if each of the others is a group that holds just that entry.
+fn unrivaled_entry(list: Chart, close: [NodeId]) -> NodeId? {
+  proved require every id in close { id < list.nodes.size }
+
+  claim if result is some(entry) {
+    close.has(entry)
+      and list.is_entry(entry)
+      and every id in close { meaning.holds_only(list, id, entry) }
+  }
+
+  entry = try close.first_where(id => list.is_entry(id))
+  if close.all(id => holds_only(list, id, entry)) { entry } else { none }
+}
+
+fn holds_only(list: Chart, id: NodeId, entry: NodeId) -> Bool {
+  require id < list.nodes.size
+
+  claim if result { meaning.holds_only(list, id, entry) }
+
+  list.entries(id) == [entry]
+}
+
+fn fit_of(list: Chart, id: NodeId, answer: Phrase, forgiving: Reading) -> Fit {
+  if forgiving.names(list, id) {
+    return if forgiving.places_numbers(list, id) { :good } else { :misplaced_number }
+  }
+
+  names = list.nodes[id].names.filter(name => respelling.is_close_without_spaces(answer, name))
+  if not names.any(name => formulas.keeps_places(answer, name)) { return :misplaced_number }
+  if names.any(name => single_letters.keeps_all(answer, name)) { :good } else { :wrong_letter }
+}
+
 // "Cuniform" is two slips from "unciform" and one from "cuneiform", and so is that broad answer.
 // Where the two are equally near, it's neither, unless the broad answer could mean only the entry.
-fn by_nearer_broad_answer(
-  list: Chart,
-  answer: Phrase,
-  forgiving: Reading,
-  entry: NodeId,
-  close: [NodeId],
-) -> Verdict? {
+fn by_nearer_broad_answer(list: Chart, entry: NodeId, spellings: [Respelling]) -> Verdict? {
   claim result is none | some(:too_broad(_)) | some(:unclear)
-
-  var spellings = respelling.word_by_word(list, answer, forgiving, entry)
-  for name in close.flat_map(id => list.nodes[id].names) {
-    if is_slip_as_whole(answer, name) { spellings.push(respelling.to_whole(answer, name)) }
-  }
-
-  // Spaces are ignored only if the entry needs that too, or "vitami c" would be a slip for
-  // "vitamin".
-  if not forgiving.names(list, entry) {
-    spellings += respelling.as_whole(list, answer)
-      .filter(run => single_letters.keeps_all(answer, run.answer))
-  }
 
   // There's none if one word has to stand for two of the entry's, and then any other is nearer.
   to_entry = spellings.filter(meant => meant.names(list, entry)).map(meant => meant.slips).min()
@@ -103,40 +124,20 @@ fn by_nearer_broad_answer(
   none
 }
 
-// Returns whether an answer that's close to a node has each number in its place.
-fn places_numbers(list: Chart, id: NodeId, answer: Phrase, forgiving: Reading) -> Bool {
-  if forgiving.names(list, id) { return forgiving.places_numbers(list, id) }
-  list.nodes[id].names.any(name => {
-    is_close_as_whole(answer, name) and formulas.keeps_places(answer, name)
+// Accepts a misspelling of one entry, unless it contradicts itself or leaves out a sign.
+fn correct_to(
+  list: Chart,
+  entry: NodeId,
+  answer: Phrase,
+  forgiving: Reading,
+  close: [NodeId],
+) -> Verdict? {
+  claim result is none | some(:unknown) | some(:too_broad(_)) or result == some(:corrected(entry))
+
+  if forgiving.contradicts(list, entry) { return :unknown }
+  twins = signs.twins_in_any_group(list, answer, close, name => {
+    forgiving.covers(name) or respelling.is_close_without_spaces(answer, name)
   })
-}
 
-// Returns whether an answer that's close to a node has each single letter of the name that it
-// gives.
-fn keeps_letters(list: Chart, id: NodeId, answer: Phrase, forgiving: Reading) -> Bool {
-  forgiving.names(list, id) or list.nodes[id].names.any(name => is_slip_as_whole(answer, name))
-}
-
-fn is_slip_as_whole(answer: Phrase, name: Phrase) -> Bool {
-  is_close_as_whole(answer, name) and single_letters.keeps_all(answer, name)
-}
-
-// An answer can be close word by word, or as a whole, which forgives a misplaced space too.
-fn is_close(list: Chart, id: NodeId, answer: Phrase, forgiving: Reading) -> Bool {
-  require id < list.nodes.size
-
-  claim if forgiving.is_of(list, answer, :with_slips) {
-    result == meaning.is_close_to(list, answer, id)
-  }
-
-  proof reading.names_as_specified(forgiving, list, answer, :with_slips, id)
-  forgiving.names(list, id) or list.nodes[id].names.any(name => is_close_as_whole(answer, name))
-}
-
-// An "and" that the name lacks would be a slip for something else, as in "and bonez".
-fn is_close_as_whole(answer: Phrase, name: Phrase) -> Bool {
-  name.key.numbers == answer.key.numbers
-    and typos.is_close(answer.key.letters, name.key.letters)
-    and answer.words.count(word => word == "and") <= name.words.count(word => word == "and")
-    and single_letters.keeps_first(answer, name)
+  if twins.is_empty() { :corrected(entry) } else { ask_which(list, close + twins) }
 }
