@@ -3,6 +3,7 @@
 // Here each word stays with the one that it was said of.
 import ./chart { Chart, NodeId }
 import ./letters
+import ./questions { Question }
 import ./reading { Reading }
 import ./typos
 import ./words { Phrase }
@@ -10,16 +11,43 @@ import ./words { Phrase }
 // A word and the one that it was said of, which follows it in some name.
 data Pair { word: Text, next: Text }
 
-// A broad answer, and the entries that it could mean by itself.
-pub type Broad { text: Text, words: List<Text>, pairs: List<Pair>, candidates: List<NodeId> }
+// `reply` is the question that a broad answer would bring alone, and `joined` has the entries that
+// the two would mean together. If there are none, there's nothing to rule out.
+pub fn narrows(list: Chart, open: Question, reply: Question, joined: [NodeId]) -> Bool {
+  if joined.is_empty() { return true }
 
-// `parts` are the answers that were joined to make it. A word that was said of another in one of
-// them stays so, whatever it now stands beside.
-pub fn Broad.new(list: Chart, whole: Str, parts: [Text], take candidates: List<NodeId>) -> Broad {
-  said = letters.read(list, whole).words
-  firm = parts.flat_map(part => pairs_in(list, letters.read(list, part).words, candidates))
-  loose = pairs_in(list, said, candidates).filter(pair => firm.all(own => own.word != pair.word))
-  Broad { text: whole, words: said, pairs: firm + loose, candidates }
+  asked = letters.read(list, open.asked).words
+  replied = letters.read(list, reply.asked).words
+  asked_pairs = pairs_of(list, open, asked)
+  replied_pairs = pairs_of(list, reply, replied)
+  said = asked + replied
+
+  var ruled_out = Set<NodeId>()
+  for pair in asked_pairs { ruled_out.extend(pair.rules_out(list, open, joined, said)) }
+  for pair in replied_pairs { ruled_out.extend(pair.rules_out(list, reply, joined, said)) }
+
+  // A word such as "four" is misspelled only while it's by itself.
+  if is_misspelled(list, "{open.asked} {reply.asked}") {
+    ruled_out.extend(could_not_mean(list, open, joined) + could_not_mean(list, reply, joined))
+  }
+
+  echoes =
+    replied_pairs.filter(pair => pair.echoes(list, asked, asked_pairs)).map(pair => pair.word)
+  joined.any(entry => not ruled_out.has(entry))
+    and not joined.any(entry => needs_echo(list.nodes[entry].names, echoes, said))
+}
+
+// `said` has the question's words. A word that was said of another in one of its parts stays so,
+// whatever it now stands beside.
+fn pairs_of(list: Chart, question: Question, said: [Text]) -> List<Pair> {
+  as_joined = pairs_in(list, said, question.candidates)
+  if question.parts.size == 1 { return as_joined }
+
+  firm = question.parts.flat_map(part => {
+    pairs_in(list, letters.read(list, part).words, question.candidates)
+  })
+
+  firm + as_joined.filter(pair => firm.all(own => own.word != pair.word))
 }
 
 // A word is said of the one after it if a candidate has those two together, or else of the one
@@ -42,27 +70,12 @@ fn pairs_in(list: Chart, typed: [Text], candidates: [NodeId]) -> List<Pair> {
   pairs
 }
 
-// `joined` has the entries that the two would mean together.
-pub fn narrows(list: Chart, question: Broad, reply: Broad, joined: [NodeId]) -> Bool {
-  said = question.words + reply.words
-  var ruled_out = question.rules_out(list, joined, said).union(reply.rules_out(list, joined, said))
-
-  // A word such as "four" is misspelled only while it's by itself.
-  if is_misspelled(list, "{question.text} {reply.text}") {
-    ruled_out.extend(question.could_not_mean(list, joined) + reply.could_not_mean(list, joined))
-  }
-
-  echoes = echoed_words(list, question, reply)
-  joined.any(entry => not ruled_out.has(entry))
-    and not joined.any(entry => needs_echo(list.nodes[entry].names, echoes, said))
-}
-
 // An answer isn't respelled to suit the other, so "wrist" can't make "cuniform" Hamate. One that's
 // spelled right may still be a group's word, as "thoracic" is for the ribs.
-fn Broad.could_not_mean(self, list: Chart, entries: [NodeId]) -> List<NodeId> {
-  others = Set.of(entries).difference(Set.of(@candidates)).keys()
-  if is_misspelled(list, @text) { return others }
-  strict = Reading.strict(letters.read(list, @text))
+fn could_not_mean(list: Chart, question: Question, entries: [NodeId]) -> List<NodeId> {
+  others = Set.of(entries).difference(Set.of(question.candidates)).keys()
+  if is_misspelled(list, question.asked) { return others }
+  strict = Reading.strict(letters.read(list, question.asked))
   others.filter(entry => {
     not ([entry] + list.groups_around(entry)).any(id => strict.describes(list, id))
   })
@@ -75,45 +88,42 @@ fn is_misspelled(list: Chart, text: Str) -> Bool {
 // Returns the entries that have a pair's first word apart from its second, and are named like a
 // candidate but with another word that was said in place of that word or that pair. So "middle
 // phalanx" and "distal" rule out Distal phalanx 3, and "middle finger" and "ring" Middle phalanx 4.
-fn Broad.rules_out(self, list: Chart, entries: [NodeId], said: [Text]) -> Set<NodeId> {
-  var found = Set<NodeId>()
-  for pair in @pairs {
-    var blanks = Set<Text>()
-    for candidate in @candidates {
-      for name in list.nodes[candidate].names {
-        for at in pair.places_in(name) {
-          blanks.extend([with_blank(name, at, at + 1), with_blank(name, at, at + 2)])
-        }
+fn Pair.rules_out(
+  self,
+  list: Chart,
+  question: Question,
+  entries: [NodeId],
+  said: [Text],
+) -> List<NodeId> {
+  var blanks = Set<Text>()
+  for candidate in question.candidates {
+    for name in list.nodes[candidate].names {
+      for at in @places_in(name) {
+        blanks.extend([with_blank(name, at, at + 1), with_blank(name, at, at + 2)])
       }
     }
-
-    found.extend(entries.filter(entry => {
-      names = list.nodes[entry].names
-      not pair.is_in(list, entry)
-        and names.any(name => has_word(name.words, pair.word))
-        and names.any(name => any at, word in name.words {
-          has_word(said, word) and blanks.has(with_blank(name, at, at + 1))
-        })
-    }))
   }
 
-  found
+  entries.filter(entry => {
+    names = list.nodes[entry].names
+    not @is_in(list, entry)
+      and names.any(name => has_word(name.words, @word))
+      and names.any(name => any at, word in name.words {
+        has_word(said, word) and blanks.has(with_blank(name, at, at + 1))
+      })
+  })
 }
 
 fn with_blank(name: Phrase, start: Size, end: Size) -> Text {
   (name.words[..start] + ["_"] + name.words[end..]).join(" ")
 }
 
-// Returns the question's words that the reply only says again. After "middle phalanx", the middle
-// of "middle phalanges" is one, and that of "middle finger" isn't.
-fn echoed_words(list: Chart, question: Broad, reply: Broad) -> List<Text> {
-  reply.pairs
-    .filter(again => {
-      has_word(question.words, again.word) and question.pairs.all(first => {
-        not typos.is_close(first.word, again.word) or first.owners(list) == again.owners(list)
-      })
-    })
-    .map(again => again.word)
+// Returns whether a reply's pair only says a word of the question again. After "middle phalanx",
+// the middle of "middle phalanges" is an echo, and that of "middle finger" isn't.
+fn Pair.echoes(self, list: Chart, asked: [Text], asked_pairs: [Pair]) -> Bool {
+  has_word(asked, @word) and asked_pairs.all(first => {
+    not typos.is_close(first.word, @word) or first.owners(list) == @owners(list)
+  })
 }
 
 // Returns whether an echo would count as the second of a word that a name has twice, as in "middle

@@ -4,15 +4,12 @@ import ./chart { Chart, NodeId }
 import ./hints
 import ./judge { Verdict }
 import ./letters
-import ./narrowing { Broad }
+import ./narrowing
+import ./questions { Question }
 import ./ranges
 import ./spoilers
 import ./tallies { Tally }
 import ./words { Phrase }
-
-// `asked` is a broad answer, and `candidates` are the entries that it could mean, targets or not.
-// If it was joined from several answers, `parts` has each of them.
-pub data Question { asked: Text, candidates: List<NodeId>, parts: List<Text> = [] }
 
 pub type Round {
   pub readonly list: Frozen<Chart>,
@@ -89,7 +86,7 @@ fn together(list: Chart, asked: Str, reply: Str) -> Text {
 spec fn changes_subject(list: Chart, open: Question, typed: Str) -> Bool {
   joined = judge.verdict(list, together(list, open.asked, typed)).meant()
   judge.verdict(list, typed) is :too_broad(candidates)
-    and not open.is_narrowed_by(list, Question { asked: typed, candidates }, joined)
+    and not narrowing.narrows(list, open, Question(typed, candidates), joined)
 }
 
 pub fn Round.answer(edit self, typed: Str) -> Outcome {
@@ -176,7 +173,7 @@ pub fn Round.answer(edit self, typed: Str) -> Outcome {
   match verdict {
     :too_broad(candidates) => @ask(@question_after(typed, understood, candidates), is_reply)
     :count(subject, candidates) =>
-      meant = @go_on_from_count(Question { asked: subject, candidates }, is_reply)
+      meant = @go_on_from_count(Question(subject, candidates), is_reply)
     // A question stays open after a reply, so that "lateral" can follow "medial".
     :named(_) | :corrected(_) | :range(_) => if not is_reply { @question = none }
     :broken_range(_) | :unclear | :unknown => {}
@@ -192,13 +189,11 @@ pub fn Round.answer(edit self, typed: Str) -> Outcome {
 }
 
 fn Round.question_after(self, typed: Str, asked: Str, take candidates: List<NodeId>) -> Question {
-  var parts = List<Text>()
   if asked != typed and @question is some(open) {
-    parts = if open.parts.is_empty() { [open.asked] } else { open.parts }
-    parts.push(typed)
+    open.after(typed, asked, candidates)
+  } else {
+    Question(asked, candidates)
   }
-
-  Question { asked, candidates, parts }
 }
 
 // A question with no target isn't opened. It's still another subject, unless it came as a reply.
@@ -286,17 +281,9 @@ fn interpret(list: Chart, question: Question?, typed: Str) -> (Text, Verdict) {
   narrowed = judge.verdict(list, reply)
   is_new_subject = (narrowed is :unknown | :broken_range(_) and not ranges.is_only_numbers(typed))
     or (alone is :too_broad(candidates)
-      and not open.is_narrowed_by(list, Question { asked: typed, candidates }, narrowed.meant()))
+      and not narrowing.narrows(list, open, Question(typed, candidates), narrowed.meant()))
   if is_new_subject { (typed, alone) } else { (reply, narrowed) }
 }
-
-// `next` is the question that a broad answer would bring alone. If the two mean nothing together,
-// there's nothing to rule out.
-fn Question.is_narrowed_by(self, list: Chart, next: Question, joined: [NodeId]) -> Bool {
-  joined.is_empty() or narrowing.narrows(list, @broad(list), next.broad(list), joined)
-}
-
-fn Question.broad(self, list: Chart) -> Broad { Broad(list, @asked, @parts, @candidates) }
 
 // The quiz goes on as if just a count's words had been typed, except that they earn nothing. So
 // where they would settle the open question, it stays open. Returns what the words could mean.
