@@ -1,10 +1,19 @@
-// How much of a name a hint shows.
+// Which target gets the next hint, and how much of its name that shows.
 import unicode
 import ./chart { Chart, NodeId }
+import ./round { Round }
 import ./signs
 import ./words { Phrase }
 
 const max_characters = 3
+
+// The chart has a group's own entries before those of the groups inside it.
+pub fn next_target(current: Round) -> NodeId? {
+  entries = if current.question is some(open) { open.candidates } else { current.targets.keys() }
+  entries
+    .filter(entry => current.is_still_to_name(entry) and not current.hinted.has(entry))
+    .min_by(entry => (current.list.nodes[entry].parent else chart.root, entry))
+}
 
 // Says that a text is one of a node's names in any case, or has all the words of one. A name that
 // ends in a minus may need that sign too. Only claims use this, so keep it apart from `spells`.

@@ -1,15 +1,17 @@
 // One attempt at a list: what has been named or hinted, and the question that's waiting for a
 // reply. A drill is a round whose targets are only some of the entries.
+part proofs/round
+
 import ./chart { Chart, NodeId }
 import ./hints
 import ./judge { Verdict }
 import ./letters
 import ./narrowing
 import ./questions { Question }
-import ./ranges
+import ./replies
 import ./spoilers
 import ./tallies { Tally }
-import ./words { Phrase }
+import ./words
 
 pub type Round {
   pub readonly list: Frozen<Chart>,
@@ -70,25 +72,6 @@ pub fn Round.on(take list: Frozen<Chart>, take targets: Set<NodeId>) -> Round {
   Round { list, targets, is_drill, given_away }
 }
 
-// What a question and its reply say. A reply goes after the question, unless its only number starts
-// it and has a word of its own to go with. Only claims use this, so keep it apart from
-// `goes_first`.
-fn together(list: Chart, asked: Str, reply: Str) -> Text {
-  said = letters.read(list, reply)
-  if said.words is [first, _, ..] and words.is_number(first) and said.key.numbers.size == 1 {
-    "{reply} {asked}"
-  } else {
-    "{asked} {reply}"
-  }
-}
-
-// Says that an answer is broad, and doesn't narrow the question.
-spec fn changes_subject(list: Chart, open: Question, typed: Str) -> Bool {
-  joined = judge.verdict(list, together(list, open.asked, typed)).meant()
-  judge.verdict(list, typed) is :too_broad(candidates)
-    and not narrowing.narrows(list, open, Question(typed, candidates), joined)
-}
-
 pub fn Round.answer(edit self, typed: Str) -> Outcome {
   spec list = (old @list).value
   spec said = letters.read(list, typed)
@@ -107,7 +90,7 @@ pub fn Round.answer(edit self, typed: Str) -> Outcome {
     or (old @question is some(open) and result.understood == together(list, open.asked, typed))
 
   // The targets have no say in how an answer is judged.
-  claim result.verdict == interpret(list, old @question, typed).1
+  claim result.verdict == replies.interpret(list, old @question, typed).1
 
   // A broad answer that doesn't narrow the question is judged alone, and so earns nothing.
   claim if old @question is some(open) and changes_subject(list, open, typed) {
@@ -166,7 +149,7 @@ pub fn Round.answer(edit self, typed: Str) -> Outcome {
     @named == old @named
   }
 
-  (understood, verdict) = interpret(@list.value, @question, typed)
+  (understood, verdict) = replies.interpret(@list.value, @question, typed)
   added = @credit(verdict.earned())
   is_reply = understood != typed
   var meant = verdict.meant()
@@ -186,124 +169,6 @@ pub fn Round.answer(edit self, typed: Str) -> Outcome {
     added,
     is_outside: not meant.is_empty() and not @has_target(meant),
   }
-}
-
-fn Round.question_after(self, typed: Str, asked: Str, take candidates: List<NodeId>) -> Question {
-  if asked != typed and @question is some(open) {
-    open.after(typed, asked, candidates)
-  } else {
-    Question(asked, candidates)
-  }
-}
-
-// A question with no target isn't opened. It's still another subject, unless it came as a reply.
-fn Round.ask(edit self, take next: Question, is_reply: Bool) {
-  if @has_target(next.candidates) { @question = next } else if not is_reply { @question = none }
-}
-
-fn Round.has_target(self, entries: [NodeId]) -> Bool { entries.any(entry => @targets.has(entry)) }
-
-// A drill never makes an answer easier. Only the prover uses this, which gives one answer to a
-// drill and to a whole round that has the same question open.
-pub fn earns_as_whole_round(
-  edit drill: Round,
-  edit whole: Round,
-  typed: Str,
-  entry: NodeId,
-) -> Bool {
-  proved require identical(drill.list, whole.list) and drill.question == whole.question
-  proved require not whole.is_drill and not whole.named.has(entry) and not drill.named.has(entry)
-
-  claim result
-
-  in_drill = drill.answer(typed)
-  in_whole = whole.answer(typed)
-  in_drill.verdict == in_whole.verdict
-    and drill.named.has(entry) == (drill.targets.has(entry) and whole.named.has(entry))
-}
-
-pub fn Round.drop_question(edit self) { @question = none }
-
-// Returns false if there's no target to give a hint for.
-pub fn Round.give_hint(edit self) -> Bool {
-  // A hint earns nothing, and leaves the question and all that decides which titles show.
-  claim identical(self, Round { ..old self, hinted: @hinted })
-
-  // One hint is given whenever there's a target for it, and only to such a target.
-  claim result == any id in @targets { (old self).may_hint(id) }
-  claim @hinted.size == (old @hinted).size + if result { 1 } else { 0 }
-  claim every id, _ in @hinted { (old @hinted).has(id) or (old self).may_hint(id) }
-
-  entry = @next_to_hint() else return false
-  @hinted[entry] = hints.start_of(@list.value, @recalled, entry)
-  true
-}
-
-// Says that a target is neither named nor hinted, and that any open question marks it.
-spec fn Round.may_hint(self, id: NodeId) -> Bool {
-  is_marked = if @question is some(open) { open.candidates.has(id) } else { true }
-  @targets.has(id) and not @named.has(id) and not @hinted.has(id) and is_marked
-}
-
-// A hint never changes how an answer is judged. Only the prover uses this, which gives one answer
-// to two rounds that differ only in their hints.
-pub fn earns_as_without_hints(edit aided: Round, edit unaided: Round, typed: Str) -> Bool {
-  proved require identical(aided.list, unaided.list) and aided.question == unaided.question
-  proved require aided.targets == unaided.targets and aided.named == unaided.named
-
-  claim result
-
-  with_hints = aided.answer(typed)
-  without_hints = unaided.answer(typed)
-  with_hints.verdict == without_hints.verdict and aided.named == unaided.named
-}
-
-// The chart has a group's own entries before those of the groups inside it.
-fn Round.next_to_hint(self) -> NodeId? {
-  entries = if @question is some(open) { open.candidates } else { @targets.keys() }
-  entries
-    .filter(entry => @is_still_to_name(entry) and not @hinted.has(entry))
-    .min_by(entry => (@list.nodes[entry].parent else chart.root, entry))
-}
-
-// An answer that stands by itself is never taken as a reply to the question.
-fn interpret(list: Chart, question: Question?, typed: Str) -> (Text, Verdict) {
-  alone = judge.verdict(list, typed)
-  open = question else return (typed, alone)
-  if alone is :named(_) | :corrected(_) | :range(_) | :unclear | :count(_, _) {
-    return (typed, alone)
-  }
-
-  phrase = letters.read(list, typed)
-  if phrase.key == letters.read(list, open.asked).key { return (typed, alone) }
-
-  reply = if goes_first(phrase) { "{typed} {open.asked}" } else { "{open.asked} {typed}" }
-  narrowed = judge.verdict(list, reply)
-  is_new_subject = (narrowed is :unknown | :broken_range(_) and not ranges.is_only_numbers(typed))
-    or (alone is :too_broad(candidates)
-      and not narrowing.narrows(list, open, Question(typed, candidates), narrowed.meant()))
-  if is_new_subject { (typed, alone) } else { (reply, narrowed) }
-}
-
-// The quiz goes on as if just a count's words had been typed, except that they earn nothing. So
-// where they would settle the open question, it stays open. Returns what the words could mean.
-fn Round.go_on_from_count(edit self, fresh: Question, is_reply: Bool) -> List<NodeId> {
-  if not is_reply {
-    (asked, verdict) = interpret(@list.value, @question, fresh.asked)
-    if verdict is :too_broad(candidates) {
-      @ask(@question_after(fresh.asked, asked, candidates), is_reply: asked != fresh.asked)
-    }
-
-    if verdict is not :count(_, _) { return verdict.meant() }
-  }
-
-  @ask(fresh, is_reply)
-  fresh.candidates
-}
-
-// After "tooth", the number of a reply such as "second quadrant" would be taken for the tooth's.
-fn goes_first(phrase: Phrase) -> Bool {
-  phrase.key.numbers.size == 1 and phrase.words.size > 1 and words.is_number(phrase.words[0])
 }
 
 // Returns the targets that hadn't been named before.
@@ -327,6 +192,54 @@ fn Round.credit(edit self, entries: [NodeId]) -> List<NodeId> {
   }
 
   added
+}
+
+// The quiz goes on as if just a count's words had been typed, except that they earn nothing. So
+// where they would settle the open question, it stays open. Returns what the words could mean.
+fn Round.go_on_from_count(edit self, fresh: Question, is_reply: Bool) -> List<NodeId> {
+  if not is_reply {
+    (asked, verdict) = replies.interpret(@list.value, @question, fresh.asked)
+    if verdict is :too_broad(candidates) {
+      @ask(@question_after(fresh.asked, asked, candidates), is_reply: asked != fresh.asked)
+    }
+
+    if verdict is not :count(_, _) { return verdict.meant() }
+  }
+
+  @ask(fresh, is_reply)
+  fresh.candidates
+}
+
+fn Round.question_after(self, typed: Str, asked: Str, take candidates: List<NodeId>) -> Question {
+  if asked != typed and @question is some(open) {
+    open.after(typed, asked, candidates)
+  } else {
+    Question(asked, candidates)
+  }
+}
+
+// A question with no target isn't opened. It's still another subject, unless it came as a reply.
+fn Round.ask(edit self, take next: Question, is_reply: Bool) {
+  if @has_target(next.candidates) { @question = next } else if not is_reply { @question = none }
+}
+
+fn Round.has_target(self, entries: [NodeId]) -> Bool { entries.any(entry => @targets.has(entry)) }
+
+pub fn Round.drop_question(edit self) { @question = none }
+
+// Returns false if there's no target to give a hint for.
+pub fn Round.give_hint(edit self) -> Bool {
+  // A hint earns nothing, and leaves the question and all that decides which titles show.
+  claim identical(self, Round { ..old self, hinted: @hinted })
+
+  // One hint is given whenever there's a target for it, and only to such a target.
+  claim result == any id in @targets { (old self).may_hint(id) }
+  claim @hinted.size == (old @hinted).size + if result { 1 } else { 0 }
+  claim every id, _ in @hinted { (old @hinted).has(id) or (old self).may_hint(id) }
+
+  entry = hints.next_target(self) else return false
+  @hinted[entry] = hints.start_of(@list.value, @recalled, entry)
+  true
 }
 
 pub fn Round.is_still_to_name(self, entry: NodeId) -> Bool {
