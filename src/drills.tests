@@ -30,6 +30,13 @@ test "--only drills the groups that it names" with scenarios {
   })
 }
 
+test "--help says that a hint makes a name weak too" with scenarios {
+  on_machine(body, () => {
+    line = "--weak drill the names forgotten or hinted either of the last two times"
+    expect shows(run_command("--help").stdout, line, alone: true)
+  })
+}
+
 test "--only reports anything that isn't a group" with scenarios {
   name = each("femur", "carpels")
   on_machine(body, () => {

@@ -34,13 +34,13 @@ pub fn start_of(list: Chart, recalled: Set<NodeId>, entry: NodeId) -> Text {
 
   for count in reverse 1..=max_characters {
     start = unicode.first_graphemes(list.title(entry), count)
-    if not gives_away(list, recalled, start) { return start }
+    if not spells_unrecalled_name(list, recalled, start) { return start }
   }
 
   ""
 }
 
-fn gives_away(list: Chart, recalled: Set<NodeId>, text: Str) -> Bool {
+fn spells_unrecalled_name(list: Chart, recalled: Set<NodeId>, text: Str) -> Bool {
   claim every id in 0..list.nodes.size {
     if list.is_entry(id) and shows_name(list, text, id) { result or recalled.has(id) }
   }

@@ -118,7 +118,7 @@ fn as_spelled(list: Chart, answer: Phrase) -> Verdict? {
   claim if is_only_group_name(list, answer) { result is some(:too_broad(_)) }
 
   groups = innermost(list, list.ids_where(id => list.has_name_like(id, answer)))
-  ask_which(list, groups + signs.twins(list, answer, groups, name => answer.is_like(name)))
+  as_broad(list, groups + signs.twins(list, answer, groups, name => answer.is_like(name)))
     else by_words(list, answer)
 }
 
@@ -150,11 +150,11 @@ fn by_words(list: Chart, answer: Phrase) -> Verdict? {
 
   meant = if named.is_empty() { list.ids_where(id => strict.could_mean(list, id)) } else { named }
   twins = signs.twins_in_any_group(list, answer, meant, name => strict.covers(name))
-  if named is [only] and twins.is_empty() { :named(only) } else { ask_which(list, meant + twins) }
+  if named is [only] and twins.is_empty() { :named(only) } else { as_broad(list, meant + twins) }
 }
 
-// Asks which of the entries in these nodes is meant.
-fn ask_which(list: Chart, nodes: [NodeId]) -> Verdict? {
+// Judges an answer to be a broad one that could mean any entry in these nodes.
+fn as_broad(list: Chart, nodes: [NodeId]) -> Verdict? {
   claim result is none | some(:too_broad(_))
   claim if not nodes.is_empty() { result is not none }
 

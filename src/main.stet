@@ -22,7 +22,7 @@ claim never uses files except [files.read, history_file.add_round]
 data Options {
   list: cli.File?,        // an indented list to play in place of the skeleton
   only: List<Text> = [],  // drill just this group, and any others that are given
-  weak: Bool,             // drill the names that were forgotten either of the last two times
+  weak: Bool,             // drill the names forgotten or hinted either of the last two times
 }
 
 Options is cli.Cli { list as "LIST", only as "--only GROUP" }

@@ -27,7 +27,7 @@ pub fn narrows(list: Chart, open: Question, reply: Question, joined: [NodeId]) -
   for pair in replied_pairs { ruled_out.extend(pair.rules_out(list, reply, joined, said)) }
 
   // A word such as "four" is misspelled only while it's by itself.
-  if is_misspelled(list, "{open.asked} {reply.asked}") {
+  if has_misspelled_word(list, "{open.asked} {reply.asked}") {
     ruled_out.extend(could_not_mean(list, open, joined) + could_not_mean(list, reply, joined))
   }
 
@@ -74,14 +74,14 @@ fn pairs_in(list: Chart, typed: [Text], candidates: [NodeId]) -> List<Pair> {
 // spelled right may still be a group's word, as "thoracic" is for the ribs.
 fn could_not_mean(list: Chart, question: Question, entries: [NodeId]) -> List<NodeId> {
   others = Set.of(entries).difference(Set.of(question.candidates)).keys()
-  if is_misspelled(list, question.asked) { return others }
+  if has_misspelled_word(list, question.asked) { return others }
   strict = Reading.strict(letters.read(list, question.asked))
   others.filter(entry => {
     not ([entry] + list.groups_around(entry)).any(id => strict.describes(list, id))
   })
 }
 
-fn is_misspelled(list: Chart, text: Str) -> Bool {
+fn has_misspelled_word(list: Chart, text: Str) -> Bool {
   Reading.forgiving(letters.read(list, text), list) is not none
 }
 
@@ -107,9 +107,9 @@ fn Pair.rules_out(
   entries.filter(entry => {
     names = list.nodes[entry].names
     not @is_in(list, entry)
-      and names.any(name => has_word(name.words, @word))
+      and names.any(name => has_close_word(name.words, @word))
       and names.any(name => any at, word in name.words {
-        has_word(said, word) and blanks.has(with_blank(name, at, at + 1))
+        has_close_word(said, word) and blanks.has(with_blank(name, at, at + 1))
       })
   })
 }
@@ -121,7 +121,7 @@ fn with_blank(name: Phrase, start: Size, end: Size) -> Text {
 // Returns whether a reply's pair only says a word of the question again. After "middle phalanx",
 // the middle of "middle phalanges" is an echo, and that of "middle finger" isn't.
 fn Pair.echoes(self, list: Chart, asked: [Text], asked_pairs: [Pair]) -> Bool {
-  has_word(asked, @word) and asked_pairs.all(first => {
+  has_close_word(asked, @word) and asked_pairs.all(first => {
     not typos.is_close(first.word, @word) or first.owners(list) == @owners(list)
   })
 }
@@ -134,17 +134,21 @@ fn needs_echo(names: [Phrase], echoes: [Text], said: [Text]) -> Bool {
     not doubles_any(name, echoes) and name.words.all(word => if words.is_number(word) {
       has_number
     } else {
-      has_word(said, word)
+      has_close_word(said, word)
     })
   })
 }
 
 fn doubles_any(name: Phrase, wanted: [Text]) -> Bool {
-  name.words.any(word => name.words.count(same => same == word) > 1 and has_word(wanted, word))
+  name.words.any(
+    word => name.words.count(same => same == word) > 1 and has_close_word(wanted, word)
+  )
 }
 
 // Either answer may be misspelled, so words are compared loosely throughout.
-fn has_word(among: [Text], word: Str) -> Bool { among.any(other => typos.is_close(other, word)) }
+fn has_close_word(among: [Text], word: Str) -> Bool {
+  among.any(other => typos.is_close(other, word))
+}
 
 fn Pair.places_in(self, name: Phrase) -> List<Size> {
   var places = List<Size>()

@@ -16,7 +16,7 @@ pub fn taken_by_groups(list: Chart, said: Reading, id: NodeId) -> List<Size>? {
 
   answer = said.choices
   var taken = List<Size>()
-  if not answer.any(choice => is_number(choice)) { return taken }
+  if not answer.any(choice => stands_for_number(choice)) { return taken }
 
   groups = list.groups_around(id)
   inside_out = [id] + groups
@@ -33,7 +33,7 @@ pub fn taken_by_groups(list: Chart, said: Reading, id: NodeId) -> List<Size>? {
   // quadrant", and then with the word after it.
   var numbered = List<Size>()
   for at, number in answer {
-    if not is_number(number) { continue }
+    if not stands_for_number(number) { continue }
     for place in beside(answer, at) {
       word = answer[place]
       if numbered.has(place) { continue }
@@ -60,7 +60,8 @@ pub fn keeps_together(answer: [List<Text>], name: Phrase) -> Bool {
   }
 }
 
-pub fn is_number(choice: [Text]) -> Bool { choice.all(word => words.is_number(word)) }
+// Returns whether all that a word of an answer may stand for is a number.
+pub fn stands_for_number(choice: [Text]) -> Bool { choice.all(word => words.is_number(word)) }
 
 fn Label.is_given_by(self, word: [Text], number: [Text]) -> Bool {
   word.has(@word) and number.has(@number)
@@ -97,8 +98,8 @@ fn has_spare_number(list: Chart, said: Reading, inside_out: [NodeId]) -> Bool {
   answer = said.choices
   id = inside_out[0]
   any at, choice in answer {
-    is_number(choice)
-      and beside(answer, at).all(place => is_number(answer[place]))
+    stands_for_number(choice)
+      and beside(answer, at).all(place => stands_for_number(answer[place]))
       and answer.count(other => other == choice)
         > inside_out
           .filter(node => shared_words.keeps(list, node, choice, said, id))

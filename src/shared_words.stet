@@ -106,14 +106,14 @@ fn Contest.has_more_of_outer_name(self, can_take: fn(Phrase, [Text]) -> Bool) ->
 
 // An extra word or a number tells nothing, and nor does one that a name of the entry accounts for.
 fn Contest.is_telling(self, other: [Text]) -> Bool {
-  if @list.is_extra(other) or numbering.is_number(other) { return false }
+  if @list.is_extra(other) or numbering.stands_for_number(other) { return false }
   not @list.is_entry(@id) or @list.nodes[@id].names.all(name => @has_spare(other, name))
 }
 
 // Returns whether the word goes with the rest of the outer name, even if the group's is whole too.
 // A number does, and so does "radius" just once in "radius and ulna head radius".
 fn Contest.completes_outer_name(self) -> Bool {
-  numbering.is_number(@choice)
+  numbering.stands_for_number(@choice)
     or (@answer.covers(@outer_name) and not @has_spare(@choice, @outer_name))
 }
 

@@ -32,7 +32,7 @@ fn by_name(list: Chart, answer: Phrase) -> Verdict? {
   if alike.size < 2 and twins.is_empty() { return choose(alike) }
 
   // Of the names with these letters and numbers, the one that's written most like the answer wins.
-  by_written_name(list, answer) else ask_which(list, alike + twins)
+  by_written_name(list, answer) else as_broad(list, alike + twins)
 }
 
 // This tells apart names such as "Co" and "CO".

@@ -13,11 +13,9 @@ fn by_spelling(list: Chart, answer: Phrase) -> Verdict? {
   close = close_nodes(list, answer, forgiving)
   if unrivaled_entry(list, close) is some(entry)
       and fit_of(list, entry, answer, forgiving) is :good {
-    return by_nearer_broad_answer(
-      list,
-      entry,
-      respelling.all(list, answer, forgiving, entry, close),
-    ) else correct_to(list, entry, answer, forgiving, close)
+    spellings = respelling.all(list, answer, forgiving, entry, close)
+    return by_nearer_broad_answer(list, entry, spellings)
+      else correct_to(list, entry, answer, forgiving, close)
   }
 
   is_unclear = close.size > 1 and close.any(id => {
@@ -29,7 +27,7 @@ fn by_spelling(list: Chart, answer: Phrase) -> Verdict? {
   // It's a misspelling of no entry, but may be one of a group's name or of part of any name.
   groups =
     close.filter(id => not list.is_entry(id) and fit_of(list, id, answer, forgiving) is :good)
-  ask_which(list, groups + list.ids_where(id => forgiving.could_mean(list, id)))
+  as_broad(list, groups + list.ids_where(id => forgiving.could_mean(list, id)))
 }
 
 // Returns the nodes that an answer is close to, without those that a group in it rules out.
@@ -139,5 +137,5 @@ fn correct_to(
     forgiving.covers(name) or respelling.is_close_without_spaces(answer, name)
   })
 
-  if twins.is_empty() { :corrected(entry) } else { ask_which(list, close + twins) }
+  if twins.is_empty() { :corrected(entry) } else { as_broad(list, close + twins) }
 }
