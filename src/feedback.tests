@@ -1,9 +1,8 @@
 import ./drawn_lists { Name, Outline }
-import ./playing { drilled, earned, last_reply, list_of, places }
+import ./playing { drilled, earned, last_reply, list_of, places, teeth }
 import ./skeleton
 
 const bones = skeleton.load()
-const teeth = list_of("Teeth\n  Quadrant 1\n    Tooth \{1-8}\n  Quadrant 2\n    Tooth \{1-8}")
 
 test "within one group, the quiz asks for what's missing" {
   expect last_reply(bones, "toes;distal;1-5") == "Which kind of “toes distal 1-5”? 5 still to name."

@@ -1,6 +1,6 @@
 import unicode
 import ./drawn_lists { Outline }
-import ./outline
+import ./playing { list_of }
 import ./skeleton
 import ./typos
 
@@ -19,8 +19,6 @@ fn said(list: Chart, typed: Str) -> Text {
     :unknown => "unknown"
   }
 }
-
-fn list_of(text: Str) -> Chart { outline.parse(text, "List") }
 
 test "a name or a synonym names its entry" {
   expect said(bones, each("Patella", "kneecap", " KNEE CAP ")) == "Patella"

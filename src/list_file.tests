@@ -1,3 +1,5 @@
+import ./playing
+
 const skeleton: Str = embed "../lists/skeleton.txt"
 const nerves: Str = embed "../lists/cranial-nerves.txt"
 
@@ -16,7 +18,7 @@ test "an entry that no answer could single out is refused" {
 }
 
 test "numbered groups tell apart the numbered entries in them" {
-  _ = parse("Quadrant 1\n  Tooth \{1-8}\nQuadrant 2\n  Tooth \{1-8}", "Teeth")
+  _ = parse(playing.quadrants(), "Teeth")
 }
 
 test "a group may start with the letter of a formula that it tells apart" {

@@ -2,10 +2,7 @@
 import ./chart { Chart }
 import ./judge
 import ./outline
-
-fn titles_earned(list: Chart, typed: Str) -> List<Text> {
-  judge.verdict(list, typed).earned().map(entry => "{list.title(entry)}")
-}
+import ./playing { earned, places }
 
 const cardinals = """
   zero one two three four five six seven eight nine ten eleven twelve thirteen fourteen fifteen
@@ -33,16 +30,16 @@ test "a number in words earns just its own entry, and nothing once it's in the h
   (joint, last_words) = (each("-", " "), each(cardinals, ordinals))
   for number in 1..=99 {
     typed = in_words(number, joint, last_words)
-    expect titles_earned(items, "item {typed}") == ["Item {number}"]
-    expect titles_earned(items, "{typed} item") == ["Item {number}"]
-    expect titles_earned(items, "item two hundred and {typed}") == []
+    expect earned(items, "item {typed}") == ["Item {number}"]
+    expect earned(items, "{typed} item") == ["Item {number}"]
+    expect earned(items, "item two hundred and {typed}") == []
   }
 }
 
 test "a range in words earns what it does in digits" (first: Spelled, last: Spelled) {
   link = each(" to ", ", ", " and ")
   typed = in_words(first, "-", cardinals) + link + in_words(last, "-", cardinals)
-  expect titles_earned(items, "items {typed}") == titles_earned(items, "items {first}{link}{last}")
+  expect judge.verdict(items, "items {typed}") == judge.verdict(items, "items {first}{link}{last}")
 }
 
 type Small = Int where 1 <= it <= 3
@@ -66,14 +63,6 @@ fn shelves(missing: [Place]) -> Chart {
   outline.parse(text, "Library") catch e { panic("the list is invalid: {e}") }
 }
 
-// Returns each entry that an answer earns, with the two groups around it.
-fn places_earned(list: Chart, typed: Str) -> List<Text> {
-  judge.verdict(list, typed).earned().map(entry => {
-    groups = list.groups_around(entry)
-    "{list.title(groups[1])}, {list.title(groups[0])}, {list.title(entry)}"
-  })
-}
-
 fn with_number(word: Str, number: Spelled, is_ordinal: Bool) -> Text {
   if is_ordinal { "{in_words(number, "", ordinals)} {word}" } else { "{word} {number}" }
 }
@@ -92,20 +81,21 @@ test "numbers given with their words earn just that place, in any order" (
   })
 
   // Without a book's number, the answer is broad or wrong.
-  expect places_earned(list, "{parts[0]} {parts[1]} book") == []
-  expect places_earned(list, "book room {place[0]} {parts[1]}") == []
+  expect places(list, "{parts[0]} {parts[1]} book", levels: 2) == []
+  expect places(list, "book room {place[0]} {parts[1]}", levels: 2) == []
 
   for at, other in swaps { parts.swap(at, other) }
-  wanted = "Room {place[0]}, Shelf {place[1]}, Book {place[2]}"
-  expect places_earned(list, parts.join(" ")) == if missing.has(place) { [] } else { [wanted] }
-  expect places_earned(list, parts.join(" ").replace("shelf", "shelff")).all(got => got == wanted)
+  wanted = "Room {place[0]}: Shelf {place[1]}: Book {place[2]}"
+  expect places(list, parts.join(" "), levels: 2) == if missing.has(place) { [] } else { [wanted] }
+  expect places(list, parts.join(" ").replace("shelf", "shelff"), levels: 2)
+    .all(got => got == wanted)
 }
 
 test "a number in parts earns just the entry that has those parts" (place: Place) {
   list = outline.parse("Code 1\nCode 2.\{1-2}\nCode 3.1.\{1-2}", "List")
   title = "Code " + place[..each(1..=3)].map(number => "{number}").join(".")
   is_listed = list.nodes.any(node => node.names[0].written == title)
-  expect titles_earned(list, title.replace("Code", each("code", "codes", "codde")))
+  expect earned(list, title.replace("Code", each("code", "codes", "codde")))
     == if is_listed { [title] } else { [] }
 }
 
@@ -120,5 +110,6 @@ test "a range of numbers in parts earns all that it covers or nothing" (from: Pl
 
   // No one can say what lies between the sections of two chapters.
   wanted = if from[0] == to[0] { covered.map(at => "Section {from[0]}.{at}") } else { [] }
-  expect titles_earned(list, "section {from[0]}.{from[1]}{link}{to[0]}.{to[1]}") == wanted
+  typed = "section {from[0]}.{from[1]}{link}{to[0]}.{to[1]}"
+  expect earned(list, typed) == wanted and judge.verdict(list, typed).earned().size == wanted.size
 }

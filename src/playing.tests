@@ -8,6 +8,13 @@ pub fn list_of(text: Str) -> Chart {
   outline.parse(text, "List") catch e { panic("the list is invalid: {e}") }
 }
 
+// Two numbered groups, with this many numbered entries in each.
+pub fn quadrants(first: Int = 8, second: Int = 8) -> Text {
+  "Quadrant 1\n  Tooth \{1-{first}}\nQuadrant 2\n  Tooth \{1-{second}}"
+}
+
+pub const teeth = outline.parse(quadrants(), "Teeth")
+
 // Returns the entries that have one of these titles, or are in a group that does.
 pub fn entries_of(list: Chart, titles: [Str]) -> Set<NodeId> {
   Set.of(list.ids_where(id => titles.has(list.title(id))).flat_map(id => list.entries(id)))
@@ -30,10 +37,11 @@ pub fn earned(list: Chart, answers: Str) -> List<Text> {
   after(list, answers).named.keys().map(entry => "{list.title(entry)}")
 }
 
-// The same, with each entry's group.
-pub fn places(list: Chart, answers: Str) -> List<Text> {
+// The same, with each entry's group, or with `levels` that many of the groups around it.
+pub fn places(list: Chart, answers: Str, levels: Size = 1) -> List<Text> {
   after(list, answers).named.keys().map(entry => {
-    "{list.title(list.groups_around(entry)[0])}: {list.title(entry)}"
+    path = list.groups_around(entry)[..levels].reversed() + [entry]
+    path.map(id => list.title(id)).join(": ")
   })
 }
 

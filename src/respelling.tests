@@ -70,7 +70,7 @@ test "an answer with many slips is judged without trying every mixture of them" 
   expect earned(bones, "frontall frontala frontalo ".repeat(12)) == ["Frontal"]
 }
 
-test "other misspellings are accepted or refused as before" {
+test "a misspelling with no broad answer as near goes by how many names it's close to" {
   expect earned(bones, "humerous;sacrel;uncifrom") == ["Humerus", "Sacrum", "Hamate"]
   expect judge.verdict(bones, each("fibia", "tarus")) == :unclear
 }

@@ -1,52 +1,41 @@
 import ./drawn_lists { Name, Outline }
-import ./outline
-import ./playing
+import ./playing { after, drilled, earned, list_of, places, teeth }
 import ./skeleton
 
 const bones = skeleton.load()
 
-fn after(answers: [Str]) -> Round {
-  var current = Round(Frozen.of(bones))
-  for typed in answers { _ = current.answer(typed) }
-  current
-}
-
-fn titles(answers: [Str]) -> Text {
-  after(answers).named.keys().map(entry => bones.title(entry)).join(", ")
-}
-
 test "an entry counts once, however it's named" {
-  var current = after(["atlas", "c1", "atlass", "first cervical"])
+  var current = after(bones, "atlas;c1;atlass;first cervical")
   expect current.score() == Tally { named: 1, total: 120 }
   expect current.answer("c1-3").added.size == 2 and current.score().named == 3
 }
 
 test "a broad answer earns nothing until it's narrowed" {
-  expect titles(["vertebra", "lumbar"]) == ""
-  expect titles(["vertebra", "lumbar", "2-3"]) == "L2, L3"
-  expect titles(["phalanges", "distal", "1", "foot"]) == "Distal phalanx 1"
-  expect titles(["middle phalanges 2-3", "hand"]) == "Middle phalanx 2, Middle phalanx 3"
+  expect earned(bones, "vertebra;lumbar") == []
+  expect earned(bones, "vertebra;lumbar;2-3") == ["L2", "L3"]
+  expect earned(bones, "phalanges;distal;1;foot") == ["Distal phalanx 1"]
+  expect earned(bones, "middle phalanges 2-3;hand") == ["Middle phalanx 2", "Middle phalanx 3"]
 }
 
 test "a question stays open through replies and mistakes, until it's used up" {
-  expect titles(["cuneiform", "medial", "spleen", "laterl"])
-    == "Medial cuneiform, Lateral cuneiform"
-  expect titles(["metacarpal", "6", "4-9", "third"]) == "Metacarpal 3"
-  expect after(["floating ribs", "11"]).question is not none
-  expect after(["floating ribs", "11", "12"]).question is none
+  expect earned(bones, "cuneiform;medial;spleen;laterl")
+    == ["Medial cuneiform", "Lateral cuneiform"]
+  expect earned(bones, "metacarpal;6;4-9;third") == ["Metacarpal 3"]
+  expect after(bones, "floating ribs;11").question is not none
+  expect after(bones, "floating ribs;11;12").question is none
 }
 
 test "an exact name wins over an open question, and closes it" {
-  expect titles(["rib", "femur", "3"]) == "Femur"
+  expect earned(bones, "rib;femur;3") == ["Femur"]
 }
 
 test "another broad answer replaces the question" {
-  expect after(["rib", "rib", "metacarpal"]).question?.asked == "metacarpal"
-  expect after(["rib", "distal phalanges 1-5"]).question?.asked == "distal phalanges 1-5"
+  expect after(bones, "rib;rib;metacarpal").question?.asked == "metacarpal"
+  expect after(bones, "rib;distal phalanges 1-5").question?.asked == "distal phalanges 1-5"
 }
 
 test "a question doesn't settle a misspelling that's close to two entries" {
-  expect titles(["hand", "metacarsal 1"]) == ""
+  expect earned(bones, "hand;metacarsal 1") == []
 }
 
 table Answer | text: Str {
@@ -62,7 +51,7 @@ table Answer | text: Str {
 }
 
 test "no answers lose an entry or upset a total" (answers: [Answer; 6]) {
-  var current = after([])
+  var current = Round(Frozen.of(bones))
   for answer in answers {
     before = current.score().named
     added = current.answer(answer.text).added
@@ -98,8 +87,8 @@ test "after any answers, each unshared name wins and the score counts what's nam
 }
 
 test "a reply that contradicts its question earns nothing" {
-  expect titles(["distal phalanx 3", "middle"]) == ""
-  expect titles(["distal phalanx 3", "middle finger"]) == "Distal phalanx 3"
+  expect earned(bones, "distal phalanx 3;middle") == []
+  expect earned(bones, "distal phalanx 3;middle finger") == ["Distal phalanx 3"]
 }
 
 // How a number is linked to the one before it in a range.
@@ -143,17 +132,17 @@ test "a range earns just its numbers or nothing, alone or as a reply" (
 ) {
   (range, numbers) = write_range(picks, subject.low, subject.high)
   is_whole = numbers.all(number => subject.low <= number <= subject.high)
-  wanted = numbers.map(number => "{subject.stem}{number}").join(", ")
-  expected = if is_whole { wanted } else { "" }
+  wanted = numbers.map(number => "{subject.stem}{number}")
+  expected: List<Text> = if is_whole { wanted } else { [] }
 
-  expect titles(["{subject.text} {range}"]) == expected
-  expect titles(["{range} {subject.text}"]) == expected
-  expect titles([subject.text, range]) == expected
+  expect earned(bones, "{subject.text} {range}") == expected
+  expect earned(bones, "{range} {subject.text}") == expected
+  expect earned(bones, "{subject.text};{range}") == expected
 }
 
 test "a range that's asked about earns just its numbers, in the group that's given" (picks: Picks) {
   (range, numbers) = write_range(picks, 2, 5)
-  named = after(["middle phalanges", range, "foot"]).named.keys()
+  named = after(bones, "middle phalanges;{range};foot").named.keys()
   wanted = numbers.map(number => "Middle phalanx {number}")
   is_whole = numbers.all(number => 2 <= number <= 5)
   expect named.map(entry => "{bones.title(entry)}") == if is_whole { wanted } else { [] }
@@ -161,19 +150,14 @@ test "a range that's asked about earns just its numbers, in the group that's giv
 }
 
 test "a numbered group can be given as a reply, before the entries' numbers or after them" {
-  teeth = outline.parse("Quadrant 1\n  Tooth \{1-3}\nQuadrant 2\n  Tooth \{1-3}", "Teeth")
-  var current = Round(Frozen.of(teeth))
   group = each("quadrant 2", "second quadrant", "2nd quadrant")
   answers = each("tooth;1-2;{group}", "tooth;{group};1-2", "{group};tooth;1-2", "tooth;{group};1;2")
-  for typed in answers.split(';') { _ = current.answer(typed) }
-  expect current.named.keys() == teeth.entries(teeth.parts(chart.root)[1])[..2]
+  expect after(teeth, answers).named.keys() == teeth.entries(teeth.parts(chart.root)[1])[..2]
 }
 
-const quadrants = playing.list_of("Quadrant 1\n  Tooth \{1-8}\nQuadrant 2\n  Tooth \{1-8}")
-
 test "a number by itself goes after the question, and one with its word goes before" {
-  expect playing.places(quadrants, "quadrant 1 tooth;2") == ["Quadrant 1: Tooth 2"]
-  expect playing.places(quadrants, "tooth;second quadrant;1") == ["Quadrant 2: Tooth 1"]
+  expect places(teeth, "quadrant 1 tooth;2") == ["Quadrant 1: Tooth 2"]
+  expect places(teeth, "tooth;second quadrant;1") == ["Quadrant 2: Tooth 1"]
 }
 
 test "a reply earns the entry that it and the question name together" {
@@ -191,17 +175,17 @@ test "a reply earns the entry that it and the question name together" {
     "tooth {tooth};{group}",
     "{ordinals[tooth]} tooth;{group}",
   ] {
-    expect playing.places(quadrants, answers) == ["Quadrant {quadrant}: Tooth {tooth}"]
+    expect places(teeth, answers) == ["Quadrant {quadrant}: Tooth {tooth}"]
   }
 }
 
 fn drill_score(group: Str, answers: Str) -> Text {
-  score = playing.drilled(bones, [group], answers).score()
+  score = drilled(bones, [group], answers).score()
   "{score.named}/{score.total}"
 }
 
 fn drill_question(group: Str, answers: Str) -> Text? {
-  playing.drilled(bones, [group], answers).question?.asked
+  drilled(bones, [group], answers).question?.asked
 }
 
 test "a drill earns and counts only its targets" {
@@ -217,8 +201,8 @@ test "entries outside a drill are still rivals, and still share their names" {
 }
 
 test "a drill on every entry is a whole round" {
-  expect not playing.drilled(bones, ["Skeleton"], "").is_drill
-  expect playing.drilled(bones, ["Hand"], "").is_drill
+  expect not drilled(bones, ["Skeleton"], "").is_drill
+  expect drilled(bones, ["Hand"], "").is_drill
 }
 
 test "a question needs a target that's still to name" {
@@ -267,7 +251,7 @@ test "a drill earns just the targets that a whole round would, by ranges and rep
 }
 
 test "a name is exact with any accents, even if its entry has a sign in another name" {
-  list = playing.list_of("Côte d'Ivoire\nPeru\nA+\nA- | A négatif")
+  list = list_of("Côte d'Ivoire\nPeru\nA+\nA- | A négatif")
   for entry, typed in ["cote d'ivoire", "PÉRÛ", "à+", "a negatif"] {
     expect judge.verdict(list, typed) == :named(entry + 1)
   }

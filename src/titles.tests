@@ -1,4 +1,4 @@
-import ./playing { after, drilled, earned, last_reply, list_of, places }
+import ./playing { after, drilled, earned, last_reply, list_of, places, quadrants }
 import ./chart { Chart }
 import ./drawn_lists { Outline, Word }
 import ./judge
@@ -198,8 +198,8 @@ test "nor does one that has their names in pieces, or in the plural" {
     ("Left and right lung", "Left lung\n  Upper lobe\nRight lung\n  Upper lobe\n  Middle lobe"),
     ("Left and right lungs", "Left lung\n  Upper lobe\nRight lung\n  Upper lobe\n  Middle lobe"),
     ("Left and right arteries", "Left artery\n  Circumflex\nRight artery\n  Marginal"),
-    ("Quadrant 1 and 2", "Quadrant 1\n  Tooth \{1-3}\nQuadrant 2\n  Tooth \{1-4}"),
-    ("Quadrants 1-2", "Quadrant 1\n  Tooth \{1-3}\nQuadrant 2\n  Tooth \{1-4}"),
+    ("Quadrant 1 and 2", quadrants(3, 4)),
+    ("Quadrants 1-2", quadrants(3, 4)),
     ("Ulna", forearm),
   )
 
