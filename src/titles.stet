@@ -32,8 +32,8 @@ fn Contest.is_in_answer(self, group_name: Phrase) -> Bool {
 
 // Where the whole title is given, the answer's words are taken just as they are.
 fn Contest.counts_for(self, choice: [Text], meant: Str) -> Bool {
-  choice.has(meant)
-    or (@list.title_words.has_form_of(choice, meant) and not has_whole_title(@list, @answer))
+  @list.title_words.has_form_of(choice, meant)
+    and (choice.has(meant) or not has_whole_title(@list, @answer))
 }
 
 // The "legs" of a title reaches Leg bone, and what's in that group, only by way of the title. So
@@ -61,7 +61,7 @@ fn has_whole_title(list: Chart, answer: Reading) -> Bool {
 // What a list's title says of its groups' names. It's found once, when the list is read.
 pub type TitleWords {
   // the words that only the title has, apart from numbers and "and", which may be slips
-  own: Set<Text> = Set(),
+  own: List<Text> = [],
   // the words of each group's name or synonym that the title has in full
   whole_names: Set<List<Text>> = Set(),
   // those of its own words that are close to one in such a name, as the "legs" of "Arms and legs"
@@ -76,7 +76,7 @@ pub fn TitleWords.new(nodes: [Node], extra_words: [Text]) -> TitleWords {
       and not nodes[1..].any(node => node.names.any(name => name.words.has(word)))
   })
 
-  var found = TitleWords { own: Set.of(own) }
+  var found = TitleWords { own }
   titles = title.names.map(name => name.words.map(word => List.filled(1, word)))
   for id in 1..nodes.size - 1 {
     if nodes[id + 1].depth <= nodes[id].depth { continue }
@@ -97,8 +97,9 @@ pub fn TitleWords.new(nodes: [Node], extra_words: [Text]) -> TitleWords {
 }
 
 // A word counts toward a group's name in the singular or the plural, or with a slip if only the
-// title has it.
+// title has it. A number has to be exact.
 fn TitleWords.has_form_of(self, choice: [Text], meant: Str) -> Bool {
+  if words.is_number(meant) { return choice.has(meant) }
   choice.any(word => is_form_of(word, meant, may_slip: @own.has(word)))
 }
 
