@@ -150,6 +150,10 @@ pub fn Round.answer(edit self, typed: Str) -> Outcome {
   }
 
   (understood, verdict) = replies.interpret(@list.value, @question, typed)
+  prove if @question is some(open) and changes_subject(list, open, typed) {
+    understood == typed and verdict is :too_broad(_)
+  }
+
   added = @credit(verdict.earned())
   is_reply = understood != typed
   var meant = verdict.meant()
