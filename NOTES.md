@@ -55,8 +55,8 @@ A drill is a round, so these rules hold in it too, though only its targets are e
   Vitamin D too, while "x chromosme" earns X chromosome beside Y.
 
 ### Words that a title or a region shares with a group
-A word that's given up to a group means that group. One that's kept may be added to any answer about
-what's in the title or the region, and by itself means all of that.
+A region here is any group that holds other groups. A word that's given up to a group means that group.
+One that the title keeps may be added to any answer, and by itself means the whole list.
 - **The title** gives up the words of a group's name or synonym if all of that name is in my answer or
   in the title, and not the words of the group's other names. So on "Bones of the skull", "frontal bone"
   earns Frontal though another group is called Facial bones. A synonym of the title counts as the title.
@@ -139,7 +139,7 @@ what's in the title or the region, and by itself means all of that.
   bearing on what's weak.
 
 ### Saving and exiting
-- A round isn't saved if Ctrl-C or a signal ends it.
+- A round isn't saved if a signal ends it.
 - A history belongs to a list's entries and groups, in their order. Changing those starts a new one,
   while changing synonyms or the file's name doesn't.
 - If a round can't be saved, the final chart says so, and quitting from there exits with 1. A damaged

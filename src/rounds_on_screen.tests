@@ -12,6 +12,38 @@ fn is_prompt(program: HostProcess, asked: Str) -> Bool {
   shows(screen(program), "{asked} ›", alone: true)
 }
 
+const check_spelling = "is close to more than one name. Check the spelling."
+
+test "the round in README.md runs as it's shown" with scenarios {
+  on_machine("", () => {
+    quiz = start("", "0/120")
+    answer(quiz, "kneecap", "✓ Patella", "1/120")
+    answer(quiz, "humerous", "✓ Humerus, though you typed “humerous”.", "2/120")
+    answer(quiz, "fibia", "“fibia” {check_spelling}", "2/120")
+    answer(quiz, "vertebra", "Which kind of “vertebra”? 26 still to name.", "2/120")
+    expect is_prompt(quiz, "vertebra")
+    which = "Which “vertebra lumbar”? Give a number or a range. 5 still to name."
+    answer(quiz, "lumbar", which, "2/120")
+    expect is_prompt(quiz, "vertebra lumbar")
+    answer(quiz, "1-5", "✓ 5 more from “vertebra lumbar 1-5”.", "7/120")
+    answer(quiz, "ribs 1-7", "✓ 7 more from “ribs 1-7”.", "14/120")
+
+    press(quiz, "\x1b", "Give up and")
+    press(quiz, "y", "106 are weak")
+    for line in [
+      "Chest 7/13 ✗Sternum",
+      "└ Ribs 7/12 Rib 1 2 3 4 5 6 7 ✗8 ✗9 ✗10 ✗11 ✗12",
+      "14 named, 106 forgotten",
+      "▽ Came last: Head, Cervical, Thoracic, Base, Shoulder, Hand, Pelvis, Foot",
+    ] {
+      expect shows(screen(quiz), line, alone: true)
+    }
+
+    quiz.type_text("q")
+    expect quiz.wait_for_exit(1m) == 0
+  })
+}
+
 test "a synonym of the title keeps a word that's only part of a group's name" with scenarios {
   list = """
     Skull | Bones of the head
@@ -99,8 +131,6 @@ test "in a drill, a question outlasts a hint and a reply that has no target" wit
     answer(quiz, "2", "✓ Distal phalanx 2", "1/26")
   })
 }
-
-const check_spelling = "is close to more than one name. Check the spelling."
 
 test "in a drill, a misspelling is judged against the whole list" with scenarios {
   on_machine("", () => {
