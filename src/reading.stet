@@ -54,6 +54,7 @@ pub fn Reading.forgiving(answer: Phrase, list: Chart) -> Reading? {
       }
     }
 
+    // The words still to come are taken as they're spelled.
     invariant every later in at..answer.words.size {
       every meant: Text {
         choices[later].has(meant) == meaning.stands_for(answer, answer.words[later], meant)
